@@ -1,0 +1,29 @@
+// Letters, their outlines, and the steps from one point of an outline to the next.
+
+// A point that isn't on the curve is a control point, of either a quadratic or a cubic segment.
+pub data Point { x: Int, y: Int, on_curve: Bool }
+
+// A closed loop, from its starting point. The last point leads back to the first.
+pub type Contour = List<Point> where it.size > 0
+
+pub type Name = Text where is_name(it)
+pub data Letter { name: Name, contours: List<Contour> }
+
+// The move to a point from the one before it. A stroke has the same steps wherever it's placed.
+pub data Step { dx: Int, dy: Int, on_curve: Bool }
+
+// A name is one word, with no ASCII control characters.
+pub fn is_name(text: Str) -> Bool {
+  not text.is_empty() and text.bytes.all(byte => byte > ' ' and byte != 0x7f)
+}
+
+// Steps wrap around, so that there's one between any two points, however far apart they are.
+pub fn Point.step_to(self, next: Point) -> Step {
+  claim @after(result) == next
+
+  Step { dx: next.x -% @x, dy: next.y -% @y, on_curve: next.on_curve }
+}
+
+pub fn Point.after(self, step: Step) -> Point {
+  Point { x: @x +% step.dx, y: @y +% step.dy, on_curve: step.on_curve }
+}

@@ -1,0 +1,79 @@
+// Outlines as text. A line names a letter, and each line below it is one of that letter's contours,
+// with its control points in parentheses:
+//
+//   # A comment
+//   letter a.swash
+//   0,0 (40,0) (80,30) 80,90 10,70
+
+must only panic explicitly
+
+import ./outline { Contour, Letter, Name, Point }
+
+pub table Problem | message: LogLine {
+  not_utf8        | "the line isn't UTF-8"
+  bad_name        | "expected one name after `letter`, with no control characters"
+  repeated_name   | "an earlier letter has the same name"
+  no_letter       | "expected `letter NAME` before the first contour"
+  bad_point       | "expected points such as 10,-20 or (10,-20), in whole numbers that fit 64 bits"
+}
+
+pub data Mistake { line_number: Int, problem: Problem }
+
+pub fn parse(text: [u8]) -> List<Letter> {
+  var letters = List<Letter>(), names = Set<Text>(), line_number = 0
+  for line in (text.strip_prefix("\u{feff}") else text).split('\n') {
+    line_number += 1
+    parse_line(line, edit letters, edit names) catch problem {
+      fail Mistake { line_number, problem }
+    }
+  }
+
+  letters
+}
+
+fn parse_line(bytes: [u8], edit letters: List<Letter>, edit names: Set<Text>) {
+  line = bytes.trim().utf8() else fail Problem.not_utf8
+  if line.is_empty() or line.starts_with("#") { return }
+
+  if line.words().first() == "letter" {
+    name = Name.of(line.trim_prefix("letter").trim()) else fail Problem.bad_name
+    if names.has(name) { fail Problem.repeated_name }
+    names.add(name)
+    letters.push(Letter { name, contours: [] })
+  } else {
+    if letters.is_empty() { fail Problem.no_letter }
+    contour = parse_contour(line) else fail Problem.bad_point
+    letters[letters.size - 1].contours.push(contour)
+  }
+}
+
+fn parse_contour(line: Str) -> Contour? {
+  var points = List<Point>()
+  for word in line.words() { points.push(try parse_point(word)) }
+  Contour.of(points)
+}
+
+fn parse_point(word: Str) -> Point? {
+  on_curve = not word.starts_with("(")
+  pair = if on_curve { word } else { try word.trim_prefix("(").strip_suffix(")") }
+  (x, some(y)) = pair.cut(',') else return none
+  Point { x: try x.to_int(), y: try y.to_int(), on_curve }
+}
+
+pub fn format(letter: Letter) -> Text {
+  var text = "letter {letter.name}\n"
+  for contour in letter.contours {
+    for index, point in contour {
+      if index > 0 { text.push(' ') }
+      if point.on_curve {
+        text.add("{point.x},{point.y}")
+      } else {
+        text.add("({point.x},{point.y})")
+      }
+    }
+
+    text.push('\n')
+  }
+
+  text
+}
