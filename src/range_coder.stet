@@ -1,0 +1,111 @@
+// A range coder. A message is a fraction between 0 and 1, and each symbol narrows the range that
+// the fraction lies in, to a share whose size is the symbol's probability.
+//
+// Every letter is a message of its own, so a message ends in as few bytes as possible, and the
+// decoder supplies the zeros that follow.
+
+must only panic explicitly
+
+// The coder sees 56 bits of the fraction at a time, and moves on by 32 when under 24 are left.
+const window_bytes = 7
+const window = 1 << 56
+const min_range = 1 << 24
+
+pub const max_precision = 16
+pub type Precision = Int where 0 <= it <= max_precision
+
+// The part of a range from `start` to `start + size`, out of 2 to the power of `precision`.
+pub data Share { start: u16, size: u16, precision: Precision }
+  where size > 0 and Int(start) + size <= 1 << precision
+
+// The bytes aren't something that the packer could have written.
+pub data Damaged {}
+
+type Range = Int where min_range <= it <= window
+type Fraction = Int where 0 <= it < window
+
+pub type Encoder { bytes: List<u8>, low: Fraction, range: Range }
+
+pub fn Encoder.new() -> Encoder { Encoder { bytes: [], low: 0, range: window } }
+
+pub fn Encoder.put(edit self, share: Share) {
+  unit = @range >> share.precision
+  @raise_low(unit * share.start)
+  range = unit * share.size
+  if range < min_range {
+    @bytes.put_be32(u32(@low >> 24))
+    @low = (@low % min_range) << 32
+    @range = range << 32
+  } else {
+    @range = range
+  }
+}
+
+// Returns the shortest fraction in the range that's left.
+pub fn Encoder.finish(take self) -> List<u8> {
+  for size in 0..=window_bytes {
+    distance = (window - @low) % (window >> (8 * size))
+    if distance < @range {
+      @raise_low(distance)
+      @bytes.extend(u64(@low).be_bytes()[1..1 + size])
+      break
+    }
+  }
+
+  @bytes
+}
+
+// A sum that leaves the window is carried into the bytes that are already written.
+fn Encoder.raise_low(edit self, amount: Fraction) {
+  sum = @low + amount
+  @low = sum % window
+  if sum < window { return }
+
+  for index in reverse 0..@bytes.size {
+    @bytes[index] = @bytes[index] +% 1
+    if @bytes[index] != 0 { break }
+  }
+}
+
+// `offset` is how far the message is above the bottom of the range.
+pub type Decoder { bytes: [u8], position: Size, offset: Fraction, range: Range }
+
+pub fn Decoder.new(bytes: [u8]) -> Decoder {
+  offset = (Int(padded_word(bytes, 0)) << 24) + (padded_word(bytes, 4) >> 8)
+  Decoder { bytes, position: window_bytes, offset, range: window }
+}
+
+// Returns a number that lies in the next symbol's share. Pass that share to `consume`.
+pub fn Decoder.peek(self, precision: Precision) -> u16 {
+  claim if succeeds { Int(result) < 1 << precision }
+
+  value = @offset / (@range >> precision)
+  if value >= 1 << precision { fail Damaged {} }
+  u16(value)
+}
+
+pub fn Decoder.consume(edit self, share: Share) {
+  unit = @range >> share.precision
+  offset = @offset - unit * share.start
+  range = unit * share.size
+  if not (0 <= offset < range) { panic("the share holds the number that peek returned") }
+  if range >= min_range {
+    (@offset, @range) = (offset, range)
+    return
+  }
+
+  // The encoder wrote four bytes at this point. Without this test, a few bytes could pass for an
+  // endless message.
+  if @position + 4 - window_bytes > @bytes.size { fail Damaged {} }
+  @offset = (offset << 32) + padded_word(@bytes, @position)
+  @range = range << 32
+  @position += 4
+}
+
+// Reads four bytes, as if zeros followed the end.
+fn padded_word(bytes: [u8], at: Size) -> u32 {
+  if bytes.be32(at) is some(word) { return word }
+  var padded = [u8(0); 4]
+  for index in 0..4 { padded[index] = bytes.get(at + index) else 0 }
+  padded.load_be32(0)
+}
