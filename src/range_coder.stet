@@ -11,7 +11,7 @@ const window_bytes = 7
 const window = 1 << 56
 const min_range = 1 << 24
 
-pub const max_precision = 16
+const max_precision = 16
 pub type Precision = Int where 0 <= it <= max_precision
 
 // The part of a range from `start` to `start + size`, out of 2 to the power of `precision`.
@@ -38,6 +38,16 @@ pub fn Encoder.put(edit self, share: Share) {
     @range = range << 32
   } else {
     @range = range
+  }
+}
+
+// Puts the lowest `count` bits of the value, at even odds.
+pub fn Encoder.put_bits(edit self, value: u64, count: Int) {
+  require 0 <= count <= 64
+
+  for shift in 0..count by max_precision {
+    precision = min(count - shift, max_precision)
+    @put(Share { start: u16((value >> shift) % (u64(1) << precision)), size: 1, precision })
   }
 }
 
@@ -100,6 +110,20 @@ pub fn Decoder.consume(edit self, share: Share) {
   @offset = (offset << 32) + padded_word(@bytes, @position)
   @range = range << 32
   @position += 4
+}
+
+pub fn Decoder.bits(edit self, count: Int) -> u64 {
+  require 0 <= count <= 64
+
+  var value = u64(0)
+  for shift in 0..count by max_precision {
+    precision = min(count - shift, max_precision)
+    start = @peek(precision)
+    @consume(Share { start, size: 1, precision })
+    value |= u64(start) <<% shift
+  }
+
+  value
 }
 
 // Reads four bytes, as if zeros followed the end.

@@ -64,3 +64,15 @@ test "reading far past the end fails" {
   for _ in 0..4 { decoder.consume(byte_share(0)) }
   expect decoder.consume(byte_share(0)) fails Damaged {}
 }
+
+type BitCount = Int where 0 <= it <= 64
+
+test "plain bits read back" (values: List<(u64, BitCount)>) {
+  var encoder = Encoder.new()
+  for (value, count) in values { encoder.put_bits(value, count) }
+  bytes = encoder.finish()
+  var decoder = Decoder.new(bytes)
+  for (value, count) in values {
+    expect i128(decoder.bits(count)) == i128(value) % (i128(1) << count)
+  }
+}
