@@ -5,10 +5,10 @@ import ./odds { Symbol }
 
 // A field has separate odds for each of its contexts. The order of the rows is part of the format.
 pub table Field | context_count: Int {
-  step_shape    | 16
-  along_size    | 120
-  across_size   | 120
-  join_error    | 4
+  step_shape    | 52
+  along_size    | 64
+  across_size   | 128
+  join_error    | 6
 }
 
 // A field's context, numbered among those of all fields.
