@@ -4,11 +4,17 @@ import leb128
 import ./odds { Symbol }
 
 // A field has separate odds for each of its contexts. The order of the rows is part of the format.
-pub table Field | context_count: Int {
-  step_shape    | 52
-  along_size    | 64
-  across_size   | 128
-  join_error    | 6
+pub table Field  | context_count: Int {
+  letter_count   | 1
+  name_part      | 2
+  name_kept      | 1
+  name_added     | 1
+  name_high_bits | 8
+  name_low_bits  | 8
+  step_shape     | 52
+  along_size     | 64
+  across_size    | 128
+  join_error     | 6
 }
 
 // A field's context, numbered among those of all fields.
