@@ -11,11 +11,20 @@ pub table Field  | context_count: Int {
   name_added     | 1
   name_high_bits | 8
   name_low_bits  | 8
+  record_size    | 1
+  contour_count  | 1
+  start_kind     | 1
+  start_x        | 1
+  start_y        | 1
+  point_count    | 1
   step_shape     | 52
   along_size     | 64
   across_size    | 128
   join_error     | 6
 }
+
+// The fields before this one belong to the directory, and the rest to the letters' records.
+pub const first_record_field = Field.contour_count
 
 // A field's context, numbered among those of all fields.
 pub type Context = Int where 0 <= it < context_count

@@ -12,6 +12,12 @@ pub fn Model.even() -> Model { Model { odds: List.filled(context_count, Odds.eve
 
 pub fn Model.odds_of(self, context: Context) -> read Odds { @odds[context] }
 
+// The directory's odds can only be learned once the records have been coded, as it has their sizes.
+pub fn Model.with_directory_of(self, other: Model) -> Model {
+  boundary = fields.first_record_field.context()
+  Model { odds: other.odds[..boundary] + @odds[boundary..] }
+}
+
 // A sink that counts symbols.
 pub type Tally { counts: List<Counts> }
 
