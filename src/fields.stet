@@ -4,27 +4,35 @@ import leb128
 import ./odds { Symbol }
 
 // A field has separate odds for each of its contexts. The order of the rows is part of the format.
-pub table Field  | context_count: Int {
-  letter_count   | 1
-  name_part      | 2
-  name_kept      | 1
-  name_added     | 1
-  name_high_bits | 8
-  name_low_bits  | 8
-  record_size    | 1
-  contour_count  | 1
-  start_kind     | 1
-  start_x        | 1
-  start_y        | 1
-  point_count    | 1
-  step_shape     | 52
-  along_size     | 64
-  across_size    | 128
-  join_error     | 6
+pub table Field   | context_count: Int {
+  letter_count    | 1
+  name_part       | 2
+  name_kept       | 1
+  name_added      | 1
+  name_high_bits  | 8
+  name_low_bits   | 8
+  record_size     | 1
+  source_count    | 1
+  source_end      | 1
+  source_distance | 2
+  source_slot     | 2
+  run_contour     | 4
+  run_direction   | 3
+  run_point       | 3
+  run_size        | 2
+  contour_count   | 1
+  start_kind      | 1
+  start_x         | 2
+  start_y         | 2
+  point_count     | 4
+  step_shape      | 52
+  along_size      | 64
+  across_size     | 128
+  join_error      | 6
 }
 
 // The fields before this one belong to the directory, and the rest to the letters' records.
-pub const first_record_field = Field.contour_count
+pub const first_record_field = Field.source_count
 
 // A field's context, numbered among those of all fields.
 pub type Context = Int where 0 <= it < context_count

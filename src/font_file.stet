@@ -1,6 +1,7 @@
 // The packed font file:
 //
 //   4 bytes    "COP1"
+//   1 byte     the most other letters that any letter may need
 //   a varint   the size of the head
 //   the head   one range-coded message: the model, the letters' names, and their records' sizes
 //   records    one range-coded message for each letter
@@ -12,9 +13,11 @@ import parallel
 import ./fields { Field, Sink, put_size }
 import ./model { Model, Tally }
 import ./names { put_names, read_names }
+import ./needs { MaxNeeds }
 import ./outline { Letter, Name }
 import ./range_coder { Damaged, Decoder }
 import ./record
+import ./runs { Plan }
 import ./symbols { Reader }
 
 const magic = "COP1"
@@ -23,9 +26,16 @@ const checksum_size = 4
 pub data NotAFont {}
 
 // The records are coded at the odds in `record_model`.
-pub fn write(letters: [Letter], record_model: Model) -> List<u8> {
-  records = parallel.map(letters, letter => {
-    symbols.encode(record_model, (edit writer) => record.put_record(edit writer, letter.contours))
+pub fn write(
+  letters: [Letter],
+  plans: [Plan],
+  record_model: Model,
+  max_needs: MaxNeeds,
+) -> List<u8> {
+  records = parallel.filled_by(letters.size, index => {
+    symbols.encode(record_model, (edit writer) => {
+      record.put_record(edit writer, letters, index, plans[index])
+    })
   })
 
   var tally = Tally.new()
@@ -37,6 +47,7 @@ pub fn write(letters: [Letter], record_model: Model) -> List<u8> {
   })
 
   var file = copy magic.bytes
+  file.push(max_needs)
   cursor.put_length_prefixed(edit file, head)
   for bytes in records { file.extend(bytes) }
   file.put_le32(crc.crc32(0, file))
@@ -49,11 +60,16 @@ fn put_directory<S: Sink>(edit sink: S, letters: [Letter], records: [List<u8>]) 
 }
 
 // A font file whose head has been read. Its letters are still packed.
-pub type Font { model: Model, pub readonly names: List<Name>, pub readonly records: List<[u8]> }
-  where names.size == records.size
+pub type Font {
+  pub readonly max_needs: MaxNeeds,
+  model: Model,
+  pub readonly names: List<Name>,
+  pub readonly records: List<[u8]>,
+} where names.size == records.size
 
 pub fn Font.open(file: [u8]) -> Font {
   var rest = cursor.new(checked_contents(file))
+  max_needs = rest.u8() catch _ { fail Damaged {} }
   var decoder = Decoder.new(rest.length_prefixed() catch _ { fail Damaged {} })
   model = Model.read(edit decoder)
 
@@ -65,7 +81,7 @@ pub fn Font.open(file: [u8]) -> Font {
   }
 
   if not rest.is_at_end() { fail Damaged {} }
-  Font { model, names, records }
+  Font { max_needs, model, names, records }
 }
 
 // Returns what's between the magic number and the checksum.
@@ -76,9 +92,43 @@ fn checked_contents(file: [u8]) -> [u8] {
   file[magic.size..end]
 }
 
-pub fn Font.letter(self, index: Size) -> Letter {
-  var reader = Reader.new(@model, @records[index])
-  Letter { name: @names[index], contours: record.read_contours(edit reader) }
+// Returns the other letters that it takes to unpack this one, in the font's order.
+pub fn Font.needs_of(self, index: Size) -> List<Size> {
+  claim if succeeds { result.size <= @max_needs }
+
+  found = needs.gather(@sources_of(index), @max_needs, other => @sources_of(other))
+  (found else fail Damaged {}).sorted()
 }
 
-pub fn Font.letters(self) -> List<Letter> { List.filled_by(@names.size, index => @letter(index)) }
+fn Font.sources_of(self, index: Size) -> List<Size> {
+  var reader = Reader.new(@model, @records[index])
+  record.read_sources(edit reader, index, @max_needs)
+}
+
+pub fn Font.letter(self, index: Size) -> Letter {
+  // Whatever the file holds, only this letter and the set number of others are unpacked.
+  claim Font.unpack.calls.size <= 1 + @max_needs
+
+  var unpacked = Map<Size, Letter>()
+  for other in @needs_of(index) { unpacked[other] = @unpack(other, unpacked) }
+  @unpack(index, unpacked)
+}
+
+pub fn Font.letters(self) -> List<Letter> {
+  var unpacked = Map<Size, Letter>()
+  for index in 0..@names.size {
+    _ = @needs_of(index)  // This fails for a letter that couldn't be unpacked alone.
+    unpacked[index] = @unpack(index, unpacked)
+  }
+
+  unpacked.values()
+}
+
+fn Font.unpack(self, index: Size, unpacked: Map<Size, Letter>) -> Letter {
+  var reader = Reader.new(@model, @records[index]), sources = List<read Letter>()
+  for source in record.read_sources(edit reader, index, @max_needs) {
+    sources.push(unpacked.get(source) else panic("a letter's sources are unpacked before it"))
+  }
+
+  Letter { name: @names[index], contours: record.read_contours(edit reader, sources) }
+}

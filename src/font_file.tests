@@ -1,12 +1,55 @@
 import ./outline { Contour }
 import ./outline_text
 import ./packer
+import ./runs { Run, Trace }
 import ./samples
 
-fn sample_file() -> List<u8> {
-  packer.pack(
-    outline_text.parse("letter a\n0,0 (40,5) (80,30) 80,90\n5,5\nletter b.swash\n(1,2) 3,4")
-  )
+// b traces a backward past its starting point, c repeats b with one point redrawn, and d stands
+// alone.
+const sample_text = """
+  letter a
+  9,9
+  0,0 (40,5) (80,30) 80,90 10,70
+  letter b
+  7,7 (140,5) 100,0 110,70 180,90 3,3 4,5
+  letter c
+  7,17 (140,15) 100,10 111,81 180,100 3,13 4,15
+  letter d.swash
+  (1,2) 3,4
+  """
+
+fn sample_file(max_needs: MaxNeeds = 2) -> List<u8> {
+  from_a = Trace { letter: 0, contour: 1, point: 1, is_backward: true }
+  from_b = Trace { letter: 1, contour: 0, point: 0, is_backward: false }
+  plans: List<Plan> = [
+    [[], []],
+    [[Run { start: 1, size: 3, trace: from_a }]],
+    [
+      [
+        Run { start: 0, size: 2, trace: from_b },
+        Run { start: 4, size: 2, trace: Trace { ..from_b, point: 4 } },
+      ],
+    ],
+    [[]],
+  ]
+
+  write(outline_text.parse(sample_text), plans, Model.even(), max_needs)
+}
+
+test "runs that were chosen by hand unpack to the right points" {
+  file = sample_file()
+  font = Font.open(file)
+  expect font.letters() == outline_text.parse(sample_text)
+  expect font.letter(2) == font.letters()[2]
+  expect font.needs_of(2) == [0, 1] and font.needs_of(3) == []
+}
+
+test "a letter that needs more than its file allows is refused" {
+  file = sample_file(max_needs: 1)
+  font = Font.open(file)
+  expect font.letter(1).name == "b"
+  expect font.letter(2) fails Damaged {}
+  expect font.letters() fails Damaged {}
 }
 
 test "any outlines come back exactly, together or alone" (outlines: List<List<Contour>>) {
@@ -29,4 +72,18 @@ test "a file with a changed byte, or one that's cut short or too long, is refuse
   longer = file + [0]
   expect Font.open(longer) fails Damaged {}
   expect Font.open("letter a") fails NotAFont {}
+}
+
+test "nonsense with a correct checksum doesn't panic or hang" (changes: List<(u16, u8)>) {
+  var file = sample_file()
+  for (position, byte) in changes.first_items(3) {
+    file.truncate(file.size - checksum_size)
+    file[magic.size + Int(position) % (file.size - magic.size)] = byte
+    file.put_le32(crc.crc32(0, file))
+  }
+
+  font = Font.open(file) catch Damaged(_) { return }
+  for index in 0..font.names.size {
+    _ = font.letter(index) catch Damaged(_) { continue }
+  }
 }
