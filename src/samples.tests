@@ -1,7 +1,44 @@
 // Fonts for the other tests.
 
-import ./outline { Contour, Letter }
+import random { Rng }
+import ./outline { Contour, Letter, Point }
 
 pub fn named(outlines: [List<Contour>]) -> List<Letter> {
   List.filled_by(outlines.size, index => Letter { name: "a.{index}", contours: outlines[index] })
+}
+
+// Returns points that are too random to recur by chance.
+pub fn stroke(edit rng: Rng, size: Size) -> List<Point> {
+  List.filled_by(size, index => Point {
+    x: rng.below(1000),
+    y: rng.below(1000),
+    on_curve: index % 3 == 0,
+  })
+}
+
+pub fn shifted(points: [Point], dx: Int, dy: Int) -> List<Point> {
+  points.map(point => Point { ..point, x: point.x + dx, y: point.y + dy })
+}
+
+// Returns letters that are put together from a few strokes, which are shifted, sometimes traced
+// backward and sometimes nudged. Many are so short that sharing them barely pays, if at all.
+pub fn collage(seed: u64, letter_count: Size) -> List<Letter> {
+  var rng = random.new(seed)
+  strokes = List.filled_by(12, index => stroke(edit rng, 2 + index))
+  named(List.filled_by(letter_count, _ => {
+    List.filled_by(rng.below(4), _ => collage_contour(edit rng, strokes))
+  }))
+}
+
+fn collage_contour(edit rng: Rng, strokes: [List<Point>]) -> Contour {
+  var points = List<Point>()
+  for _ in 0..rng.between(1, 3) {
+    var piece = shifted(strokes[rng.below(strokes.size)], rng.below(3) * 100, rng.below(2) * 70)
+    if rng.chance(0.3) { piece.reverse() }
+    if rng.chance(0.3) { piece[rng.below(piece.size)].x += 1 }
+    points.append(piece)
+  }
+
+  start = if rng.chance(0.3) { rng.below(points.size) } else { 0 }
+  points[start..] + points[..start]
 }
