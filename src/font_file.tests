@@ -54,7 +54,7 @@ test "a letter that needs more than its file allows is refused" {
 
 test "any outlines come back exactly, together or alone" (outlines: List<List<Contour>>) {
   letters = samples.named(outlines)
-  file = packer.pack(letters)
+  file = packer.pack(letters, 8)
   font = Font.open(file)
   expect font.letters() == letters
   for index, letter in letters { expect font.letter(index) == letter }
@@ -85,5 +85,27 @@ test "nonsense with a correct checksum doesn't panic or hang" (changes: List<(u1
   font = Font.open(file) catch Damaged(_) { return }
   for index in 0..font.names.size {
     _ = font.letter(index) catch Damaged(_) { continue }
+  }
+}
+
+type FewNeeds = u8 where it <= 4
+
+test "a letter unpacks with every record erased but its own and those it needs" (
+  seed: u64,
+  max_needs: FewNeeds,
+) {
+  letters = samples.collage(seed, 16)
+  file = packer.pack(letters, max_needs)
+  font = Font.open(file)
+  for index, letter in letters {
+    needed = font.needs_of(index)
+    expect needed.size <= max_needs
+
+    var partial = copy font
+    for other in 0..letters.size {
+      if other != index and not needed.has(other) { partial.records[other] = [] }
+    }
+
+    expect partial.letter(index) == letter
   }
 }

@@ -3,6 +3,7 @@
 import cli
 import io
 import ./font_file { Font, NotAFont }
+import ./needs { MaxNeeds }
 import ./outline_text { Mistake }
 import ./packer
 import ./range_coder { Damaged }
@@ -13,7 +14,8 @@ type Command =
   | unpack(font: cli.FileOrDash, letters: List<Text>, UnpackOptions)  // print some letters, or all
 
 data PackOptions {
-  out: cli.FileOrDash,  // the font file to write
+  out: cli.FileOrDash,      // the font file to write
+  max_needs: MaxNeeds = 8,  // the most other letters that unpacking one letter may need
 }
 
 data UnpackOptions {
@@ -30,7 +32,7 @@ data OutputIsInput {}
 fn pack(input: Path?, options: PackOptions) {
   refuse_to_overwrite(input, options.out.path())
   letters = outline_text.parse(read_all(input))
-  file = packer.pack(letters)
+  file = packer.pack(letters, options.max_needs)
   io.save_or_print(options.out.path(), add => add(file))
 }
 

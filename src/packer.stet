@@ -1,22 +1,59 @@
 // Packs letters into a font file.
 
 import ./font_file { Font }
-import ./model { Tally }
+import ./model { Model, Tally }
+import ./needs { MaxNeeds }
 import ./outline { Letter }
+import ./planner
 import ./record
-import ./runs
+import ./runs { Plan }
 
-pub fn pack(letters: [Letter]) -> List<u8> {
-  claim unpacks_to(result, letters)
+// Which runs pay depends on the odds, and the odds depend on which runs are shared, so the two are
+// worked out in turn.
+const rounds = 3
 
-  plans = letters.map(letter => runs.nothing_shared(letter.contours))
-  var tally = Tally.new()
-  for index, plan in plans { record.put_record(edit tally, letters, index, plan) }
-  file = font_file.write(letters, plans, tally.model(), 0)
-  if not unpacks_to(file, letters) { panic("the packed font doesn't unpack to the same outlines") }
+// Runs, and the model by whose odds they were judged. A file has to keep the two together.
+data Draft { model: Model, plans: List<Plan> }
+
+pub fn pack(letters: [Letter], max_needs: MaxNeeds) -> List<u8> {
+  claim unpacks_to(result, letters, max_needs)
+
+  unshared = unshared_draft(letters)
+  unshared_file = font_file.write(letters, unshared.plans, unshared.model, max_needs)
+  shared = shared_draft(letters, unshared, max_needs)
+  shared_file = font_file.write(letters, shared.plans, shared.model, max_needs)
+
+  // In a tiny font, runs that each pay may not make up for the odds that they add to the model.
+  file = if shared_file.size < unshared_file.size { shared_file } else { unshared_file }
+  if not unpacks_to(file, letters, max_needs) {
+    panic("the packed font doesn't unpack to the same outlines")
+  }
+
   file
 }
 
-fn unpacks_to(file: [u8], letters: [Letter]) -> Bool {
-  (Font.open(file).letters() == letters) catch _ { false }
+fn unshared_draft(letters: [Letter]) -> Draft {
+  plans = letters.map(letter => runs.nothing_shared(letter.contours))
+  Draft { model: learn(letters, plans), plans }
+}
+
+fn shared_draft(letters: [Letter], take draft: Draft, max_needs: MaxNeeds) -> Draft {
+  for round in 0..rounds {
+    if round > 0 { draft.model = learn(letters, draft.plans) }
+    draft.plans = planner.plan_font(letters, draft.model, max_needs, draft.plans)
+  }
+
+  draft
+}
+
+fn learn(letters: [Letter], plans: [Plan]) -> Model {
+  var tally = Tally.new()
+  for index, plan in plans { record.put_record(edit tally, letters, index, plan) }
+  tally.model()
+}
+
+fn unpacks_to(file: [u8], letters: [Letter], max_needs: MaxNeeds) -> Bool {
+  font = Font.open(file) catch _ { return false }
+  unpacked = font.letters() catch _ { return false }
+  font.max_needs == max_needs and unpacked == letters
 }
