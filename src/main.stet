@@ -12,6 +12,7 @@ import ./range_coder { Damaged }
 type Command =
   | pack(outlines: cli.FileOrDash, PackOptions)  // pack outlines that are written as text
   | unpack(font: cli.FileOrDash, letters: List<Text>, UnpackOptions)  // print some letters, or all
+  | list(font: cli.FileOrDash)  // print each letter's size, and the letters that it needs
 
 data PackOptions {
   out: cli.FileOrDash,      // the font file to write
@@ -43,15 +44,30 @@ fn unpack(input: Path?, names: [Text], output: Path?) {
   letters = if names.is_empty() {
     font.letters()
   } else {
-    names.map(
-      name => font.letter(font.names.find_where(known => known == name)
-        else fail NoSuchLetter { name })
-    )
+    names.map(name => font.letter(find_letter(font, name)))
   }
 
   io.save_or_print(output, add => {
     for letter in letters { add(outline_text.format(letter)) }
   })
+}
+
+fn find_letter(font: Font, name: Str) -> Size {
+  font.names.find_where(known => known == name) else fail NoSuchLetter { name }
+}
+
+fn list(input: Path?) {
+  file = read_all(input)
+  font = Font.open(file)
+  var listing = ""
+  for index, name in font.names {
+    listing.add("{name}: {font.records[index].size.with_noun("byte")}")
+    needed = font.needs_of(index).map(other => font.names[other])
+    if not needed.is_empty() { listing.add(", needs {needed.join(" ")}") }
+    listing.push('\n')
+  }
+
+  io.with_stdout(add => add(listing))
 }
 
 fn read_all(input: Path?) -> List<u8> { io.reader_or_stdin(input).read_all() }
@@ -66,6 +82,7 @@ fn run(command: Command) {
   match command {
     :pack(outlines, options) => pack(outlines.path(), options)
     :unpack(font, names, options) => unpack(font.path(), names, options.out?.path())
+    :list(font) => list(font.path())
   }
 }
 

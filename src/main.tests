@@ -70,3 +70,27 @@ test "two commands at once act as if one ran after the other" with scenarios {
     check_concurrent("pack in -o font", second)
   })
 }
+
+const swashes: [u8] = embed "../samples/swashes.txt"
+const packed_swashes: [u8] = embed "../samples/swashes.cop"
+
+// A change to both the writer and the reader would pass every round trip, and spoil people's files.
+test "a font that was packed earlier still unpacks and lists the same" with scenarios {
+  with_tool(() => {
+    expect run_command("unpack -", input: packed_swashes).stdout.bytes == swashes
+    expect run_command("list -", input: packed_swashes).stdout.lines() == [
+      "l: 47 bytes",
+      "l.swash: 32 bytes, needs l",
+      "c: 54 bytes",
+      "c.swash: 9 bytes, needs l l.swash c",
+    ]
+  })
+}
+
+test "--max-needs limits what's listed for a letter" with scenarios {
+  (limit, ending) = each((0, " bytes\n"), (1, ", needs c\n"), (8, ", needs l l.swash c\n"))
+  with_tool(() => {
+    expect run_command("pack - -o font --max-needs {limit}", input: swashes) == CommandResult {}
+    expect run_command("list font").stdout.ends_with(ending)
+  })
+}
