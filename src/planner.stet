@@ -98,25 +98,31 @@ fn Planner.choose_sources(self, matches: [Match]) -> List<Size> {
   var offers = matches.group_by(found => found.run.trace.letter)
   var sources = List<Size>(), need_count = 0, coverage = @nothing_covered()
   loop {
-    var bids = List<Bid>()
+    var best: Bid? = none
     for source, offer in offers {
+      gain_to_beat = best?.net_gain else 0
       gain = @try_cover(offer, edit coverage) - typical_source_cost
-      if gain <= 0 { continue }
-      needed = needs.gather(sources[..] + [source], @max_needs, letter => @earlier_sources[letter])
-        else continue
-      net_gain = gain - (@crowding_cost(needed.size) - @crowding_cost(need_count))
-      if net_gain > 0 { bids.push(Bid { source, net_gain, need_count: needed.size }) }
+      if gain <= gain_to_beat { continue }
+
+      count = @need_count(sources[..] + [source]) else continue
+      net_gain = gain - (@crowding_cost(count) - @crowding_cost(need_count))
+      if net_gain > gain_to_beat { best = Bid { source, net_gain, need_count: count } }
     }
 
-    best = bids.max_by(bid => bid.net_gain) else return sources
-    sources.push(best.source)
-    need_count = best.need_count
-    _ = @cover(offers[best.source], edit coverage)
-    offers.retain((source, _) => bids.any(bid => bid.source == source))
+    chosen = best else return sources
+    sources.push(chosen.source)
+    need_count = chosen.need_count
+    offer = offers.swap_remove(chosen.source) else panic("the bid came from an offer")
+    _ = @cover(offer, edit coverage)
   }
 }
 
 data Bid { source: Size, net_gain: Int, need_count: Size }
+
+// Returns how many letters this one would need with these sources, or none if that's too many.
+fn Planner.need_count(self, sources: [Size]) -> Size? {
+  needs.gather(sources, @max_needs, letter => @earlier_sources[letter])?.size
+}
 
 // Whoever takes a run from this letter inherits its needs, and has less room for other sources. So
 // the fuller its own allowance gets, the more of what it lends is at risk.
