@@ -68,6 +68,8 @@ pub type Font {
 } where names.size == records.size
 
 pub fn Font.open(file: [u8]) -> Font {
+  claim if succeeds { is_sealed(file) and result.max_needs == file[magic.size] }
+
   var rest = cursor.new(checked_contents(file))
   max_needs = rest.u8() catch _ { fail Damaged {} }
   var decoder = Decoder.new(rest.length_prefixed() catch _ { fail Damaged {} })
@@ -87,9 +89,28 @@ pub fn Font.open(file: [u8]) -> Font {
 // Returns what's between the magic number and the checksum.
 fn checked_contents(file: [u8]) -> [u8] {
   if not file.starts_with(magic) { fail NotAFont {} }
+  if not is_sealed(file) { fail Damaged {} }
+  file[magic.size..file.size - checksum_size]
+}
+
+// Whether the file ends with its own checksum.
+pub fn is_sealed(file: [u8]) -> Bool {
   end = file.size - checksum_size
-  if end < magic.size or file.le32(end) != crc.crc32(0, file[..end]) { fail Damaged {} }
-  file[magic.size..end]
+  end >= magic.size and file.le32(end) == crc.crc32(0, file[..end])
+}
+
+pub proof fn changed_byte_is_noticed(file: [u8], at: Size, byte: u8) {
+  require is_sealed(file), at < file.size, byte != file[at]
+
+  claim not is_sealed(file.with_item_at(at, byte))
+
+  end = file.size - checksum_size
+  if at < end {
+    crc.crc32_shows_change(0, file[..end], at, byte)
+    prove file.with_item_at(at, byte)[..end] == file[..end].with_item_at(at, byte)
+  } else {
+    prove file.with_item_at(at, byte)[..end] == file[..end]
+  }
 }
 
 // Returns the other letters that it takes to unpack this one, in the font's order.
@@ -107,7 +128,7 @@ fn Font.sources_of(self, index: Size) -> List<Size> {
 
 pub fn Font.letter(self, index: Size) -> Letter {
   // Whatever the file holds, only this letter and the set number of others are unpacked.
-  claim Font.unpack.calls.size <= 1 + @max_needs
+  claim record.read_contours.calls.size <= 1 + @max_needs
 
   var unpacked = Map<Size, Letter>()
   for other in @needs_of(index) { unpacked[other] = @unpack(other, unpacked) }

@@ -15,13 +15,17 @@ const rounds = 3
 // Runs, and the model by whose odds they were judged. A file has to keep the two together.
 data Draft { model: Model, plans: List<Plan> }
 
+fn Draft.file(self, letters: [Letter], max_needs: MaxNeeds) -> List<u8> {
+  font_file.write(letters, @plans, @model, max_needs)
+}
+
 pub fn pack(letters: [Letter], max_needs: MaxNeeds) -> List<u8> {
   claim unpacks_to(result, letters, max_needs)
+  claim result.size <= unshared_draft(letters).file(letters, max_needs).size
 
   unshared = unshared_draft(letters)
-  unshared_file = font_file.write(letters, unshared.plans, unshared.model, max_needs)
-  shared = shared_draft(letters, unshared, max_needs)
-  shared_file = font_file.write(letters, shared.plans, shared.model, max_needs)
+  unshared_file = unshared.file(letters, max_needs)
+  shared_file = shared_draft(letters, unshared, max_needs).file(letters, max_needs)
 
   // In a tiny font, runs that each pay may not make up for the odds that they add to the model.
   file = if shared_file.size < unshared_file.size { shared_file } else { unshared_file }

@@ -40,33 +40,61 @@ pub fn Prices.saving(self, contour: Size, run: Run) -> Int {
 
 // Drops runs until the record would cost more without any one of those that are left.
 pub fn Prices.drop_unprofitable(self, edit plan: Plan) {
+  // Each run pays for its link, and each source's runs together pay for listing that source.
+  claim every contour, shared in plan { @all_pay(@record_for(plan), contour, shared) }
+  claim every source in @record_for(plan).sources {
+    @net_cost(plan) < @net_cost(without_source(plan, source))
+  }
+
   // Dropping a run changes what its neighbors and the other sources cost, so they're judged again.
   loop {
-    record = Record { letters: @letters, index: @index, sources: runs.sources_of(plan) }
+    record = @record_for(plan)
     thinned = List.filled_by(plan.size, contour => @paying_runs(record, contour, plan[contour]))
     if thinned != plan {
       plan = thinned
-    } else {
-      cost = @net_cost(plan)
-      plan = record.sources
-          .map(source => without_source(plan, source))
-          .first_where(other => @net_cost(other) <= cost)
-        else return
+      continue
     }
+
+    cost = @net_cost(plan)
+    unprofitable = record.sources.first_where(
+      source => @net_cost(without_source(plan, source)) <= cost
+    ) else return
+    plan = without_source(plan, unprofitable)
   }
 }
 
-// Keeps the runs that save more than their link adds, supposing that their source is listed anyway.
+fn Prices.record_for(self, plan: Plan) -> Record {
+  Record { letters: @letters, index: @index, sources: runs.sources_of(plan) }
+}
+
+spec fn Prices.all_pay(self, record: Record, contour: Size, shared: [Run]) -> Bool {
+  every at, run in shared {
+    @pays(record, contour, shared.get(at - 1), run, shared.get(at + 1))
+  }
+}
+
 fn Prices.paying_runs(self, record: Record, contour: Size, proposed: [Run]) -> List<Run> {
+  claim if result == proposed { @all_pay(record, contour, proposed) }
+
   var kept = List<Run>()
   for index, run in proposed {
-    (previous, next) = (kept.last(), proposed.get(index + 1))
-    cost_with = @link_cost(record, contour, previous, run) + @link_cost(record, contour, run, next)
-    reference_cost = cost_with - @link_cost(record, contour, previous, next)
-    if @saving(contour, run) > reference_cost { kept.push(run) }
+    invariant kept.size <= index
+    invariant if kept.size == index {
+      kept == proposed[..index] and every at in 0..index {
+        @pays(record, contour, proposed.get(at - 1), proposed[at], proposed.get(at + 1))
+      }
+    }
+
+    if @pays(record, contour, kept.last(), run, proposed.get(index + 1)) { kept.push(run) }
   }
 
   kept
+}
+
+// Whether a run saves more than it adds to the links, supposing that its source is listed anyway.
+fn Prices.pays(self, record: Record, contour: Size, previous: Run?, run: Run, next: Run?) -> Bool {
+  cost_with = @link_cost(record, contour, previous, run) + @link_cost(record, contour, run, next)
+  @saving(contour, run) > cost_with - @link_cost(record, contour, previous, next)
 }
 
 fn Prices.link_cost(self, record: Record, contour: Size, previous: Run?, next: Run?) -> Int {
