@@ -105,12 +105,7 @@ pub proof fn changed_byte_is_noticed(file: [u8], at: Size, byte: u8) {
   claim not is_sealed(file.with_item_at(at, byte))
 
   end = file.size - checksum_size
-  if at < end {
-    crc.crc32_shows_change(0, file[..end], at, byte)
-    prove file.with_item_at(at, byte)[..end] == file[..end].with_item_at(at, byte)
-  } else {
-    prove file.with_item_at(at, byte)[..end] == file[..end]
-  }
+  if at < end { crc.crc32_shows_change(0, file[..end], at, byte) }
 }
 
 // Returns the other letters that it takes to unpack this one, in the font's order.

@@ -78,7 +78,6 @@ fn Prices.paying_runs(self, record: Record, contour: Size, proposed: [Run]) -> L
 
   var kept = List<Run>()
   for index, run in proposed {
-    invariant kept.size <= index
     invariant if kept.size == index {
       kept == proposed[..index] and every at in 0..index {
         @pays(record, contour, proposed.get(at - 1), proposed[at], proposed.get(at + 1))
