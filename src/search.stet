@@ -100,7 +100,9 @@ fn Index.each_trace(self, seed: [Point], visit: fn(Trace)) {
 // Returns the longest run through point `at` that follows the trace, up to one lap of its source.
 fn grow(contour: Contour, at: Size, source: Contour, trace: Trace) -> Run {
   var start = at, end = at, ahead = copy trace
-  while end + 1 < contour.size and end - start < source.size {
+
+  // One step of the lap is kept for the first half of the seed, which is behind `at`.
+  while end + 1 < contour.size and end - at < source.size - 1 {
     if ahead.take_step(source) != contour[end].step_to(contour[end + 1]) { break }
     end += 1
   }

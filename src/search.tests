@@ -49,3 +49,35 @@ test "every match has its source's points, all shifted alike" (seed: u64) {
     expect own[1..] == shifted(traced[1..], own[0].x - traced[0].x, own[0].y - traced[0].y)
   }
 }
+
+// Whether the two steps between these three points occur anywhere around the source, either way.
+fn recurs(three: [Point], source: Contour) -> Bool {
+  for from, first in source {
+    for direction in [1, -1] {
+      rest = [1, 2].map(step => source[(from + direction * step).floor_mod(source.size)])
+      if shifted(rest, three[0].x - first.x, three[0].y - first.y) == three[1..] { return true }
+    }
+  }
+
+  false
+}
+
+fn compare_with_plain_search(letters: [Letter]) {
+  matches = matches_in(letters)
+  for number, contour in letters[1].contours {
+    for at in 1..contour.size - 1 {
+      is_covered =
+        matches.any(found => found.contour == number and found.run.start < at < found.run.end())
+      expect is_covered
+        == letters[0].contours.any(source => recurs(contour[at - 1..=at + 1], source))
+    }
+  }
+}
+
+test "the matches cover just what a plain search of everything finds" (seed: u64) {
+  compare_with_plain_search(samples.collage(seed, 2))
+}
+
+test "a contour that goes around its source twice is matched from its first shared step" {
+  compare_with_plain_search(samples.collage(18302, 2))
+}
