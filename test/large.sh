@@ -1,0 +1,39 @@
+#!/bin/sh
+set -e
+# Packs full-size fonts, and outlines that would make a careless search take quadratic time.
+here=$(dirname "$0")
+
+# round_trip MAX_NEEDS packs the file `outlines` into `font`.
+round_trip() {
+  "$PROGRAM" pack outlines -o font --max-needs "$1"
+  "$PROGRAM" unpack font | cmp - outlines
+  "$PROGRAM" list font > listing
+  awk -v limit="$1" 'NF > 4 + limit { print "too many needs: " $0; exit 1 }' listing
+}
+
+# 52 letters with a dozen alternates each. Sharing should save over three quarters.
+python3 "$here/script_font.py" 52 > outlines
+round_trip 0
+unshared_size=$(wc -c < font)
+round_trip 2
+round_trip 8
+test $(($(wc -c < font) * 4)) -lt "$unshared_size"
+
+python3 "$here/script_font.py" 500 > outlines
+round_trip 255
+"$PROGRAM" unpack font letter499.swash12 > last
+tail -n 2 outlines | cmp - last
+
+python3 - > outlines <<'PYTHON'
+import random
+
+rng = random.Random(1)
+scribble = [(rng.randrange(999), rng.randrange(999)) for _ in range(200_000)]
+nudged = [(x + (index % 6 == 0), y) for index, (x, y) in enumerate(scribble)]
+zigzag = [(5 * index, 9 * (index % 2)) for index in range(200_000)]
+extremes = [(-2**63, 2**63 - 1), (2**63 - 1, 0), (0, -2**63)] * 100
+for number, points in enumerate([scribble, nudged, zigzag, zigzag, extremes, extremes[::-1]]):
+    print("letter", number)
+    print(" ".join(f"{x},{y}" for x, y in points))
+PYTHON
+round_trip 8
