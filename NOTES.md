@@ -14,3 +14,13 @@
 4. Sharing never makes my font file larger.
 5. A letter that's unpacked alone is the same as when the whole font is unpacked.
 6. A mistake in my outlines, or a damaged font file, is reported and never turns into wrong letters.
+
+## Other rules
+- A name is one word of UTF-8 with no ASCII control characters, and no two letters have the same one.
+- Letters and contours keep their order. Comments, spacing and spellings such as +07 aren't kept.
+- A letter only takes runs from letters before it, so a plain form is best put before its alternates.
+- A run is two or more steps between points, repeated exactly. Mirrored, turned or scaled ones aren't shared.
+- A run's saving and cost are counted in fractions of a bit, at the odds stored in the file. Each
+  letter is then rounded to whole bytes.
+- One checksum covers the file. It's checked even for one letter, so damage anywhere refuses them all.
+- An output file is replaced whole or not at all, and can't be the file that's named as the input.
