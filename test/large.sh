@@ -3,9 +3,11 @@ set -e
 # Packs full-size fonts, and outlines that would make a careless search take quadratic time.
 here=$(dirname "$0")
 
-# round_trip MAX_NEEDS packs the file `outlines` into `font`.
+# round_trip MAX_NEEDS SUM packs the file `outlines` into `font`. SUM is the cksum of the file that
+# the untuned program wrote.
 round_trip() {
   "$PROGRAM" pack outlines -o font --max-needs "$1"
+  test "$(cksum < font | cut -d ' ' -f 1)" = "$2"
   "$PROGRAM" unpack font | cmp - outlines
   "$PROGRAM" list font > listing
   awk -v limit="$1" 'NF > 4 + limit { print "too many needs: " $0; exit 1 }' listing
@@ -13,16 +15,20 @@ round_trip() {
 
 # 52 letters with a dozen alternates each. Sharing should save over three quarters.
 python3 "$here/script_font.py" 52 > outlines
-round_trip 0
+round_trip 0 4251639736
 unshared_size=$(wc -c < font)
-round_trip 2
-round_trip 8
+round_trip 2 2777175669
+round_trip 8 1179932334
 test $(($(wc -c < font) * 4)) -lt "$unshared_size"
 
 python3 "$here/script_font.py" 500 > outlines
-round_trip 255
+round_trip 255 1275389595
 "$PROGRAM" unpack font letter499.swash12 > last
 tail -n 2 outlines | cmp - last
+
+python3 "$here/text_font.py" 6000 > outlines
+round_trip 3 659213255
+round_trip 8 3277328392
 
 python3 - > outlines <<'PYTHON'
 import random
@@ -36,4 +42,14 @@ for number, points in enumerate([scribble, nudged, zigzag, zigzag, extremes, ext
     print("letter", number)
     print(" ".join(f"{x},{y}" for x, y in points))
 PYTHON
-round_trip 8
+round_trip 8 3504035213
+
+# The scribbles and zigzags again, within a real font's coordinates.
+head -n 4 outlines > small
+python3 - >> small <<'PYTHON'
+for name in "ab":
+    print("letter", name)
+    print(" ".join(f"{5 * (index % 1000)},{9 * (index % 2)}" for index in range(200_000)))
+PYTHON
+mv small outlines
+round_trip 8 3457012769

@@ -1,4 +1,4 @@
-"""Prints a made-up script font: python3 script_font.py LETTERS
+"""Prints a made-up script font: python3 script_font.py LETTERS [SEED]
 
 Each letter has a plain form and twelve alternates. An alternate joins flourishes, from a stock that
 all letters draw on, to both ends of the letter's body. As in a real font, some are drawn the other
@@ -8,7 +8,7 @@ import math
 import random
 import sys
 
-rng = random.Random(1)
+rng = random.Random(int(sys.argv[2]) if len(sys.argv) > 2 else 1)
 
 
 def stroke(segments):
