@@ -9,7 +9,6 @@
 
 import crc
 import cursor
-import parallel
 import ./fields { Field, Sink, put_size }
 import ./model { Model, Tally }
 import ./names { put_names, read_names }
@@ -32,7 +31,7 @@ pub fn write(
   record_model: Model,
   max_needs: MaxNeeds,
 ) -> List<u8> {
-  records = parallel.filled_by(letters.size, index => {
+  records = List.filled_by(letters.size, index => {
     symbols.encode(record_model, (edit writer) => {
       record.put_record(edit writer, letters, index, plans[index])
     })

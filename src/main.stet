@@ -1,4 +1,7 @@
 // The outlinepack command. This is the only module that touches files.
+//
+// The program has no threads or tasks on purpose. Using one anywhere links Stet's full runtime,
+// which takes longer to start than it takes to unpack a letter.
 
 import cli
 import io
