@@ -1,0 +1,76 @@
+// Outlines in a few flat lists, with each point in one 32-bit word.
+//
+// The modules in this folder are a fast path for fonts whose coordinates fit such a word. They give
+// just the answers that the plain modules above them give, and leave all else to those.
+
+import ../outline { Contour, Point }
+
+// The fast path can't do this job. The plain code will do it, or say what's wrong with the input.
+pub data Unusual {}
+
+// A dot's coordinates are counted from `-reach`, and are less than `span`.
+pub const reach = 1 << 13
+pub const span = 2 * reach
+
+// From its top, a dot has 2 spare bits, 14 of x, a spare bit, 14 of y, and whether it's on the
+// curve. Thanks to the spare bits, the wrapping difference of two dots holds both of a step's
+// distances exactly. Adding that to a dot sets a spare bit just if the step goes out of reach.
+pub type Dot = u32
+pub const spare_bits: u32 = 0xc000_8000
+
+pub inline fn dot_at(x: Int, y: Int, on_curve: Bool) -> Dot {
+  if not (-reach <= x < reach and -reach <= y < reach) { fail Unusual {} }
+  u32(((x + reach) << 16) + 2 * (y + reach) + Int(on_curve))
+}
+
+pub inline fn x_of(dot: Dot) -> Int { Int((dot >> 16) % span) - reach }
+pub inline fn y_of(dot: Dot) -> Int { Int((dot >> 1) % span) - reach }
+pub inline fn is_on_curve(dot: Dot) -> Bool { dot % 2 == 1 }
+
+// What has to be added to `from` to move it to where `to` is, and leave its kind alone.
+pub inline fn shift_between(from: Dot, to: Dot) -> u32 { (to | 1) -% (from | 1) }
+
+// Contours are numbered through the whole font. Each list of starts also has the end of the last.
+pub data Outlines {
+  dots: List<Dot> = [],
+  contour_starts: List<u32> = [0],
+  letter_starts: List<u32> = [0],
+}
+
+pub fn Outlines.letter_count(self) -> Int { @letter_starts.size - 1 }
+
+// Returns where each of a letter's contours starts among the dots, and where the last one ends.
+pub inline fn Outlines.bounds(self, letter: Int) -> [u32] {
+  @contour_starts[@letter_starts[letter]..=@letter_starts[letter + 1]]
+}
+
+pub inline fn Outlines.contour(self, number: Int) -> [Dot] {
+  @dots[@contour_starts[number]..@contour_starts[number + 1]]
+}
+
+// So few dots can be numbered in 32 bits with two to spare.
+pub const max_dots = 1 << 30
+
+// Makes a contour of the dots that were added since the last one.
+pub inline fn Outlines.end_contour(edit self) {
+  if @dots.size >= max_dots { fail Unusual {} }
+  @contour_starts.push(u32(@dots.size))
+}
+
+// Makes a letter of the contours that were added since the last one.
+pub inline fn Outlines.end_letter(edit self) { @letter_starts.push(u32(@contour_starts.size - 1)) }
+
+pub fn Outlines.add_contour(edit self, points: Contour) {
+  for point in points { @dots.push(dot_at(point.x, point.y, point.on_curve)) }
+  @end_contour()
+}
+
+pub fn Outlines.plain_contours(self, letter: Int) -> List<Contour> {
+  var contours = List<Contour>()
+  for number in @letter_starts[letter]..@letter_starts[letter + 1] {
+    contours.push(@contour(number)
+      .map(dot => Point { x: x_of(dot), y: y_of(dot), on_curve: is_on_curve(dot) }))
+  }
+
+  contours
+}

@@ -1,0 +1,24 @@
+import ../outline { Letter, Point }
+import ../outline_text
+import ../samples
+import ./fonts
+
+fn compare_with_plain(letters: [Letter]) {
+  outlines = fonts.flattened(letters)
+  var printer = Printer {}, text = List<u8>()
+  for index, letter in letters {
+    printer.print(letter.name, outlines, index, piece => text.extend(piece))
+  }
+
+  printer.flush(piece => text.extend(piece))
+  expect text == letters.map(outline_text.format).join("").bytes
+}
+
+test "letters are printed as the plain code prints them" (seed: u64) {
+  compare_with_plain(fonts.any_font(seed, 5))
+}
+
+test "a contour of the widest points may be longer than the buffer" {
+  widest = Point { x: -reach, y: -reach, on_curve: false }
+  compare_with_plain(samples.named([[List.filled(6000, widest)], []]))
+}
