@@ -14,7 +14,7 @@ pub type Level = u8 where it <= max_level
 pub type Levels = [Level; symbol_count]
 
 pub const precision = 12
-const total = 1 << precision
+pub const total = 1 << precision
 
 // Costs are whole numbers, so that they add up exactly. This is the cost of one bit.
 pub const bit = 4096
@@ -54,7 +54,7 @@ pub fn Odds.of_levels(levels: Levels) -> Odds {
 }
 
 // A symbol that wasn't seen keeps a little weight, which matters where few were counted.
-fn weight(level: Level) -> Int { 64 * Int(level) * level + 1 }
+pub fn weight(level: Level) -> Int { 64 * Int(level) * level + 1 }
 
 pub fn Odds.share(self, symbol: Symbol) -> Share {
   Share { start: @starts[symbol], size: @starts[symbol + 1] - @starts[symbol], precision }

@@ -7,11 +7,11 @@
 must only panic explicitly
 
 // The coder sees 56 bits of the fraction at a time, and moves on by 32 when under 24 are left.
-const window_bytes = 7
-const window = 1 << 56
-const min_range = 1 << 24
+pub const window_bytes = 7
+pub const window = 1 << 56
+pub const min_range = 1 << 24
 
-const max_precision = 16
+pub const max_precision = 16
 pub type Precision = Int where 0 <= it <= max_precision
 
 // The part of a range from `start` to `start + size`, out of 2 to the power of `precision`.

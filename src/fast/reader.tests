@@ -1,0 +1,65 @@
+import ../fields { Context, put_number }
+import ../model { Model, Tally }
+import ../range_coder { Decoder }
+import ../symbols
+
+fn is_same_model(fast: [Starts], plain: Model) -> Bool {
+  for context, starts in fast {
+    for symbol in 0..symbol_count {
+      share = plain.odds_of(context).share(symbol)
+      if starts[symbol] != share.start or starts[symbol + 1] != share.start + share.size {
+        return false
+      }
+    }
+  }
+
+  fast.size == context_count
+}
+
+test "a model and the numbers after it read back" (
+  seen: List<(Context, Symbol, u8)>,
+  numbers: List<(Context, u32)>,
+) {
+  var tally = Tally.new()
+  for (context, symbol, count) in seen {
+    for _ in 0..16 * Int(count) { tally.symbol(context, symbol) }
+  }
+
+  plain = tally.model()
+  head = symbols.encode(plain, (edit writer) => {
+    plain.write(edit writer.encoder)
+    for (context, number) in numbers { put_number(edit writer, context, number) }
+  })
+
+  (model, rest) = read_model(head)
+  expect is_same_model(model, plain)
+  var reader = copy rest
+  for (context, number) in numbers { expect reader.number(model[context]) == number }
+}
+
+test "any bytes give the plain reader's symbols and end where it does, whatever is guessed" (
+  bytes: List<u8>,
+  guesses: List<Symbol>,
+) {
+  model = Model.even()
+  var fast = Reader.new(bytes), plain = symbols.Reader.new(model, bytes)
+  for guess in guesses {
+    symbol = plain.symbol(0) catch _ {
+      expect fast.likely_symbol(even_starts, guess) fails Unusual {}
+      return
+    }
+
+    expect fast.likely_symbol(even_starts, guess) == symbol
+  }
+}
+
+test "a model that's cut short is refused just where the plain reader refuses it" {
+  head = List.filled(each(30..44), u8(0))
+  var decoder = Decoder.new(head)
+  plain = Model.read(edit decoder) catch _ {
+    expect read_model(head) fails Unusual {}
+    return
+  }
+
+  expect is_same_model(read_model(head).0, plain)
+}
