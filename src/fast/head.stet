@@ -1,0 +1,164 @@
+// Reads a font's head. It's one message, so even a search for one name decodes and checks all of
+// it, and that's most of the time that unpacking one letter takes.
+
+import hint
+import ../fields { Field }
+import ../odds { Symbol }
+import ../outline { Name }
+import ./flat { Unusual }
+import ./reader { Reader, Starts, read_model }
+
+// A record's start is counted from the first record's. The list also has the end of the last.
+pub data Head { model: List<Starts>, record_starts: List<u32> }
+
+// `records_size` is how many bytes the file has for records.
+pub simd fn read_with_names(bytes: [u8], records_size: u32) -> (Head, List<Name>) {
+  (model, rest) = read_model(bytes)
+  var input = copy rest, stems = Lexicon {}, suffixes = Lexicon {}
+  var stem_texts = List<Text>(), suffix_texts = List<Text>(), names = List<Name>()
+  for _ in 0..input.number(model[letter_count_context]) {
+    if stems.read(edit input, model, 0) { stem_texts.push(stems.newest().utf8_lossy()) }
+    if suffixes.read(edit input, model, 1) { suffix_texts.push(suffixes.newest().utf8_lossy()) }
+    if stems.is_at_empty() and suffixes.is_at_empty() { fail Unusual {} }
+    names.push(stem_texts[stems.last_used] + suffix_texts[suffixes.last_used])
+  }
+
+  record_starts =
+    read_starts(input, model[record_size_context], names.size, names.size, records_size)
+  (Head { model, record_starts }, names)
+}
+
+// Returns the head of the font as far as the letter with this name, which is then its last.
+pub simd fn read_up_to(bytes: [u8], records_size: u32, name: [u8]) -> Head {
+  (model, rest) = read_model(bytes)
+  dot = name.find_or_end('.')
+  var input = copy rest, stems = Lexicon {}, suffixes = Lexicon {}, found: Size? = none
+  var stem = Sought { part: name[..dot] }, suffix = Sought { part: name[dot..] }
+  count = input.number(model[letter_count_context])
+  for index in 0..count {
+    if stems.read(edit input, model, 0) { stem.compare(stems) }
+    if suffixes.read(edit input, model, 1) { suffix.compare(suffixes) }
+    if stems.is_at_empty() and suffixes.is_at_empty() { fail Unusual {} }
+    if stems.last_used == stem.position
+        and suffixes.last_used == suffix.position
+        and found is none {
+      found = index
+    }
+  }
+
+  index = found else fail Unusual {}
+  record_starts = read_starts(input, model[record_size_context], count, index + 1, records_size)
+  Head { model, record_starts }
+}
+
+// Reads the sizes of `count` records, and returns the starts of the first `wanted`.
+simd fn read_starts(
+  start: Reader,
+  odds: Starts,
+  count: Size,
+  wanted: Size,
+  records_size: u32,
+) -> List<u32> {
+  hint.no_inline()
+  var input = copy start, starts = List.filled(wanted + 1, u32(0)), end = 0
+  for index in 0..count {
+    end += input.number(odds)
+    if end > records_size { fail Unusual {} }
+    if index < wanted { starts[index + 1] = u32(end) }
+  }
+
+  if end != records_size { fail Unusual {} }
+  starts
+}
+
+const letter_count_context = Field.letter_count.context()
+const part_context = Field.name_part.context()
+const kept_context = Field.name_kept.context()
+const added_context = Field.name_added.context()
+const high_bits_context = Field.name_high_bits.context()
+const low_bits_context = Field.name_low_bits.context()
+const record_size_context = Field.record_size.context()
+
+const max_part_size = 255
+type PartSize = Int where 0 <= it <= max_part_size
+const nowhere = -1
+
+// The stems or the suffixes of ../names. Only the newest one's spelling is kept.
+type Lexicon {
+  count: Size = 0,
+  last_used: Size = 0,
+  empty_part: Int = nowhere,
+  spelling: [u8; max_part_size] = [0; max_part_size],
+  size: PartSize = 0,
+  kept: PartSize = 0,  // How much of the spelling the part before it had too.
+
+  // Names are regular, so each of these symbols is a good guess at the next.
+  code_symbol: Symbol = 0,
+  kept_symbol: Symbol = 0,
+  added_symbol: Symbol = 0,
+}
+
+inline fn Lexicon.newest(self) -> [u8] { @spelling[..@size] }
+inline fn Lexicon.is_at_empty(self) -> Bool { @last_used == @empty_part }
+
+// Reads which part is used next, and returns whether it's a new one.
+inline fn Lexicon.read(edit self, edit input: Reader, model: [Starts], which: Int) -> Bool {
+  @code_symbol = input.likely_symbol(model[part_context + which], @code_symbol)
+  code = input.number_after(@code_symbol)
+  if code > 0 {
+    if code > @count { fail Unusual {} }
+    @last_used += code - 1
+    if @last_used >= @count { @last_used -= @count }
+    return false
+  }
+
+  @read_spelling(edit input, model)
+  if @size == 0 {
+    if @empty_part != nowhere { fail Unusual {} }
+    @empty_part = @count
+  }
+
+  @last_used = @count
+  @count += 1
+  true
+}
+
+inline fn Lexicon.read_spelling(edit self, edit input: Reader, model: [Starts]) {
+  @kept_symbol = input.likely_symbol(model[kept_context], @kept_symbol)
+  kept = input.number_after(@kept_symbol)
+  @added_symbol = input.likely_symbol(model[added_context], @added_symbol)
+  size = kept + input.number_after(@added_symbol)
+  if kept > @size or size > max_part_size { fail Unusual {} }
+
+  var byte = if kept > 0 { @spelling[kept - 1] } else { 0 }, all_bits = byte
+  for index in kept..size {
+    guess = (Int(@spelling[index]) + 1) % 256  // Names often count up.
+    high_bits = input.likely_symbol(model[high_bits_context + byte / 32], guess / 32)
+    if high_bits >= 8 { fail Unusual {} }
+    byte = u8(32 * high_bits + input.likely_symbol(model[low_bits_context + high_bits], guess % 32))
+    if byte <= ' ' or byte == 0x7f { fail Unusual {} }
+    @spelling[index] = byte
+    all_bits |= byte
+  }
+
+  (@kept, @size) = (kept, size)
+
+  // What's kept was UTF-8, so it still is if it ends in ASCII and only ASCII follows.
+  if all_bits >= 0x80 and @newest().utf8() is none { fail Unusual {} }
+}
+
+// A part that's being looked for. `matched` is how much of it the newest spelling begins with.
+type Sought { part: [u8], matched: Size = 0, position: Int = nowhere }
+
+inline fn Sought.compare(edit self, lexicon: Lexicon) {
+  if @matched < lexicon.kept { return }
+  @matched = lexicon.kept
+  while @matched < min(@part.size, lexicon.size) and @part[@matched] == lexicon.spelling[@matched] {
+    @matched += 1
+  }
+
+  if @matched == @part.size and @matched == lexicon.size {
+    if @position != nowhere { fail Unusual {} }  // The packer never spells a part twice.
+    @position = lexicon.last_used
+  }
+}
