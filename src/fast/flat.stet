@@ -17,6 +17,7 @@ pub const span = 2 * reach
 // distances exactly. Adding that to a dot sets a spare bit just if the step goes out of reach.
 pub type Dot = u32
 pub const spare_bits: u32 = 0xc000_8000
+pub const origin: Dot = u32((reach << 16) + 2 * reach + 1)
 
 pub inline fn dot_at(x: Int, y: Int, on_curve: Bool) -> Dot {
   if not (-reach <= x < reach and -reach <= y < reach) { fail Unusual {} }
@@ -29,6 +30,11 @@ pub inline fn is_on_curve(dot: Dot) -> Bool { dot % 2 == 1 }
 
 // What has to be added to `from` to move it to where `to` is, and leave its kind alone.
 pub inline fn shift_between(from: Dot, to: Dot) -> u32 { (to | 1) -% (from | 1) }
+
+// Returns the point that's so many steps from a contour's start. The test usually saves a division.
+pub inline fn wrapped(steps: Int, contour_size: Size) -> Size {
+  if 0 <= steps < contour_size { steps } else { steps.floor_mod(contour_size) }
+}
 
 // Contours are numbered through the whole font. Each list of starts also has the end of the last.
 pub data Outlines {

@@ -1,0 +1,270 @@
+// Reads the records that ../record and ../points describe, into flat outlines.
+
+import hint
+import ../needs { MaxNeeds }
+import ./contexts
+import ./flat { Dot, Outlines, Unusual, dot_at, is_on_curve, shift_between, span, x_of, y_of }
+import ./reader { Reader, Starts }
+
+// Replaces `sources` with the record's, and returns a reader of the rest of it.
+pub simd fn read_sources(
+  bytes: [u8],
+  model: [Starts],
+  index: Size,
+  max_needs: MaxNeeds,
+  edit sources: List<u32>,
+) -> Reader {
+  var input = Reader.new(bytes), end = index
+  count = input.number(model[contexts.source_count])
+  if count > max_needs { fail Unusual {} }
+  sources.clear()
+  for _ in 0..count {
+    is_from_front = input.flag(model[contexts.source_end])
+    distance = input.number(model[contexts.source_distance + Int(is_from_front)])
+    if distance >= end { fail Unusual {} }
+    end = if is_from_front { distance } else { end - 1 - distance }
+    sources.push(u32(end))
+  }
+
+  input
+}
+
+// Reads the rest of a record, and adds its letter. `sources` are positions in `outlines`.
+pub simd fn read_contours(start: Reader, model: [Starts], sources: [u32], edit outlines: Outlines) {
+  var input = copy start, expected_start = flat.origin
+  for number in 0..input.number(model[contexts.contour_count]) {
+    first = outlines.dots.size
+    var previous: Run? = none
+    loop {
+      is_first = Int(previous is none)
+      slot = input.number(model[contexts.source_slot + is_first])
+      gap = input.number(model[contexts.point_count + 2 * is_first + Int(slot == 0)])
+      var next: Run? = none
+      if slot > 0 {
+        bounds = outlines.bounds(sources.get(slot - 1) else fail Unusual {})
+        next = read_run(edit input, model, bounds, number, previous, gap)
+      }
+
+      if previous is none {
+        var is_traced = false
+        if next is some(run) and gap == 0 {
+          (expected_start, is_traced) = (outlines.dots[run.source + run.point], true)
+        }
+
+        expected_start = read_start(edit input, model, expected_start, is_traced)
+        outlines.dots.push(expected_start)
+      }
+
+      if gap > 0 {
+        input = read_points(input, model, edit outlines.dots, first, gap)
+      }
+
+      run = next else break
+      end = outlines.dots.size
+      if end + run.size >= flat.max_dots { fail Unusual {} }
+      outlines.dots.grow_by(run.size, 0)
+      follow(run, outlines.dots[..end], edit outlines.dots[end..])
+      previous = run
+    }
+
+    outlines.end_contour()
+  }
+
+  outlines.end_letter()
+}
+
+// `source` is where the source contour starts among the dots, and `point` is counted from there.
+type Run { start: Size, size: Size, source: u32, source_size: u32, point: Size, is_backward: Bool }
+
+inline fn read_run(
+  edit input: Reader,
+  model: [Starts],
+  bounds: [u32],
+  number: Size,
+  previous: Run?,
+  gap: Size,
+) -> Run {
+  contour = if bounds.size > 2 {
+    input.number(model[contexts.run_contour + min(number, 3)])
+  } else {
+    0
+  }
+
+  if contour + 1 >= bounds.size { fail Unusual {} }
+  (source, source_size) = (bounds[contour], bounds[contour + 1] - bounds[contour])
+
+  var start = gap, direction = 0
+  if previous is some(run) {
+    (start, direction) = (run.start + run.size + gap, 1 + Int(run.is_backward))
+  }
+
+  is_backward = input.flag(model[contexts.run_direction + direction])
+
+  var expected = 0, context = 1 + Int(start == 0)
+  if previous is some(run) and run.source == source and run.is_backward == is_backward {
+    expected = run.point + if is_backward { run.start - start } else { start - run.start }
+    context = 0
+  }
+
+  point = flat.wrapped(expected + input.number(model[contexts.run_point + context]), source_size)
+  size = input.number(model[contexts.run_size + Int(start + point == 0)])
+  if size > source_size { fail Unusual {} }
+  to_end = Int(source_size) - 1 - point
+  Run {
+    start,
+    size: if size == 0 { to_end } else { size },
+    source,
+    source_size,
+    point,
+    is_backward,
+  }
+}
+
+inline fn read_start(edit input: Reader, model: [Starts], expected: Dot, is_traced: Bool) -> Dot {
+  on_curve = input.flag(model[contexts.start_kind])
+  dx = input.signed(model[contexts.start_x + Int(not is_traced)])
+  dy = input.signed(model[contexts.start_y + Int(not is_traced)])
+  dot_at(x_of(expected) + dx, y_of(expected) + dy, on_curve)
+}
+
+// Fills `added` with the run's points, which follow the last of `earlier`.
+simd fn follow(run: Run, earlier: [Dot], edit added: [Dot]) {
+  source = earlier[run.source..run.source + run.source_size]
+  shift = shift_between(source[run.point], earlier[earlier.size - 1])
+  var all_bits: u32 = 0
+  if run.is_backward {
+    count = min(added.size, run.point)
+    all_bits |= copy_backward(source[..run.point], shift, edit added[..count])
+    all_bits |= copy_backward(source, shift, edit added[count..])
+  } else {
+    count = min(added.size, source.size - 1 - run.point)
+    all_bits |= copy_forward(source[run.point + 1..], shift, edit added[..count])
+    all_bits |= copy_forward(source, shift, edit added[count..])
+  }
+
+  if all_bits & flat.spare_bits != 0 { fail Unusual {} }
+}
+
+// These two return every bit that's set in any of the new dots.
+inline fn copy_forward(from: [Dot], shift: u32, edit to: [Dot]) -> u32 {
+  require to.size <= from.size
+
+  var all_bits: u32 = 0
+  for index in 0..to.size {
+    to[index] = from[index] +% shift
+    all_bits |= to[index]
+  }
+
+  all_bits
+}
+
+inline fn copy_backward(from: [Dot], shift: u32, edit to: [Dot]) -> u32 {
+  require to.size <= from.size
+
+  var all_bits: u32 = 0
+  for index in 0..to.size {
+    to[index] = from[from.size - 1 - index] +% shift
+    all_bits |= to[index]
+  }
+
+  all_bits
+}
+
+// Adds `count` points to the contour that starts at `first`, and returns a reader of what follows.
+simd fn read_points(
+  take input: Reader,
+  model: [Starts],
+  edit dots: List<Dot>,
+  first: Size,
+  count: Size,
+) -> Reader {
+  hint.no_inline()
+  (second_last, third_last) = (dots[max(dots.size - 2, first)], dots[max(dots.size - 3, first)])
+  var last = dots[dots.size - 1], kinds = 2 * Int(is_on_curve(last)) + Int(is_on_curve(second_last))
+  var step = step_between(second_last, last), step_before = step_between(third_last, second_last)
+  for _ in 0..count {
+    heading = Heading.of(step)
+    shape = input.symbol(model[contexts.step_shape + heading.shape_index(step_before, kinds)])
+    if shape >= 24 { fail Unusual {} }
+    on_curve = shape / 4 % 2
+    role = 2 * kinds + on_curve
+
+    var along = 0, guide = scale(heading.along)
+    if shape / 8 != 1 {
+      size = 1 + input.number(model[contexts.along_size + 8 * role + guide])
+      if size >= span { fail Unusual {} }
+      (along, guide) = (size * (1 - shape / 8), 8 + scale(size))
+    }
+
+    var across = 0
+    if shape % 4 == 1 {
+      context = min(heading.tolerance(along).bit_width(), 5)
+      across = heading.straight_ahead(along) + input.signed(model[contexts.join_error + context])
+    } else if shape % 4 > 1 {
+      size = 1 + input.number(model[contexts.across_size + 16 * role + guide])
+      across = heading.straight_ahead(along) + size * (5 - 2 * (shape % 4))
+    }
+
+    step_before = step
+    step = heading.step(along, across)
+    last = dot_at(x_of(last) + step.0, y_of(last) + step.1, on_curve == 1)
+    dots.push(last)
+    kinds = 2 * on_curve + kinds / 2
+  }
+
+  input
+}
+
+inline fn step_between(from: Dot, to: Dot) -> (Int, Int) {
+  (x_of(to) - x_of(from), y_of(to) - y_of(from))
+}
+
+type Extent = Int where 0 <= it < span
+
+inline fn scale(distance: Extent) -> Int { min((distance / 8).bit_width(), 7) }
+
+// ../prediction's Heading. In place of a Bool it has 0 or -1, as no processor could predict a
+// branch.
+type Heading { flips_x: Mask, flips_y: Mask, swaps_axes: Mask, along: Extent, across: Extent }
+type Mask = Int where -1 <= it <= 0
+
+inline fn flipped(distance: Int, flips: Mask) -> Int { (distance ^ flips) - flips }
+
+inline fn swapped(first: Int, second: Int, swaps: Mask) -> (Int, Int) {
+  difference = (first ^ second) & swaps
+  (first ^ difference, second ^ difference)
+}
+
+inline fn Heading.of(step: (Int, Int)) -> Heading {
+  (flips_x, flips_y) = (step.0 >> 63, step.1 >> 63)
+  (x, y) = (flipped(step.0, flips_x), flipped(step.1, flips_y))
+  Heading { flips_x, flips_y, swaps_axes: -Int(y > x), along: max(x, y), across: min(x, y) }
+}
+
+inline fn Heading.step(self, along: Int, across: Int) -> (Int, Int) {
+  (x, y) = swapped(along, across, @swaps_axes)
+  (flipped(x, @flips_x), flipped(y, @flips_y))
+}
+
+// Returns how far a step goes along the slope, or 0 if it has none to follow.
+inline fn Heading.sloped(self, along: Int) -> Extent { max(along, 0) * Int(@across > 0) }
+
+inline fn Heading.straight_ahead(self, along: Int) -> Int {
+  u32(@sloped(along) * @across + @along / 2) / u32(max(@along, 1))
+}
+
+inline fn Heading.tolerance(self, along: Int) -> Int {
+  Int(@sloped(along) > 0) + Int(u32(2 * @sloped(along)) / u32(max(@along, 1)))
+}
+
+inline fn Heading.shape_index(self, step_before: (Int, Int), kinds: Int) -> Int {
+  if @along == 0 { return 48 + kinds }
+  (along, across) =
+    swapped(flipped(step_before.0, @flips_x), flipped(step_before.1, @flips_y), @swaps_axes)
+  error = across - @straight_ahead(along)
+  tolerance = @tolerance(along)
+  is_slanted = @across > 0
+  is_straight = (error.abs() <= tolerance) & ((tolerance > 0) | (not is_slanted))
+  turn = Int(not is_straight) * (2 - Int(error > 0))
+  12 * kinds + 6 * Int(is_slanted) + 2 * turn - (@flips_x ^ @flips_y ^ @swaps_axes)
+}

@@ -1,0 +1,17 @@
+import cursor
+import ../font_file { Font }
+import ../packer
+import ./fonts
+
+test "records read back as the letters that the plain code packed" (seed: u64) {
+  letters = fonts.any_font(seed, 12)
+  file = packer.pack(letters, 4)
+  var rest = cursor.new(file[5..]), outlines = Outlines {}, sources = List<u32>()
+  (model, _) = reader.read_model(rest.length_prefixed())
+  for index, bytes in Font.open(file).records {
+    input = read_sources(bytes, model, index, 4, edit sources)
+    read_contours(input, model, sources, edit outlines)
+  }
+
+  expect outlines == fonts.flattened(letters)
+}
