@@ -19,8 +19,8 @@ import ./record
 import ./runs { Plan }
 import ./symbols { Reader }
 
-const magic = "COP1"
-const checksum_size = 4
+pub const magic = "COP1"
+pub const checksum_size = 4
 
 pub data NotAFont {}
 

@@ -5,6 +5,9 @@
 
 import cli
 import io
+import ./fast/flat { FlatFont, Unusual }
+import ./fast/printer
+import ./fast/unpacker
 import ./font_file { Font, NotAFont }
 import ./needs { MaxNeeds }
 import ./outline_text { Mistake }
@@ -42,7 +45,39 @@ fn pack(input: Path?, options: PackOptions) {
 
 fn unpack(input: Path?, names: [Text], output: Path?) {
   refuse_to_overwrite(input, output)
-  file = read_all(input)
+  file = if input is some(path) {
+    opened = io.open(path)
+    if unpack_in_place(opened, names) is some(font) { return print(font, output) }
+    opened.into_reader().read_all()
+  } else {
+    read_all(none)
+  }
+
+  font = unpacker.unpack_bytes(file, names) catch Unusual(_) {
+    return unpack_plainly(file, names, output)
+  }
+
+  print(font, output)
+}
+
+// Unpacks a regular file without holding all of it, or returns none.
+fn unpack_in_place(file: io.File, names: [Text]) -> FlatFont? {
+  stat = file.stat()
+  if stat.kind is not :file { return none }
+  unpacker.unpack(
+    stat.size,
+    names,
+    (at, edit buffer) => file.read_at(at, edit buffer),
+  ) catch Unusual(_) {
+    none
+  }
+}
+
+fn print(font: FlatFont, output: Path?) {
+  io.save_or_print(output, add => printer.print(font, add))
+}
+
+fn unpack_plainly(file: [u8], names: [Text], output: Path?) {
   font = Font.open(file)
   letters = if names.is_empty() {
     font.letters()

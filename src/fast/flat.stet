@@ -3,7 +3,7 @@
 // The modules in this folder are a fast path for fonts whose coordinates fit such a word. They give
 // just the answers that the plain modules above them give, and leave all else to those.
 
-import ../outline { Contour, Point }
+import ../outline { Contour, Letter, Name, Point }
 
 // The fast path can't do this job. The plain code will do it, or say what's wrong with the input.
 pub data Unusual {}
@@ -79,4 +79,22 @@ pub fn Outlines.plain_contours(self, letter: Int) -> List<Contour> {
   }
 
   contours
+}
+
+pub fn Outlines.add_last_letter_of(edit self, other: Outlines) {
+  for number in other.letter_starts[other.letter_count() - 1]..other.contour_starts.size - 1 {
+    @dots.extend(other.contour(number))
+    @end_contour()
+  }
+
+  @end_letter()
+}
+
+pub data FlatFont { names: List<Name> = [], outlines: Outlines = Outlines {} }
+
+pub fn FlatFont.plain_letters(self) -> List<Letter> {
+  List.filled_by(@names.size, index => Letter {
+    name: @names[index],
+    contours: @outlines.plain_contours(index),
+  })
 }

@@ -3,7 +3,7 @@
 import random { Rng }
 import ../outline { Contour, Letter, Point }
 import ../samples
-import ./flat { Outlines, reach }
+import ./flat { FlatFont, Outlines, reach }
 
 pub fn flattened(letters: [Letter]) -> Outlines {
   var outlines = Outlines {}
@@ -13,6 +13,10 @@ pub fn flattened(letters: [Letter]) -> Outlines {
   }
 
   outlines
+}
+
+pub fn flat_font(letters: [Letter]) -> FlatFont {
+  FlatFont { names: letters.map(letter => letter.name), outlines: flattened(letters) }
 }
 
 // Returns letters that the fast path can hold, in one of several styles.

@@ -1,6 +1,6 @@
 // Writes flat outlines as the text that ../outline_text describes.
 
-import ./flat { Dot, Outlines, is_on_curve, reach, span, x_of, y_of }
+import ./flat { Dot, FlatFont, Outlines, is_on_curve, reach, span, x_of, y_of }
 
 // Each coordinate's text and a comma, lowest byte first. The top byte is the size without the
 // comma.
@@ -14,16 +14,17 @@ const point_room = 16
 const points_at_once = 256
 const flush_size = 64 * 1024
 
-// Only the first `size` bytes of the buffer are text.
-pub data Printer { buffer: List<u8> = [], size: Size = 0 }
+// Passes the font's text to `add`, a piece at a time.
+pub fn print<E>(font: FlatFont, add: fn([u8]) fails E) {
+  var printer = Printer {}
+  for letter, name in font.names { printer.print(name, font.outlines, letter, add) }
+  printer.flush(add)
+}
 
-pub fn Printer.print<E>(
-  edit self,
-  name: Str,
-  outlines: Outlines,
-  letter: Size,
-  add: fn([u8]) fails E,
-) {
+// Only the first `size` bytes of the buffer are text.
+type Printer { buffer: List<u8> = [], size: Size = 0 }
+
+fn Printer.print<E>(edit self, name: Str, outlines: Outlines, letter: Size, add: fn([u8]) fails E) {
   @put("letter ")
   @put(name)
   @put("\n")
@@ -38,7 +39,7 @@ pub fn Printer.print<E>(
   }
 }
 
-pub fn Printer.flush<E>(edit self, add: fn([u8]) fails E) {
+fn Printer.flush<E>(edit self, add: fn([u8]) fails E) {
   add(@buffer[..@size])
   @size = 0
 }

@@ -4,13 +4,8 @@ import ../samples
 import ./fonts
 
 fn compare_with_plain(letters: [Letter]) {
-  outlines = fonts.flattened(letters)
-  var printer = Printer {}, text = List<u8>()
-  for index, letter in letters {
-    printer.print(letter.name, outlines, index, piece => text.extend(piece))
-  }
-
-  printer.flush(piece => text.extend(piece))
+  var text = List<u8>()
+  print(fonts.flat_font(letters), piece => text.extend(piece))
   expect text == letters.map(outline_text.format).join("").bytes
 }
 

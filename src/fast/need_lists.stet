@@ -1,0 +1,55 @@
+// What each letter of a font needs, as ../needs counts it. Letters are added in order, so a
+// source's needs are known already, and don't have to be followed again.
+
+import ./flat
+
+pub type NeedLists {
+  lists: List<u32>,  // Each earlier letter's needs and then itself, and the current one's needs.
+  starts: List<u32>,
+  last_needed_by: List<u32>,
+}
+
+pub fn NeedLists.new() -> NeedLists { NeedLists { lists: [], starts: [0], last_needed_by: [] } }
+
+inline fn NeedLists.current(self) -> u32 { u32(@last_needed_by.size) }
+
+// Returns how many letters the current one needs so far.
+pub inline fn NeedLists.count(self) -> Int { @lists.size - @starts[@current()] }
+
+// Returns how many it would need with one more source.
+pub inline fn NeedLists.count_with(self, source: u32) -> Int {
+  var count = @count()
+  for letter in @lists[@starts[source]..@starts[source + 1]] {
+    count += Int(@last_needed_by[letter] != @current())
+  }
+
+  count
+}
+
+pub fn NeedLists.add_source(edit self, source: u32) {
+  for at in @starts[source]..@starts[source + 1] {
+    letter = @lists[at]
+    if @last_needed_by[letter] != @current() {
+      @last_needed_by[letter] = @current()
+      @lists.push(letter)
+    }
+  }
+}
+
+pub fn NeedLists.end_letter(edit self) {
+  @lists.push(@current())
+  @starts.push(u32.of(@lists.size) else fail flat.Unusual {})
+  @last_needed_by.push(@current())
+}
+
+test "needs are followed through other letters, and each counts once" {
+  var needs = NeedLists.new()
+  earlier: List<List<u32>> = [[], [0], [0], [2, 1]]
+  for sources in earlier {
+    for source in sources { needs.add_source(source) }
+    needs.end_letter()
+  }
+
+  needs.add_source(1)
+  expect needs.count() == 2 and needs.count_with(0) == 2 and needs.count_with(3) == 4
+}

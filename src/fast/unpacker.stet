@@ -1,0 +1,105 @@
+// Unpacks the file that ../font_file describes.
+
+import leb128
+import ../font_file { magic }
+import ../needs { MaxNeeds }
+import ../outline { Name }
+import ./flat { FlatFont, Outlines, Unusual }
+import ./head { Head }
+import ./need_lists { NeedLists }
+import ./record_reader { read_contours, read_sources }
+import ./sealed_file { SealedFile }
+
+// Returns the letters with these names, or every letter if there are no names.
+pub fn unpack<E>(
+  file_size: Size,
+  names: [Text],
+  read_at: fn(Size, edit [u8]) -> Int fails E,
+) -> FlatFont {
+  file = SealedFile.check(file_size, read_at)
+  front = file.read(0, min(Int(file.size), magic.size + 1 + leb128.max_size), read_at)
+  if not front.starts_with(magic) { fail Unusual {} }
+  max_needs = front.get(magic.size) else fail Unusual {}
+
+  var head_start: Int = magic.size + 1
+  head_size = leb128.read(front, edit head_start) else fail Unusual {}
+  records_size = u32.of(i128(file.size) - head_start - head_size) else fail Unusual {}
+  head_end: Size = file.size - records_size
+  head_bytes = file.read(head_start, head_end, read_at)
+
+  var font = FlatFont {}
+  if names is [name] {
+    found = head.read_up_to(head_bytes, records_size, name)
+    add_letter(edit font, name, found, found.record_starts.size - 2, max_needs, (start, end) => {
+      file.read(head_end + start, head_end + end, read_at)
+    })
+
+    return font
+  }
+
+  (whole, all_names) = head.read_with_names(head_bytes, records_size)
+  if names.is_empty() {
+    records = file.read(head_end, file.size, read_at)
+    return FlatFont { names: all_names, outlines: all_letters(whole, records, max_needs) }
+  }
+
+  for name in names {
+    index = all_names.find_where(known => known == name) else fail Unusual {}
+    add_letter(edit font, name, whole, index, max_needs, (start, end) => {
+      file.read(head_end + start, head_end + end, read_at)
+    })
+  }
+
+  font
+}
+
+pub fn unpack_bytes(file: [u8], names: [Text]) -> FlatFont {
+  unpack(file.size, names, (at, edit buffer) => sealed_file.copy_at(file, at, edit buffer))
+}
+
+fn all_letters(whole: Head, records: [u8], max_needs: MaxNeeds) -> Outlines {
+  var outlines = Outlines {}, needs = NeedLists.new(), sources = List<u32>()
+  for index in 0..whole.record_starts.size - 1 {
+    bytes = records[whole.record_starts[index]..whole.record_starts[index + 1]]
+    rest = read_sources(bytes, whole.model, index, max_needs, edit sources)
+    for source in sources { needs.add_source(source) }
+    if needs.count() > max_needs { fail Unusual {} }
+    needs.end_letter()
+    read_contours(rest, whole.model, sources, edit outlines)
+  }
+
+  outlines
+}
+
+// `read_records` returns a range of the records' bytes.
+fn add_letter<E>(
+  edit font: FlatFont,
+  name: Str,
+  found: Head,
+  index: Size,
+  max_needs: MaxNeeds,
+  read_records: fn(Size, Size) -> List<u8> fails E,
+) {
+  // Whatever the file holds, only this letter and the set number of others are unpacked.
+  tested claim read_contours.calls.size <= 1 + max_needs
+
+  var letters: List<u32> = [u32(index)], records = List<(u32, List<u8>)>(), sources = List<u32>()
+  while records.size < letters.size {
+    if records.size > max_needs { fail Unusual {} }
+    letter = letters[records.size]
+    bytes = read_records(found.record_starts[letter], found.record_starts[letter + 1])
+    _ = read_sources(bytes, found.model, letter, max_needs, edit sources)
+    for source in sources { letters.push_unique(source) }
+    records.insert(records.count(record => record.0 < letter), (letter, bytes))
+  }
+
+  var unpacked = Outlines {}
+  for (letter, bytes) in records {
+    rest = read_sources(bytes, found.model, letter, max_needs, edit sources)
+    for edit source in sources { source = u32(records.count(record => record.0 < source)) }
+    read_contours(rest, found.model, sources, edit unpacked)
+  }
+
+  font.names.push(Name.of(name) else panic("the font has a letter by that name"))
+  font.outlines.add_last_letter_of(unpacked)
+}
