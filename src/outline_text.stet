@@ -31,7 +31,7 @@ pub fn parse(text: [u8]) -> List<Letter> {
   letters
 }
 
-fn parse_line(bytes: [u8], edit letters: List<Letter>, edit names: Set<Text>) {
+pub fn parse_line(bytes: [u8], edit letters: List<Letter>, edit names: Set<Text>) {
   line = bytes.trim().utf8() else fail Problem.not_utf8
   if line.is_empty() or line.starts_with("#") { return }
 

@@ -66,6 +66,11 @@ pub inline fn Outlines.end_contour(edit self) {
 // Makes a letter of the contours that were added since the last one.
 pub inline fn Outlines.end_letter(edit self) { @letter_starts.push(u32(@contour_starts.size - 1)) }
 
+// Gives those contours to the last letter instead.
+pub inline fn Outlines.extend_last_letter(edit self) {
+  @letter_starts[@letter_count()] = u32(@contour_starts.size - 1)
+}
+
 pub fn Outlines.add_contour(edit self, points: Contour) {
   for point in points { @dots.push(dot_at(point.x, point.y, point.on_curve)) }
   @end_contour()
@@ -91,6 +96,11 @@ pub fn Outlines.add_last_letter_of(edit self, other: Outlines) {
 }
 
 pub data FlatFont { names: List<Name> = [], outlines: Outlines = Outlines {} }
+
+pub fn FlatFont.add_letter(edit self, take name: Name) {
+  @names.push(name)
+  @outlines.end_letter()
+}
 
 pub fn FlatFont.plain_letters(self) -> List<Letter> {
   List.filled_by(@names.size, index => Letter {

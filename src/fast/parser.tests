@@ -1,0 +1,74 @@
+import random
+import ./fonts
+
+fn parse_in_pieces(text: [u8], piece_size: Size) -> Parsed {
+  var at = 0
+  parse(() => {
+    if at == text.size { return none }
+    piece = text[at..].first_items(piece_size)
+    at += piece.size
+    copy piece
+  })
+}
+
+fn compare_with_plain(text: [u8], piece_size: Size) {
+  letters = outline_text.parse(text) catch mistake {
+    _ = parse_in_pieces(text, piece_size) catch found {
+      expect found == mistake
+      return
+    }
+
+    panic("the mistake wasn't noticed")
+  }
+
+  match parse_in_pieces(text, piece_size) {
+    :flat(font) => expect font == fonts.flat_font(letters)
+    :plain(found) => expect found == letters
+  }
+}
+
+test "a font reads back flat, however it's cut up" (seed: u64, size: u8) {
+  letters = fonts.any_font(seed, 5)
+  text = letters.map(outline_text.format).join("")
+  expect parse_in_pieces(text, 1 + 4 * Int(size)) == :flat(fonts.flat_font(letters))
+}
+
+test "mistyped text gives the plain parser's letters or its mistake" (seed: u64) {
+  var rng = random.new(seed)
+  text = fonts.any_font(seed, 3).map(outline_text.format).join("")
+  slips = concat(["0189-+,() \t\r\n#/:a", [0, 0x0c, 0xb0, 0xff]])
+  for _ in 0..20 {
+    var changed = copy text.bytes
+    for _ in 0..rng.between(1, 2) {
+      at = rng.below(changed.size)
+      if rng.chance(0.5) { changed.remove(at) }
+      if rng.chance(0.8) { changed.insert(at, slips[rng.below(slips.size)]) }
+    }
+
+    compare_with_plain(changed, rng.between(1, 999))
+  }
+}
+
+test "odd lines are read as the plain parser reads them" {
+  line = each(
+    "8191,-8192",
+    "8192,0",
+    "0,-8193",
+    "10000,1",
+    "-0,0007",
+    "00001,2",
+    "1,2 3",
+    "1,2,3",
+    "--1,2",
+    "((1,2))",
+    "(1,2)(3,4)",
+    ",",
+    "-,-",
+    "# 1,2",
+    "letter a",
+    " letter\tb ",
+    "\u{feff}1,2",
+  )
+  start = each("", "\u{feff}letter a\r\n", "letter a\n1,99999\n")
+  compare_with_plain("{start}{line}\n5,6\nletter c", each(1, 99))
+}
