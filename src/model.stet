@@ -25,6 +25,10 @@ pub fn Tally.new() -> Tally {
   Tally { counts: List.filled(context_count, [0; symbol_count]) }
 }
 
+pub fn Tally.add(edit self, context: Context, symbol: Symbol, count: Size) {
+  @counts[context][symbol] += count
+}
+
 pub Tally is Sink {
   fn symbol(edit self, context: Context, symbol: Symbol) { @counts[context][symbol] += 1 }
   fn bits(edit self, _value: u64, _count: Int) {}
