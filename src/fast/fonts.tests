@@ -2,7 +2,9 @@
 
 import random { Rng }
 import ../outline { Contour, Letter, Point }
+import ../runs { Plan }
 import ../samples
+import ./record_writer { Run }
 import ./flat { FlatFont, Outlines, reach }
 
 pub fn flattened(letters: [Letter]) -> Outlines {
@@ -17,6 +19,26 @@ pub fn flattened(letters: [Letter]) -> Outlines {
 
 pub fn flat_font(letters: [Letter]) -> FlatFont {
   FlatFont { names: letters.map(letter => letter.name), outlines: flattened(letters) }
+}
+
+pub fn flat_runs(outlines: Outlines, letter: Size, plan: Plan) -> List<Run> {
+  var flat = List<Run>()
+  for number, shared in plan {
+    first = outlines.bounds(letter)[number]
+    for run in shared {
+      flat.push(Run {
+        contour: outlines.letter_starts[letter] + u32(number),
+        start: first + u32(run.start),
+        end: first + u32(run.end()),
+        letter: u32(run.trace.letter),
+        source: outlines.letter_starts[run.trace.letter] + u32(run.trace.contour),
+        point: u32(run.trace.point),
+        is_backward: run.trace.is_backward,
+      })
+    }
+  }
+
+  flat
 }
 
 // Returns letters that the fast path can hold, in one of several styles.
