@@ -7,10 +7,10 @@ import splitmix
 import ./outline { Contour, Letter, Point }
 import ./runs { Plan, Run, Trace }
 
-const seed_steps = 2
+pub const seed_steps = 2
 
 // A seed as common as a serif's corner is only looked for in its latest places.
-const max_places_tried = 8
+pub const max_places_tried = 8
 
 // A run that one of a letter's contours could share.
 pub data Match { contour: Size, run: Run }

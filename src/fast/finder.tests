@@ -1,0 +1,21 @@
+import ../model { Model }
+import ../planner
+import ../runs
+import ./fonts
+
+test "the matches are the plain search's, in its order" (seed: u64) {
+  letters = fonts.any_font(seed, 20)
+  unshared = letters.map(letter => runs.nothing_shared(letter.contours))
+  outlines = fonts.flattened(letters)
+  numbered = seeds.seeds_of(outlines)
+  var finder = Finder.new(outlines, numbered), index = search.Index.new()
+  for letter, plan in planner.plan_font(letters, Model.even(), 2, unshared) {
+    var found = List<Run>(), expected = copy unshared[letter]
+    finder.each_match(u32(letter), run => found.push(run))
+    for plain in index.matches(letters, letter) { expected[plain.contour].push(plain.run) }
+    expect found == fonts.flat_runs(outlines, letter, expected)
+
+    finder.add(u32(letter), fonts.flat_runs(outlines, letter, plan))
+    index.add(letters, letter, plan)
+  }
+}
