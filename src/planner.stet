@@ -10,10 +10,10 @@ import ./savings { Prices }
 import ./search { Index, Match }
 
 // These were tuned on three real fonts and a made-up script font.
-const typical_link_cost = 14 * bit
-const typical_source_cost = 10 * bit
-const typical_point_cost = 12 * bit
-const min_need_cost = 2 * bit
+pub const typical_link_cost = 14 * bit
+pub const typical_source_cost = 10 * bit
+pub const typical_point_cost = 12 * bit
+pub const min_need_cost = 2 * bit
 
 // Returns a plan for each letter. `draft` is an earlier attempt, which shows what letters are in
 // demand as sources.

@@ -36,6 +36,11 @@ pub fn NeedLists.add_source(edit self, source: u32) {
   }
 }
 
+pub fn NeedLists.drop_sources(edit self) {
+  for letter in @lists[@starts[@current()]..] { @last_needed_by[letter] = letter }
+  @lists.truncate(@starts[@current()])
+}
+
 pub fn NeedLists.end_letter(edit self) {
   @lists.push(@current())
   @starts.push(u32.of(@lists.size) else fail flat.Unusual {})
@@ -52,4 +57,7 @@ test "needs are followed through other letters, and each counts once" {
 
   needs.add_source(1)
   expect needs.count() == 2 and needs.count_with(0) == 2 and needs.count_with(3) == 4
+
+  needs.drop_sources()
+  expect needs.count() == 0 and needs.count_with(2) == 2
 }
