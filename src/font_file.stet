@@ -37,25 +37,37 @@ pub fn write(
     })
   })
 
+  names = letters.map(letter => letter.name)
+  assemble(names, records.map(bytes => bytes.size), records.flatten(), record_model, max_needs)
+}
+
+// `records` has each letter's record in turn, and `sizes` says how long they are.
+pub fn assemble(
+  names: [Name],
+  sizes: [Size],
+  records: [u8],
+  record_model: Model,
+  max_needs: MaxNeeds,
+) -> List<u8> {
   var tally = Tally.new()
-  put_directory(edit tally, letters, records)
+  put_directory(edit tally, names, sizes)
   model = record_model.with_directory_of(tally.model())
   head = symbols.encode(model, (edit writer) => {
     model.write(edit writer.encoder)
-    put_directory(edit writer, letters, records)
+    put_directory(edit writer, names, sizes)
   })
 
   var file = copy magic.bytes
   file.push(max_needs)
   cursor.put_length_prefixed(edit file, head)
-  for bytes in records { file.extend(bytes) }
+  file.extend(records)
   file.put_le32(crc.crc32(0, file))
   file
 }
 
-fn put_directory<S: Sink>(edit sink: S, letters: [Letter], records: [List<u8>]) {
-  put_names(edit sink, letters.map(letter => letter.name))
-  for bytes in records { put_size(edit sink, Field.record_size.context(), bytes.size) }
+fn put_directory<S: Sink>(edit sink: S, names: [Name], sizes: [Size]) {
+  put_names(edit sink, names)
+  for size in sizes { put_size(edit sink, Field.record_size.context(), size) }
 }
 
 // A font file whose head has been read. Its letters are still packed.

@@ -6,6 +6,8 @@
 import cli
 import io
 import ./fast/flat { FlatFont, Unusual }
+import ./fast/flat_packer
+import ./fast/parser
 import ./fast/printer
 import ./fast/unpacker
 import ./font_file { Font, NotAFont }
@@ -38,8 +40,14 @@ data OutputIsInput {}
 
 fn pack(input: Path?, options: PackOptions) {
   refuse_to_overwrite(input, options.out.path())
-  letters = outline_text.parse(read_all(input))
-  file = packer.pack(letters, options.max_needs)
+  var text = io.reader_or_stdin(input)
+  file = match parser.parse(() => text.next()) {
+    :flat(font) => flat_packer.pack(font, options.max_needs) catch Unusual(_) {
+      packer.pack(font.plain_letters(), options.max_needs)
+    }
+    :plain(letters) => packer.pack(letters, options.max_needs)
+  }
+
   io.save_or_print(options.out.path(), add => add(file))
 }
 

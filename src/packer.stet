@@ -10,7 +10,7 @@ import ./runs { Plan }
 
 // Which runs pay depends on the odds, and the odds depend on which runs are shared, so the two are
 // worked out in turn.
-const rounds = 3
+pub const rounds = 3
 
 // Runs, and the model by whose odds they were judged. A file has to keep the two together.
 data Draft { model: Model, plans: List<Plan> }
@@ -56,7 +56,7 @@ fn learn(letters: [Letter], plans: [Plan]) -> Model {
   tally.model()
 }
 
-fn unpacks_to(file: [u8], letters: [Letter], max_needs: MaxNeeds) -> Bool {
+pub fn unpacks_to(file: [u8], letters: [Letter], max_needs: MaxNeeds) -> Bool {
   font = Font.open(file) catch _ { return false }
   unpacked = font.letters() catch _ { return false }
   font.max_needs == max_needs and unpacked == letters

@@ -1,0 +1,41 @@
+import random
+import ../outline_text
+import ../samples
+import ./fonts
+
+type FewNeeds = u8 where it <= 9
+type FewLetters = Size where it <= 20
+
+test "the file is the plain packer's" (seed: u64, count: FewLetters, max_needs: FewNeeds) {
+  letters = fonts.any_font(seed, count)
+  expect pack(fonts.flat_font(letters), max_needs) == packer.pack(letters, max_needs)
+}
+
+const swashes: [u8] = embed "../../samples/swashes.txt"
+const packed_swashes: [u8] = embed "../../samples/swashes.cop"
+
+test "the sample packs as it always did, and a name may be very long" {
+  var letters = outline_text.parse(swashes)
+  expect pack(fonts.flat_font(letters), 8) == packed_swashes
+
+  letters[0].name = "l".repeat(300)
+  expect pack(fonts.flat_font(letters), 255) == packer.pack(letters, 255)
+}
+
+test "the unshared records are never under their least size" (seed: u64, count: FewLetters) {
+  font = fonts.flat_font(fonts.any_font(seed, count))
+  spelled = Spelled { font, max_needs: 0, spellings: spellings_of(font.outlines) }
+  (model, parts) = spelled.learn([])
+  file = spelled.file(model, [])
+  size = font_file.Font.open(file).records.sum(bytes => bytes.size)
+  expect least_size(font.outlines, model, parts) <= size
+}
+
+test "the check before writing notices a moved starting point, and another limit" {
+  var rng = random.new(1)
+  points = samples.stroke(edit rng, 6)
+  font = fonts.flat_font(samples.named([[points]]))
+  file = pack(font, 2)
+  expect not unpacks_to(file, fonts.flat_font(samples.named([[points[3..] + points[..3]]])), 2)
+  expect not unpacks_to(file, font, 1)
+}
