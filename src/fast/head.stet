@@ -3,10 +3,10 @@
 
 import hint
 import ../fields { Field }
-import ../odds { Symbol }
+import ../odds { total }
 import ../outline { Name }
 import ./flat { Unusual }
-import ./reader { Reader, Starts, read_model }
+import ./reader { Guess, Reader, Starts, read_model }
 
 // A record's start is counted from the first record's. The list also has the end of the last.
 pub data Head { model: List<Starts>, record_starts: List<u32> }
@@ -54,15 +54,28 @@ pub simd fn read_up_to(bytes: [u8], records_size: u32, name: [u8]) -> Head {
 // Reads the sizes of `count` records, and returns the starts of the first `wanted`.
 simd fn read_starts(
   start: Reader,
-  odds: Starts,
+  shares: Starts,
   count: Size,
   wanted: Size,
   records_size: u32,
 ) -> List<u32> {
   hint.no_inline()
+
+  // A table of the size that each value probably stands for saves a search and a second division.
+  var guesses = [Guess {}; 256], likeliest = [u8(0); total]
+  for number in 0..256 {
+    guess = Guess.of(u8(number), shares)
+    guesses[number] = guess
+    (from, to) = (Int(guess.size) * guess.low, Int(guess.size) * (guess.low + 1))
+    likeliest[guess.start + (from >> guess.low_bits)..guess.start + (to >> guess.low_bits)].fill(
+      guess.number
+    )
+  }
+
   var input = copy start, starts = List.filled(wanted + 1, u32(0)), end = 0
   for index in 0..count {
-    end += input.number(odds)
+    guess = guesses[likeliest.get(Int(input.peek())) else fail Unusual {}]
+    end += if input.confirm(guess) { guess.number } else { input.number(shares) }
     if end > records_size { fail Unusual {} }
     if index < wanted { starts[index + 1] = u32(end) }
   }
@@ -92,10 +105,13 @@ type Lexicon {
   size: PartSize = 0,
   kept: PartSize = 0,  // How much of the spelling the part before it had too.
 
-  // Names are regular, so each of these symbols is a good guess at the next.
-  code_symbol: Symbol = 0,
-  kept_symbol: Symbol = 0,
-  added_symbol: Symbol = 0,
+  // Names are regular, so each of these numbers is a good guess at the next.
+  last_code: Guess = Guess {},
+  last_kept: Guess = Guess {},
+  last_added: Guess = Guess {},
+
+  // What took each byte's place last time. Names often count up, as uni0409 and uni040A do.
+  successors: [u8; 256] = [0; 256],
 }
 
 inline fn Lexicon.newest(self) -> [u8] { @spelling[..@size] }
@@ -103,8 +119,7 @@ inline fn Lexicon.is_at_empty(self) -> Bool { @last_used == @empty_part }
 
 // Reads which part is used next, and returns whether it's a new one.
 inline fn Lexicon.read(edit self, edit input: Reader, model: [Starts], which: Int) -> Bool {
-  @code_symbol = input.likely_symbol(model[part_context + which], @code_symbol)
-  code = input.number_after(@code_symbol)
+  code = input.likely_number(model[part_context + which], edit @last_code)
   if code > 0 {
     if code > @count { fail Unusual {} }
     @last_used += code - 1
@@ -124,18 +139,27 @@ inline fn Lexicon.read(edit self, edit input: Reader, model: [Starts], which: In
 }
 
 inline fn Lexicon.read_spelling(edit self, edit input: Reader, model: [Starts]) {
-  @kept_symbol = input.likely_symbol(model[kept_context], @kept_symbol)
-  kept = input.number_after(@kept_symbol)
-  @added_symbol = input.likely_symbol(model[added_context], @added_symbol)
-  size = kept + input.number_after(@added_symbol)
+  kept = input.likely_number(model[kept_context], edit @last_kept)
+  size = kept + input.likely_number(model[added_context], edit @last_added)
   if kept > @size or size > max_part_size { fail Unusual {} }
 
   var byte = if kept > 0 { @spelling[kept - 1] } else { 0 }, all_bits = byte
+  seems_counted = size == @size and size - kept <= 2
   for index in kept..size {
-    guess = (Int(@spelling[index]) + 1) % 256  // Names often count up.
-    high_bits = input.likely_symbol(model[high_bits_context + byte / 32], guess / 32)
+    edit successor = @successors[@spelling[index]]
+    high_bits = input.likely_symbol(
+      model[high_bits_context + byte / 32],
+      if seems_counted { successor / 32 } else { 'a' / 32 },
+    )
     if high_bits >= 8 { fail Unusual {} }
-    byte = u8(32 * high_bits + input.likely_symbol(model[low_bits_context + high_bits], guess % 32))
+    low_shares = model[low_bits_context + high_bits]
+    if seems_counted {
+      byte = u8(32 * high_bits + input.likely_symbol(low_shares, successor % 32))
+      successor = byte
+    } else {
+      byte = u8(32 * high_bits + input.symbol(low_shares))
+    }
+
     if byte <= ' ' or byte == 0x7f { fail Unusual {} }
     @spelling[index] = byte
     all_bits |= byte

@@ -31,23 +31,23 @@ test "any names and sizes read back, and each name is found" (
   entries: List<(Piece, List<Piece>, u16)>,
 ) {
   var names = List<Name>(), sizes = List<Size>(), starts: List<u32> = [0]
-  for (first, rest, size) in entries.first_items(30) {
+  for (first, rest, own_size) in entries.first_items(30) {
     names.push(first.text + rest.first_items(100).map(piece => piece.text).join(""))
-    sizes.push(size)
+    sizes.push(own_size)
     starts.push(u32(sizes.sum()))
   }
 
-  (bytes, total) = (head_of(names, sizes), u32(sizes.sum()))
-  (head, all_names) = read_with_names(bytes, total)
+  (bytes, size) = (head_of(names, sizes), u32(sizes.sum()))
+  (head, all_names) = read_with_names(bytes, size)
   expect all_names == names and head.record_starts == starts
   for name in names {
     index = names.find(name) else panic("it's one of them")
-    expect read_up_to(bytes, total, name).record_starts == starts[..index + 2]
-    expect read_up_to(bytes, total + 1, name) fails Unusual {}
+    expect read_up_to(bytes, size, name).record_starts == starts[..index + 2]
+    expect read_up_to(bytes, size + 1, name) fails Unusual {}
   }
 
-  expect read_up_to(bytes, total, "ac") fails Unusual {}
-  expect read_up_to(bytes, total, "") fails Unusual {}
+  expect read_up_to(bytes, size, "ac") fails Unusual {}
+  expect read_up_to(bytes, size, "") fails Unusual {}
 }
 
 test "a very long name is left to the plain code" {

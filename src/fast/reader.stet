@@ -10,7 +10,8 @@ import ../range_coder { Precision, max_precision, min_range, window, window_byte
 import ./flat { Unusual }
 
 // Where each symbol's share starts in one context, and where the last one ends.
-pub type Starts = [u16; symbol_count + 1]
+pub type Starts = [Start; symbol_count + 1]
+type Start = u16 where it <= total
 
 type Range = Int where min_range <= it <= window
 type Offset = Int where 0 <= it <= window
@@ -40,15 +41,21 @@ inline fn Reader.narrow(edit self, offset: Offset, range: Offset) {
     return
   }
 
+  hint.cold_path()
   if @position + 4 - window_bytes > @bytes.size { fail Unusual {} }
   @offset = (offset << 32) + Int(padded_word(@bytes, @position) >> 32)
   @range = range << 32
   @position += 4
 }
 
+// A plain `/` first asks whether 32 bits will do, and here that branch can't be predicted.
+inline fn Reader.divide_by(self, unit: Offset) -> (u64, u64) {
+  u64(0).div_wide(u64(@offset), u64(unit))
+}
+
 pub inline fn Reader.symbol(edit self, starts: Starts) -> Symbol {
   unit = @range >> precision
-  value = @offset / unit
+  value = @peek()
   if value >= total { fail Unusual {} }
   target = u16(value)
   symbol: Symbol = masks.bitmask_x32(lane => starts[lane + 1] > target).trailing_zeros()
@@ -60,20 +67,70 @@ pub inline fn Reader.symbol(edit self, starts: Starts) -> Symbol {
 // Reads the next symbol. That takes no division and no search if the guess is right.
 pub inline fn Reader.likely_symbol(edit self, starts: Starts, guess: Symbol) -> Symbol {
   unit = @range >> precision
-  offset = @offset - unit * starts[guess]
-  range = unit * (starts[guess + 1] - starts[guess])
-  if not (0 <= offset < range) { return @symbol(starts) }
-  @narrow(offset, range)
+  (low, high) = (unit * starts[guess], unit * starts[guess + 1])
+  if not (low <= @offset < high) { return @symbol(starts) }
+  @narrow(@offset - low, high - low)
   guess
 }
 
-inline fn Reader.bits(edit self, count: Precision) -> Size {
+inline fn Reader.bits(edit self, count: Precision) -> u16 {
   unit = @range >> count
-  value = @offset / unit
-  if value >> count > 0 { fail Unusual {} }
-  @narrow(@offset - unit * value, unit)
-  value
+  (value, rest) = @divide_by(unit)
+  if value >= u64(1) << count { fail Unusual {} }
+  @narrow(Int(rest), unit)
+  u16(value)
 }
+
+// A number, and how it's coded in some context. The default matches nothing.
+pub data Guess {
+  number: u8 = 0,
+  low: u8 = 0,
+  low_bits: LowBits = 0,
+  start: Start = 0,
+  size: Start = 0,
+}
+
+type LowBits = u8 where it <= 6
+
+pub inline fn Guess.of(number: u8, starts: Starts) -> Guess {
+  low_bits = max(Int(number).bit_width() - 2, 0)
+  symbol = 2 * low_bits + Int(number >> low_bits)
+  Guess {
+    number,
+    low: number & ((u8(1) << low_bits) - 1),
+    low_bits: u8(low_bits),
+    start: starts[symbol],
+    size: starts[symbol + 1] - starts[symbol],
+  }
+}
+
+// Reads the guess's number if that's next. Now and then it returns false even so.
+pub inline fn Reader.confirm(edit self, guess: Guess) -> Bool {
+  unit = @range >> precision
+  range = (unit * guess.size) >> guess.low_bits
+  offset = @offset - unit * guess.start - range * guess.low
+  if not (0 <= offset < range) { return false }
+
+  // If the coder moved on between the symbol and its bits, it rounded differently.
+  if range < min_range and guess.low_bits > 0 and unit * guess.size < min_range { return false }
+  @narrow(offset, range)
+  true
+}
+
+// Reads a number, which becomes the next guess unless it's much rarer than this one.
+pub inline fn Reader.likely_number(edit self, starts: Starts, edit guess: Guess) -> Size {
+  if @confirm(guess) { return guess.number }
+  number = @number(starts)
+  if u8.of(number) is some(small) {
+    latest = Guess.of(small, starts)
+    if 4 * latest.size >= guess.size { guess = latest }
+  }
+
+  number
+}
+
+// Returns a number that lies in the next symbol's share, unless the message is damaged.
+pub inline fn Reader.peek(self) -> u64 { @divide_by(@range >> precision).0 }
 
 pub inline fn Reader.flag(edit self, starts: Starts) -> Bool {
   unit = @range >> precision
@@ -87,10 +144,11 @@ pub inline fn Reader.flag(edit self, starts: Starts) -> Bool {
 pub inline fn Reader.number(edit self, starts: Starts) -> Size { @number_after(@symbol(starts)) }
 
 // Reads the rest of the number that begins with this symbol.
-pub inline fn Reader.number_after(edit self, symbol: Symbol) -> Size {
+inline fn Reader.number_after(edit self, symbol: Symbol) -> Size {
   if symbol < 4 { return symbol }
   if symbol == huge_symbol {
-    (number, position, offset, range) = read_huge(Reader { ..self })
+    hint.cold_path()
+    (number, position, offset, range) = read_huge(@bytes, @position, @offset, @range)
     (@position, @offset, @range) = (position, offset, range)
     return number
   }
@@ -100,12 +158,18 @@ pub inline fn Reader.number_after(edit self, symbol: Symbol) -> Size {
 }
 
 // Returns the number and the reader's new state. Editing the reader would keep it in memory.
-fn read_huge(take reader: Reader) -> (Size, Size, Offset, Range) {
+fn read_huge(
+  bytes: [u8],
+  position: Size,
+  offset: Offset,
+  range: Range,
+) -> (Size, Size, Offset, Range) {
   hint.no_inline()
-  count = reader.bits(huge_width_bits)
+  var reader = Reader { bytes, position, offset, range }
+  count = Int(reader.bits(huge_width_bits))
   if count > 2 * max_precision { fail Unusual {} }
   low = reader.bits(min(count, max_precision))
-  high = reader.bits(max(count - max_precision, 0))
+  high = Int(reader.bits(max(count - max_precision, 0)))
   ((1 << count) + (high << max_precision) + low, reader.position, reader.offset, reader.range)
 }
 
@@ -158,7 +222,7 @@ inline fn starts_of(levels: odds.Levels) -> Starts {
   // Multiplying by this divides exactly, as the dividends are under 2^35 and the divisor under
   // 2^23.
   reciprocal = u64.max_value() / u64(levels.sum(weight)) + 1
-  var starts = [u16(0); symbol_count + 1], weight_so_far = 0
+  var starts: Starts = [0; symbol_count + 1], weight_so_far = 0
   for symbol, level in levels {
     weight_so_far += weight(level)
     scaled = u64(weight_so_far * (total - symbol_count)).mul_high(reciprocal)

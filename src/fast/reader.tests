@@ -63,3 +63,16 @@ test "a model that's cut short is refused just where the plain reader refuses it
 
   expect is_same_model(read_model(head).0, plain)
 }
+
+test "guessing numbers doesn't change what's read" (repeats: List<(u16, u8)>) {
+  numbers =
+    repeats.first_items(20).flat_map(((number, count)) => List.filled(count % 32, number % 300))
+  bytes = symbols.encode(Model.even(), (edit writer) => {
+    for number in numbers { put_number(edit writer, 0, number) }
+  })
+
+  var reader = Reader.new(bytes), guess = Guess {}
+  for number in numbers {
+    expect reader.likely_number(even_starts, edit guess) == number
+  }
+}
