@@ -11,7 +11,7 @@ test "the matches are the plain search's, in its order" (seed: u64) {
   var finder = Finder.new(outlines, numbered), index = search.Index.new()
   for letter, plan in planner.plan_font(letters, Model.even(), 2, unshared) {
     var found = List<Run>(), expected = copy unshared[letter]
-    finder.each_match(u32(letter), run => found.push(run))
+    finder.find(u32(letter), edit found)
     for plain in index.matches(letters, letter) { expected[plain.contour].push(plain.run) }
     expect found == fonts.flat_runs(outlines, letter, expected)
 

@@ -31,7 +31,8 @@ pub fn plan_font(
   var needs = NeedLists.new(), shared = List<Run>(), sources = List<u32>()
   for letter, lent in points_lent {
     prices.turn_to(letter, spellings)
-    finder.each_match(u32(letter), run => proposer.consider(run, prices))
+    finder.find(u32(letter), edit shared)
+    for run in shared { proposer.consider(run, prices) }
     proposer.propose(prices, edit needs, lent, edit shared)
     prices.drop_unprofitable(edit shared, edit sources)
 

@@ -3,8 +3,10 @@
 import ./flat { Dot, Outlines, Unusual, shift_between }
 
 // A stroke is a seed and its reverse. A dot's seed is four times its stroke's number, plus 2 if it
-// goes the other way, plus 1 if the two ways differ.
+// goes the other way, plus 1 if the two ways differ. It's `lone_seed` if no other dot has the
+// stroke.
 pub type Seed = u32
+pub const lone_seed: Seed = 0
 pub data Seeds { of_dots: List<Seed>, slot_count: Size }
 
 pub inline fn forward_slot(seed: Seed) -> u32 { seed / 2 }
@@ -18,7 +20,24 @@ pub fn seeds_of(outlines: Outlines) -> Seeds {
     strokes.number_seeds(contour, edit of_dots[first..first + contour.size])
   }
 
-  Seeds { of_dots, slot_count: 2 * strokes.keys.size }
+  stroke_count = renumber(edit of_dots, edit strokes.earlier)
+  Seeds { of_dots, slot_count: 2 * stroke_count }
+}
+
+// Leaves numbers only to the strokes that recur, which keeps the finder's tables small. `scratch`
+// has room for each stroke.
+fn renumber(edit seeds: [Seed], edit scratch: [u32]) -> Size {
+  scratch.fill(0)
+  for seed in seeds { scratch[seed / 4] += 1 }
+  var count: u32 = 0
+  for edit entry in scratch {
+    recurs = u32(entry > 1)
+    count += recurs
+    entry = 4 * count * recurs
+  }
+
+  for edit seed in seeds { seed = scratch[seed / 4] + min(seed % 4, scratch[seed / 4]) }
+  count + 1
 }
 
 // A hash table whose chains run through `earlier`. Stroke 0 ends them, and has a key that no stroke

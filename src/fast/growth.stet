@@ -1,0 +1,178 @@
+// Grows a seed that two contours share into the longest run through it, as ../search does.
+
+import hint
+import masks
+import ./flat { Dot }
+
+const lanes = 16
+
+// A contour's place among the font's dots.
+pub data Loop { first: u32, size: u32 }
+
+// Returns the point that's at a position up to one lap outside the contour.
+pub inline fn Loop.point_at(self, position: Int) -> u32 {
+  point = position - @first
+  u32(point + (Int(@size) & (point >> 63)) - (Int(@size) & ((@size - point - 1) >> 63)))
+}
+
+// Returns how many steps the run has before the dot `at` and after it, up to one lap of the source.
+// The source's dot `other` has the same seed.
+//
+// Most runs are short, so this first compares one row around the two dots, with no branch.
+pub inline fn grow(
+  dots: [Dot],
+  own: Loop,
+  at: u32,
+  source: Loop,
+  other: u32,
+  is_backward: Bool,
+) -> (u32, u32) {
+  center = if is_backward { lanes - 1 - lanes_behind } else { lanes_behind }
+  (own_row, row) = (Int(at) - lanes_behind, Int(other) - center)
+  if own_row < 0
+      or own_row + lanes > dots.size
+      or row < source.size
+      or row + source.size + lanes > dots.size {
+    return grow_far(dots, own, at, source, other, is_backward)
+  }
+
+  // The lanes that are outside the source come from its other end.
+  (low, high) = (i32(source.first - row), i32(source.first - row + source.size))
+  (lap_later, lap_earlier) =
+    (row + (Int(source.size) & -Int(low > 0)), row - (Int(source.size) & -Int(high < lanes)))
+  (within, later, earlier) = (
+    dots[row..row + lanes],
+    dots[lap_later..lap_later + lanes],
+    dots[lap_earlier..lap_earlier + lanes],
+  )
+  shift = dots[at] -% dots[other]
+  var traced = [u32(0); lanes], differences = [u32(0); lanes]
+  for lane in 0..lanes {
+    (inside, before, after) = (within[lane], later[lane], earlier[lane])
+    traced[lane] = shift
+      +% if i32(lane) < low { before } else if i32(lane) < high { inside } else { after }
+  }
+
+  for lane in 0..lanes {
+    differences[lane] =
+      dots[own_row + lane] ^ traced[if is_backward { lanes - 1 - lane } else { lane }]
+  }
+
+  differs = masks.bitmask_x16(lane => differences[lane] != 0)
+  is_elsewhere = masks.bitmask_x16(lane => differences[lane] > 1)
+  ahead = min(u32((differs >> (lanes_behind + 1)).trailing_zeros()), most_ahead(own, at, source))
+
+  // The run only leads away from its first point, so that may be of either kind.
+  stops = (is_elsewhere | (differs >> 1)) <<% (lanes - lanes_behind)
+  behind = min(u32(stops.leading_zeros()), min(at - own.first, source.size - ahead))
+  if (behind > lanes_behind) | (ahead >= lanes - lanes_behind) {
+    return grow_far(dots, own, at, source, other, is_backward)
+  }
+
+  (behind, ahead)
+}
+
+const lanes_behind = 3
+
+// One step of the lap is kept for the first half of the seed.
+inline fn most_ahead(own: Loop, at: u32, source: Loop) -> u32 {
+  min(own.first + own.size - at, source.size) - 1
+}
+
+simd fn grow_far(
+  dots: [Dot],
+  own: Loop,
+  at: u32,
+  source: Loop,
+  other: u32,
+  is_backward: Bool,
+) -> (u32, u32) {
+  hint.no_inline()
+  if is_backward {
+    walk_both_ways(dots, own, at, source, other, -1)
+  } else {
+    walk_both_ways(dots, own, at, source, other, 1)
+  }
+}
+
+inline fn walk_both_ways(
+  dots: [Dot],
+  own: Loop,
+  at: u32,
+  source: Loop,
+  other: u32,
+  direction: Int,
+) -> (u32, u32) {
+  shift = dots[at] -% dots[other]
+  onward = Walk { shift, own_way: 1, source_way: direction }
+  ahead = onward.count_around(dots, at, other, source, most_ahead(own, at, source))
+  back = Walk { shift, own_way: -1, source_way: -direction }
+  behind =
+    back.count_around(dots, at, other, source, min(Int(at - own.first), source.size - ahead) - 1)
+  first = dots[source.first + source.point_at(other - direction * (behind + 1))] +% shift
+  (u32(behind + Int((dots[at - behind - 1] ^ first) <= 1)), u32(ahead))
+}
+
+// A walk along two contours in step. Each way is 1 or -1.
+data Walk { shift: u32, own_way: Int, source_way: Int }
+
+// Counts the dots after `own` that are shifted copies of those after `other`, up to the limit.
+inline fn Walk.count_around(
+  self,
+  dots: [Dot],
+  own: Int,
+  other: Int,
+  source: Loop,
+  limit: Int,
+) -> Int {
+  room = if @source_way > 0 {
+    Int(source.first) + source.size - 1 - other
+  } else {
+    other - source.first
+  }
+
+  count = @count_straight(dots, own, other, min(room, limit))
+  if (count < room) | (count == limit) { return count }
+  count + @count_straight(
+    dots,
+    own + @own_way * count,
+    other + @source_way * (count - source.size),
+    limit - count,
+  )
+}
+
+inline fn Walk.count_straight(self, dots: [Dot], own: Int, other: Int, limit: Int) -> Int {
+  var count = 0
+  loop {
+    (own_row, other_row) = (row_after(own, @own_way, count), row_after(other, @source_way, count))
+    if min(own_row, other_row) < 0 or max(own_row, other_row) + lanes > dots.size { break }
+    same = @count_in_rows(dots[own_row..own_row + lanes], dots[other_row..other_row + lanes])
+    count += same
+    if (same < lanes) | (count >= limit) { return min(count, limit) }
+  }
+
+  // There's no room for a row at the very ends of the font.
+  while count < limit
+      and dots[own + @own_way * (count + 1)] == dots[other + @source_way * (count + 1)] +% @shift {
+    count += 1
+  }
+
+  count
+}
+
+// Returns the lowest position among the next row of dots, after `count` steps from `start`.
+inline fn row_after(start: Int, way: Int, count: Int) -> Int {
+  if way > 0 { start + count + 1 } else { start - count - lanes }
+}
+
+inline fn Walk.count_in_rows(self, own: [Dot], other: [Dot]) -> Int {
+  require own.size == lanes, other.size == lanes
+
+  differing = if @own_way == @source_way {
+    masks.bitmask_x16(lane => own[lane] != other[lane] +% @shift)
+  } else {
+    masks.bitmask_x16(lane => own[lane] != other[lanes - 1 - lane] +% @shift)
+  }
+
+  if @own_way > 0 { differing.trailing_zeros() } else { differing.leading_zeros() }
+}
