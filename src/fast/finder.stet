@@ -7,6 +7,18 @@ import ./growth { Loop }
 import ./record_writer { Run }
 import ./seeds { Seed, Seeds, backward_slot, forward_slot, lone_seed }
 
+// A run that a letter could share, from the dot `start` to the dot `end`. Within a lap, a dot's
+// counterpart in the source is at `anchor + dot`, or going backward at `anchor - dot`.
+pub data Match { start: u32, end: u32, letter: u32, source: u32, anchor: i32, is_backward: Bool }
+
+// Returns part of the match, which is in that contour.
+pub fn Match.run(self, outlines: Outlines, contour: u32, start: u32, end: u32) -> Run {
+  first = outlines.contour_starts[@source]
+  source = Loop { first, size: outlines.contour_starts[@source + 1] - first }
+  point = source.point_at(if @is_backward { Int(@anchor) - start } else { Int(@anchor) + start })
+  Run { contour, start, end, letter: @letter, source: @source, point, is_backward: @is_backward }
+}
+
 // Where a seed was filed, and the place that was filed before it. Place 0 ends every chain.
 data Place { contour: u32, dot: u32, earlier: u32 }
 
@@ -14,7 +26,7 @@ data Place { contour: u32, dot: u32, earlier: u32 }
 data Chain { latest: u32 = 0, lineup: u32 = 0 }
 
 // A contour, and how far the latest match around it reaches, forward and backward.
-data Source { letter: u32, dots: Loop, matched_to: [u32; 2] }
+data Source { letter: u32, dots: Loop, forward_to: u32 = 0, backward_to: u32 = 0 }
 
 pub type Finder {
   outlines: read Outlines,
@@ -51,7 +63,7 @@ pub fn Finder.add(edit self, letter: u32, runs: [Run]) {
   var index = 0
   for contour in @outlines.letter_starts[letter]..@outlines.letter_starts[letter + 1] {
     (first, end) = (@outlines.contour_starts[contour], @outlines.contour_starts[contour + 1])
-    @sources.push(Source { letter, dots: Loop { first, size: end - first }, matched_to: [0, 0] })
+    @sources.push(Source { letter, dots: Loop { first, size: end - first } })
     first_place = u32(@places.size)
     var from = first
     while runs.get(index) is some(run) and run.contour == contour {
@@ -85,7 +97,7 @@ inline fn Finder.file(edit self, contour: u32, first_place: u32, from: u32, end:
 data Tried { lineup: u32 = 0, matched_to: u32 = u32.max_value() }
 
 // Sets `found` to the letter's matches that can't be grown any further.
-pub simd fn Finder.find(edit self, letter: u32, edit found: List<Run>) {
+pub simd fn Finder.find(edit self, letter: u32, edit found: List<Match>) {
   bounds = @outlines.bounds(letter)
   (first, end) = (bounds[0], bounds[bounds.size - 1])
   @changes.grow_to(end - first + 1, 0)
@@ -100,24 +112,8 @@ pub simd fn Finder.find(edit self, letter: u32, edit found: List<Run>) {
     var forward = Tried {}, backward = Tried {}, at = start + 1
     while at < last {
       seed = @seeds[at]
-      @try_chain(
-        @chains[forward_slot(seed)],
-        u32(contour),
-        own,
-        at,
-        false,
-        edit forward,
-        edit found,
-      )
-      @try_chain(
-        @chains[backward_slot(seed)],
-        u32(contour),
-        own,
-        at,
-        true,
-        edit backward,
-        edit found,
-      )
+      @try_chain(@chains[forward_slot(seed)], own, at, false, edit forward, edit found)
+      @try_chain(@chains[backward_slot(seed)], own, at, true, edit backward, edit found)
       while @changes[change] <= at { change += 1 }
       at = max(min(min(forward.matched_to, backward.matched_to), @changes[change]), at + 1)
     }
@@ -168,12 +164,11 @@ fn Finder.prefetch(edit self, change_count: Size) {
 inline fn Finder.try_chain(
   edit self,
   chain: Chain,
-  contour: u32,
   own: Loop,
   at: u32,
   is_backward: Bool,
   edit tried: Tried,
-  edit found: List<Run>,
+  edit found: List<Match>,
 ) {
   if (at < tried.matched_to) & (chain.lineup == tried.lineup) { return }
   tried = Tried { lineup: chain.lineup }
@@ -181,25 +176,24 @@ inline fn Finder.try_chain(
   while next != 0 and count < max_places_tried {
     place = @places[next]
     edit source = @sources[place.contour]
-    if at >= source.matched_to[Int(is_backward)] {
+    edit matched_to = if is_backward { source.backward_to } else { source.forward_to }
+    if at >= matched_to {
       (behind, ahead) = growth.grow(@outlines.dots, own, at, source.dots, place.dot, is_backward)
-      source.matched_to[Int(is_backward)] = at + ahead
+      matched_to = u32(at + ahead)
       if behind + ahead >= seed_steps {
-        found.push(Run {
-          contour,
-          start: at - behind,
-          end: at + ahead,
+        anchor = if is_backward { Int(place.dot) + at } else { Int(place.dot) - at }
+        found.push(Match {
+          start: u32(at - behind),
+          end: u32(at + ahead),
           letter: source.letter,
           source: place.contour,
-          point: source.dots.point_at(
-            if is_backward { Int(place.dot) + behind } else { Int(place.dot) - behind }
-          ),
+          anchor: i32(anchor),
           is_backward,
         })
       }
     }
 
-    tried.matched_to = min(tried.matched_to, source.matched_to[Int(is_backward)])
+    tried.matched_to = min(tried.matched_to, matched_to)
     next = place.earlier
     count += 1
   }

@@ -2,7 +2,7 @@
 
 import ../model { Model }
 import ../needs { MaxNeeds }
-import ./finder { Finder }
+import ./finder { Finder, Match }
 import ./flat { Outlines }
 import ./need_lists { NeedLists }
 import ./prices { Prices }
@@ -28,12 +28,11 @@ pub fn plan_font(
   finder.clear()
 
   var prices = Prices.new(model, outlines), proposer = Proposer.new(outlines, max_needs)
-  var needs = NeedLists.new(), shared = List<Run>(), sources = List<u32>()
+  var needs = NeedLists.new(), matches = List<Match>(), shared = List<Run>(), sources = List<u32>()
   for letter, lent in points_lent {
     prices.turn_to(letter, spellings)
-    finder.find(u32(letter), edit shared)
-    for run in shared { proposer.consider(run, prices) }
-    proposer.propose(prices, edit needs, lent, edit shared)
+    finder.find(u32(letter), edit matches)
+    proposer.propose(matches, prices, edit needs, lent, edit shared)
     prices.drop_unprofitable(edit shared, edit sources)
 
     finder.add(u32(letter), shared)

@@ -6,6 +6,8 @@ import ./flat { Dot }
 
 const lanes = 16
 
+type Steps = Int where -(1 << 33) < it < 1 << 33
+
 // A contour's place among the font's dots.
 pub data Loop { first: u32, size: u32 }
 
@@ -26,7 +28,7 @@ pub inline fn grow(
   source: Loop,
   other: u32,
   is_backward: Bool,
-) -> (u32, u32) {
+) -> (Steps, Steps) {
   center = if is_backward { lanes - 1 - lanes_behind } else { lanes_behind }
   (own_row, row) = (Int(at) - lanes_behind, Int(other) - center)
   if own_row < 0
@@ -38,13 +40,9 @@ pub inline fn grow(
 
   // The lanes that are outside the source come from its other end.
   (low, high) = (i32(source.first - row), i32(source.first - row + source.size))
-  (lap_later, lap_earlier) =
-    (row + (Int(source.size) & -Int(low > 0)), row - (Int(source.size) & -Int(high < lanes)))
-  (within, later, earlier) = (
-    dots[row..row + lanes],
-    dots[lap_later..lap_later + lanes],
-    dots[lap_earlier..lap_earlier + lanes],
-  )
+  lap = Int(source.size) * Int((low > 0) | (high < lanes))
+  (within, later, earlier) =
+    (dots[row..row + lanes], dots[row + lap..row + lap + lanes], dots[row - lap..row - lap + lanes])
   shift = dots[at] -% dots[other]
   var traced = [u32(0); lanes], differences = [u32(0); lanes]
   for lane in 0..lanes {
@@ -58,14 +56,14 @@ pub inline fn grow(
       dots[own_row + lane] ^ traced[if is_backward { lanes - 1 - lane } else { lane }]
   }
 
-  differs = masks.bitmask_x16(lane => differences[lane] != 0)
-  is_elsewhere = masks.bitmask_x16(lane => differences[lane] > 1)
-  ahead = min(u32((differs >> (lanes_behind + 1)).trailing_zeros()), most_ahead(own, at, source))
+  differs = u32(masks.bitmask_x16(lane => differences[lane] != 0))
+  is_elsewhere = u32(masks.bitmask_x16(lane => differences[lane] > 1))
+  ahead = min((differs >> (lanes_behind + 1)).trailing_zeros(), most_ahead(own, at, source))
 
   // The run only leads away from its first point, so that may be of either kind.
-  stops = (is_elsewhere | (differs >> 1)) <<% (lanes - lanes_behind)
-  behind = min(u32(stops.leading_zeros()), min(at - own.first, source.size - ahead))
-  if (behind > lanes_behind) | (ahead >= lanes - lanes_behind) {
+  stops = (is_elsewhere | (differs >> 1)) <<% (32 - lanes_behind)
+  behind = min(stops.leading_zeros(), min(Int(at) - own.first, source.size - ahead))
+  if ahead >= lanes - lanes_behind or behind > lanes_behind {
     return grow_far(dots, own, at, source, other, is_backward)
   }
 
@@ -75,8 +73,8 @@ pub inline fn grow(
 const lanes_behind = 3
 
 // One step of the lap is kept for the first half of the seed.
-inline fn most_ahead(own: Loop, at: u32, source: Loop) -> u32 {
-  min(own.first + own.size - at, source.size) - 1
+inline fn most_ahead(own: Loop, at: u32, source: Loop) -> Steps {
+  min(Int(own.first) + own.size - at, Int(source.size)) - 1
 }
 
 simd fn grow_far(
@@ -86,7 +84,7 @@ simd fn grow_far(
   source: Loop,
   other: u32,
   is_backward: Bool,
-) -> (u32, u32) {
+) -> (Steps, Steps) {
   hint.no_inline()
   if is_backward {
     walk_both_ways(dots, own, at, source, other, -1)
@@ -102,7 +100,7 @@ inline fn walk_both_ways(
   source: Loop,
   other: u32,
   direction: Int,
-) -> (u32, u32) {
+) -> (Steps, Steps) {
   shift = dots[at] -% dots[other]
   onward = Walk { shift, own_way: 1, source_way: direction }
   ahead = onward.count_around(dots, at, other, source, most_ahead(own, at, source))
@@ -110,7 +108,7 @@ inline fn walk_both_ways(
   behind =
     back.count_around(dots, at, other, source, min(Int(at - own.first), source.size - ahead) - 1)
   first = dots[source.first + source.point_at(other - direction * (behind + 1))] +% shift
-  (u32(behind + Int((dots[at - behind - 1] ^ first) <= 1)), u32(ahead))
+  (behind + Int((dots[at - behind - 1] ^ first) <= 1), ahead)
 }
 
 // A walk along two contours in step. Each way is 1 or -1.

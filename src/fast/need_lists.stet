@@ -19,6 +19,7 @@ pub inline fn NeedLists.count(self) -> Int { @lists.size - @starts[@current()] }
 // Returns how many it would need with one more source.
 pub inline fn NeedLists.count_with(self, source: u32) -> Int {
   var count = @count()
+  if count == 0 { return @starts[source + 1] - @starts[source] }
   for letter in @lists[@starts[source]..@starts[source + 1]] {
     count += Int(@last_needed_by[letter] != @current())
   }

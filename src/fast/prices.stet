@@ -6,7 +6,7 @@ import ../odds { Symbol, bit, symbol_count }
 import ./contexts
 import ./flat { Outlines }
 import ./record_writer { Record, Run, list_sources }
-import ./spelling { PartPrices, Spelling }
+import ./spelling { Cost, PartPrices, Spelling }
 
 type SymbolCosts = [u16; symbol_count]
 
@@ -14,10 +14,10 @@ pub type Prices {
   outlines: read Outlines,
   symbols: List<SymbolCosts>,  // Only for the contexts before the points'.
   parts: PartPrices,
-  letter: Size = 0,
+  pub readonly letter: Size = 0,
   pub readonly first_dot: u32 = 0,
   pub readonly dot_count: Size = 0,
-  spelled_to: List<Int> = [],  // The cost of spelling out the letter as far as each of its dots.
+  spelled_to: List<Cost> = [],  // The cost of spelling out the letter as far as each of its dots.
 }
 
 pub fn Prices.new(model: Model, outlines: Outlines) -> Prices {
@@ -39,10 +39,10 @@ pub fn Prices.turn_to(edit self, letter: Size, spellings: [Spelling]) {
   @parts.add_up(own, edit @spelled_to[..own.size])
 }
 
+pub inline fn Prices.cost_to(self, dot: u32) -> Cost { @spelled_to[Int(dot) - @first_dot] }
+
 // What the steps between two dots would cost if they weren't shared.
-pub inline fn Prices.saving(self, start: u32, end: u32) -> Int {
-  @spelled_to[Int(end) - @first_dot] - @spelled_to[Int(start) - @first_dot]
-}
+pub inline fn Prices.saving(self, start: u32, end: u32) -> Int { @cost_to(end) - @cost_to(start) }
 
 // Drops runs until the record would cost more without any one of those that are left, and sets
 // `sources` to theirs.

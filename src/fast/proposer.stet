@@ -1,22 +1,32 @@
 // Proposes the runs that ../planner proposes. That weighs every source again each time it chooses
 // one. This keeps a bound on what each could still gain, and only weighs those that could win.
 
+import hint
 import ../needs { MaxNeeds }
 import ../planner { min_need_cost, typical_link_cost, typical_point_cost, typical_source_cost }
 import ./coverage { Coverage }
+import ./finder { Match }
 import ./flat { Outlines }
 import ./need_lists { NeedLists }
 import ./prices { Prices }
 import ./record_writer { Run }
+import ./spelling { Cost }
 
-// `earlier` is the match before it from the same letter. A letter's first match names itself.
-data Match { run: Run, gain: Int, earlier: u32 }
+// A match that seems to pay. `low` and `high` are the letter's costs up to its ends.
+data Priced {
+  found: u32,
+  offer: u32,
+  earlier: u32,  // The one before it in that offer. The first names itself.
+  low: Cost,
+  high: Cost,
+  bound: Cost,  // It can't gain more than this on the steps that are left.
+}
 
 // The matches from one letter.
 data Offer {
   letter: u32,
   latest: u32,
-  bound: Int,  // They can't gain more than this, now or once more steps are covered.
+  bound: Int,  // They can't gain more than this. It's 0 or less once the offer is out.
   rank: u32,   // A tie goes to the offer for which this match comes first.
   is_ranked: Bool = true,
 }
@@ -28,7 +38,7 @@ pub type Proposer {
   outlines: read Outlines,
   max_needs: MaxNeeds,
   offer_of: List<u32>,  // By letter. An entry counts if that offer is the letter's.
-  matches: List<Match> = [],
+  priced: List<Priced> = [],
   offers: List<Offer> = [],
   hopeful: List<u32> = [],  // The offers whose bounds would pay for a source.
   chosen: List<u32> = [],
@@ -44,89 +54,111 @@ pub fn Proposer.new(outlines: Outlines, max_needs: MaxNeeds) -> Proposer {
   Proposer { outlines, max_needs, offer_of: List.filled(outlines.letter_count(), 0) }
 }
 
-pub inline fn Proposer.consider(edit self, run: Run, prices: Prices) {
-  gain = prices.saving(run.start, run.end) - typical_link_cost
-  if gain <= 0 { return }
-
-  index = u32(@matches.size)
-  if edit @offers.get(@offer_of[run.letter]) is some(offer) and offer.letter == run.letter {
-    if gain > @matches[offer.rank].gain { offer.rank = index }
-    offer.bound += gain
-    @matches.push(Match { run, gain, earlier: replace(edit offer.latest, index) })
-  } else {
-    @offer_of[run.letter] = u32(@offers.size)
-    @offers.push(Offer { letter: run.letter, latest: index, bound: gain, rank: index })
-    @matches.push(Match { run, gain, earlier: index })
-  }
-}
-
-// Sets `runs` from the matches that were considered since the last call. `needs` is left as it was.
+// Sets `runs` to parts of the matches. `needs` is left as it was.
 pub fn Proposer.propose(
   edit self,
+  matches: [Match],
   prices: Prices,
   edit needs: NeedLists,
   points_lent: Int,
   edit runs: List<Run>,
 ) {
-  @choose_sources(prices, edit needs, points_lent)
+  runs.clear()
+  @gather_offers(matches, prices)
+  @choose_sources(matches, prices, edit needs, points_lent)
+  if @chosen.is_empty() { return }
   needs.drop_sources()
 
   @coverage.reset(prices.first_dot, prices.dot_count)
   @queue.clear()
-  for offer in @chosen {
-    each_in_offer(@matches, @offers[offer], found => @queue.push(found))
-  }
-
-  _ = @cover(prices)
+  for index in 0..@chosen.size { @add_to_queue(@chosen[index], -1) }
+  _ = @cover(matches, prices)
   @parts.sort_by(part => part.start)
 
-  runs.clear()
+  var contour = @outlines.letter_starts[prices.letter]
   for part in @parts {
-    whole = @matches[part.found].run
-    steps = Int(part.start - whole.start) * if whole.is_backward { -1 } else { 1 }
-    point = flat.wrapped(whole.point + steps, @outlines.contour(whole.source).size)
-    runs.push(Run { ..whole, start: part.start, end: part.end, point: u32(point) })
+    while part.start >= @outlines.contour_starts[contour + 1] { contour += 1 }
+    runs.push(matches[part.found].run(@outlines, contour, part.start, part.end))
   }
-
-  @matches.clear()
-  @offers.clear()
-  @chosen.clear()
-  @unranked_count = 0
 }
 
-inline fn each_in_offer(matches: [Match], offer: Offer, visit: fn(u32)) {
-  var found = offer.latest
-  loop {
-    visit(found)
-    if matches[found].earlier == found { return }
-    found = matches[found].earlier
+fn Proposer.gather_offers(edit self, matches: [Match], prices: Prices) {
+  hint.no_inline()
+  @priced.clear()
+  @offers.clear()
+  for found, whole in matches {
+    (low, high) = (prices.cost_to(whole.start), prices.cost_to(whole.end))
+    gain = high - low - typical_link_cost
+    if gain <= 0 { continue }
+
+    index = u32(@priced.size)
+    var earlier = index
+    edit position = @offer_of[whole.letter]
+    if edit @offers.get(position) is some(offer) and offer.letter == whole.letter {
+      if gain > @priced[offer.rank].bound { offer.rank = index }
+      offer.bound += gain
+      earlier = replace(edit offer.latest, index)
+    } else {
+      position = u32(@offers.size)
+      @offers.push(Offer { letter: whole.letter, latest: index, bound: gain, rank: index })
+    }
+
+    @priced.push(Priced { found: u32(found), offer: position, earlier, low, high, bound: gain })
   }
 }
 
 // Keeps adding the source that gains the most on the steps that are left, within the limit on
 // needs.
-fn Proposer.choose_sources(edit self, prices: Prices, edit needs: NeedLists, points_lent: Int) {
+fn Proposer.choose_sources(
+  edit self,
+  matches: [Match],
+  prices: Prices,
+  edit needs: NeedLists,
+  points_lent: Int,
+) {
+  hint.no_inline()
   @coverage.reset(prices.first_dot, prices.dot_count)
+  @chosen.clear()
+  @unranked_count = 0
   @hopeful.clear()
-  for offer in 0..@offers.size { @hopeful.push(u32(offer)) }
+  for offer in 0..u32(@offers.size) { @hopeful.push(u32(offer)) }
   loop {
     @sift_hopeful()
-    best = @best_bid(prices, needs, points_lent) else return
+    best = @best_bid(matches, prices, needs, points_lent) else return
     @chosen.push(best.offer)
     needs.add_source(@offers[best.offer].letter)
-    _ = @queue_offer(best.offer, prices)
-    _ = @cover(prices)
+    _ = @cover_offer(best.offer, matches, prices)
     @offers[best.offer].bound = 0
+    for part in @parts.first_items(max_parts_deducted) {
+      deduct(prices.cost_to(part.start), prices.cost_to(part.end), edit @priced, edit @offers)
+    }
+  }
+}
+
+// Deducting each of a source's parts could take quadratic time. Leaving some out only loosens
+// bounds.
+const max_parts_deducted = 8
+
+// Lowers the bounds of the matches that overlap a covered part.
+fn deduct(low: Cost, high: Cost, edit priced: [Priced], edit offers: [Offer]) {
+  hint.no_inline()
+  for edit one in priced {
+    if one.high <= low or one.low >= high { continue }
+    loss = min(min(one.high, high) - max(one.low, low), one.bound)
+    one.bound -= loss
+    offers[one.offer].bound -= loss
   }
 }
 
 // Drops the offers that can't pay, and puts the one with the highest bound first.
 fn Proposer.sift_hopeful(edit self) {
+  hint.no_inline()
   var kept: Size = 0, leader: Size = 0, highest = typical_source_cost
   for index in 0..@hopeful.size {
     offer = @hopeful[index]
     bound = @offers[offer].bound
-    if bound > highest { (leader, highest) = (kept, bound) }
+    leader = max(leader, kept * Int(bound > highest))
+    highest = max(highest, bound)
     @hopeful[kept] = offer
     kept += Int(bound > typical_source_cost)
   }
@@ -135,14 +167,18 @@ fn Proposer.sift_hopeful(edit self) {
   if kept > 0 { @hopeful.swap(0, leader) }
 }
 
-fn Proposer.best_bid(edit self, prices: Prices, needs: NeedLists, points_lent: Int) -> Bid? {
+fn Proposer.best_bid(
+  edit self,
+  matches: [Match],
+  prices: Prices,
+  needs: NeedLists,
+  points_lent: Int,
+) -> Bid? {
   var best: Bid? = none, gain_to_match = 1
   crowding = @crowding_cost(needs.count(), points_lent)
   for index in 0..@hopeful.size {
     offer = @hopeful[index]
-    if @offers[offer].bound - typical_source_cost < gain_to_match { continue }
-    bound = @queue_offer(offer, prices)
-    @offers[offer].bound = bound
+    bound = @offers[offer].bound
     if bound - typical_source_cost < gain_to_match { continue }
 
     need_count = needs.count_with(@offers[offer].letter)
@@ -153,9 +189,9 @@ fn Proposer.best_bid(edit self, prices: Prices, needs: NeedLists, points_lent: I
 
     cost = typical_source_cost + @crowding_cost(need_count, points_lent) - crowding
     if bound - cost < gain_to_match { continue }
-    net_gain = if @queue.size == 1 { bound - cost } else { @try_cover(prices) - cost }
-    if net_gain < gain_to_match { continue }
-    if best is some(bid) and bid.net_gain == net_gain and not @wins_tie(offer, bid.offer) {
+    if bound - cost == gain_to_match and not @wins_tie(offer, best) { continue }
+    net_gain = @try_cover(offer, matches, prices) - cost
+    if net_gain < gain_to_match or (net_gain == gain_to_match and not @wins_tie(offer, best)) {
       continue
     }
 
@@ -173,11 +209,12 @@ inline fn Proposer.crowding_cost(self, need_count: Int, points_lent: Int) -> Int
 
 // The plain planner lists offers by their best matches, and moves the last into the place of one
 // that it chooses. Those moves are only made here when a tie depends on them.
-fn Proposer.wins_tie(edit self, offer: u32, other: u32) -> Bool {
+fn Proposer.wins_tie(edit self, offer: u32, best: Bid?) -> Bool {
+  other = best?.offer else return true
   for taken in @chosen[@unranked_count..] {
     var last = Int(taken)
     for index, listed in @offers {
-      if listed.is_ranked & comes_first(@matches, @offers[last].rank, listed.rank) { last = index }
+      if listed.is_ranked & comes_first(@priced, @offers[last].rank, listed.rank) { last = index }
     }
 
     @offers[last].rank = @offers[taken].rank
@@ -185,42 +222,39 @@ fn Proposer.wins_tie(edit self, offer: u32, other: u32) -> Bool {
   }
 
   @unranked_count = @chosen.size
-  comes_first(@matches, @offers[offer].rank, @offers[other].rank)
+  comes_first(@priced, @offers[offer].rank, @offers[other].rank)
 }
 
 // Matches go by their gains, and then in the order that they were found.
-inline fn comes_first(matches: [Match], one: u32, other: u32) -> Bool {
-  matches[one].gain + Int(one < other) > matches[other].gain
+inline fn comes_first(priced: [Priced], one: u32, other: u32) -> Bool {
+  priced[one].saving() + Int(one < other) > priced[other].saving()
 }
 
-// Queues the offer's matches that could still gain, and returns what they would if none overlapped.
-inline fn Proposer.queue_offer(edit self, offer: u32, prices: Prices) -> Int {
-  var bound = 0
-  @queue.clear()
-  each_in_offer(@matches, @offers[offer], found => {
-    before = bound
-    var at = @matches[found].run.start
-    while @coverage.first_free(at, @matches[found].run.end) is some((start, end)) {
-      bound += max(prices.saving(start, end) - typical_link_cost, 0)
-      if end == @matches[found].run.end { break }
-      at = end
-    }
+inline fn Priced.saving(self) -> Int { @high - @low }
 
-    if bound > before { @queue.push(found) }
-  })
-
-  bound
+// Queues the offer's matches whose bounds are over `floor`.
+inline fn Proposer.add_to_queue(edit self, offer: u32, floor: Int) {
+  var index = @offers[offer].latest
+  loop {
+    if @priced[index].bound > floor { @queue.push(index) }
+    if @priced[index].earlier == index { return }
+    index = @priced[index].earlier
+  }
 }
 
 // Gives each queued match in turn the parts of it that are still free and seem to pay, and returns
 // their gain.
-fn Proposer.cover(edit self, prices: Prices) -> Int {
+fn Proposer.cover(edit self, matches: [Match], prices: Prices) -> Int {
   var total = 0
-  @queue.sort_with((one, other) => comes_first(@matches, one, other))
+  if @queue.size > 1 {
+    @queue.sort_with((one, other) => comes_first(@priced, one, other))
+  }
+
   @parts.clear()
-  for found in @queue {
-    var at = @matches[found].run.start
-    while @coverage.first_free(at, @matches[found].run.end) is some((start, end)) {
+  for index in @queue {
+    found = @priced[index].found
+    var at = matches[found].start
+    while @coverage.first_free(at, matches[found].end) is some((start, end)) {
       gain = prices.saving(start, end) - typical_link_cost
       if gain > 0 {
         @coverage.flip(start, end)
@@ -228,6 +262,7 @@ fn Proposer.cover(edit self, prices: Prices) -> Int {
         total += gain
       }
 
+      if end == matches[found].end { break }
       at = end
     }
   }
@@ -235,9 +270,15 @@ fn Proposer.cover(edit self, prices: Prices) -> Int {
   total
 }
 
-// Returns what `cover` would gain, and leaves the coverage as it was.
-fn Proposer.try_cover(edit self, prices: Prices) -> Int {
-  gain = @cover(prices)
+fn Proposer.cover_offer(edit self, offer: u32, matches: [Match], prices: Prices) -> Int {
+  @queue.clear()
+  @add_to_queue(offer, 0)
+  @cover(matches, prices)
+}
+
+// Returns what `cover_offer` would gain, and leaves the coverage as it was.
+fn Proposer.try_cover(edit self, offer: u32, matches: [Match], prices: Prices) -> Int {
+  gain = @cover_offer(offer, matches, prices)
   for part in @parts { @coverage.flip(part.start, part.end) }
   gain
 }

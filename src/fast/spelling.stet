@@ -84,6 +84,9 @@ pub fn PartCounts.add_to(self, edit tally: Tally) {
   }
 }
 
+// A point costs under 2^19, and a font has under 2^30 of them.
+pub type Cost = Int where 0 <= it < 1 << 49
+
 pub type PartPrices { costs: List<u32> } where costs.size == part_count
 
 pub fn PartPrices.new(model: Model) -> PartPrices {
@@ -106,7 +109,7 @@ pub fn PartPrices.total(self, parts: PartCounts) -> Int {
 
 // Sets each of `totals` to the cost of spelling the points up to that one. A starting point is
 // free.
-pub fn PartPrices.add_up(self, spellings: [Spelling], edit totals: [Int]) {
+pub fn PartPrices.add_up(self, spellings: [Spelling], edit totals: [Cost]) {
   require totals.size == spellings.size
 
   var total = 0

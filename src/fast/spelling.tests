@@ -18,7 +18,7 @@ fn compare_with_plain(letters: [Letter]) {
   expect fast == plain
 
   model = plain.model()
-  var expected = List<Int>(), total = 0, totals = List.filled(spellings.size, 0)
+  var expected = List<Int>(), total = 0, totals = List<Cost>.filled(spellings.size, 0)
   for contour in contours {
     for at, point in contour {
       if at > 0 {
