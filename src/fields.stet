@@ -62,7 +62,7 @@ pub trait Sink {
 // 12-15, and its other bits follow. From `min_huge` on, the last symbol is followed by the width.
 pub const huge_symbol = 31
 pub const huge_width_bits = 6
-const min_huge = 3 << 14
+pub const min_huge = 3 << 14
 
 pub fn put_number<S: Sink>(edit sink: S, context: Context, number: u64) {
   width = number.bit_width()

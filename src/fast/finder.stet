@@ -39,15 +39,13 @@ pub type Finder {
 }
 
 pub fn Finder.new(outlines: Outlines, seeds: Seeds) -> Finder {
-  var places: List<Place> = [Place { contour: 0, dot: 0, earlier: 0 }]
   var sources = List<Source>()
-  places.reserve_exact(outlines.dots.size)
   sources.reserve_exact(outlines.contour_starts.size)
   Finder {
     outlines,
     seeds: seeds.of_dots,
     chains: List.filled(seeds.slot_count, Chain {}),
-    places,
+    places: [Place { contour: 0, dot: 0, earlier: 0 }],
     sources,
   }
 }
@@ -60,6 +58,7 @@ pub fn Finder.clear(edit self) {
 
 // Files the next letter's seeds, apart from those inside its runs.
 pub fn Finder.add(edit self, letter: u32, runs: [Run]) {
+  hint.no_inline()
   var index = 0
   for contour in @outlines.letter_starts[letter]..@outlines.letter_starts[letter + 1] {
     (first, end) = (@outlines.contour_starts[contour], @outlines.contour_starts[contour + 1])

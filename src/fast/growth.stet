@@ -35,7 +35,11 @@ pub inline fn grow(
       or own_row + lanes > dots.size
       or row < source.size
       or row + source.size + lanes > dots.size {
-    return grow_far(dots, own, at, source, other, is_backward)
+    ahead = walk_ahead(dots, own, at, source, other, is_backward)
+    return (
+      walk_back(dots, most_behind(own, at, source, ahead), at, source, other, is_backward),
+      ahead,
+    )
   }
 
   // The lanes that are outside the source come from its other end.
@@ -58,16 +62,23 @@ pub inline fn grow(
 
   differs = u32(masks.bitmask_x16(lane => differences[lane] != 0))
   is_elsewhere = u32(masks.bitmask_x16(lane => differences[lane] > 1))
-  ahead = min((differs >> (lanes_behind + 1)).trailing_zeros(), most_ahead(own, at, source))
+  var ahead = min((differs >> (lanes_behind + 1)).trailing_zeros(), most_ahead(own, at, source))
+  if ahead >= lanes - lanes_behind {
+    ahead = walk_ahead(dots, own, at, source, other, is_backward)
+  }
 
   // The run only leads away from its first point, so that may be of either kind.
   stops = (is_elsewhere | (differs >> 1)) <<% (32 - lanes_behind)
-  behind = min(stops.leading_zeros(), min(Int(at) - own.first, source.size - ahead))
-  if ahead >= lanes - lanes_behind or behind > lanes_behind {
-    return grow_far(dots, own, at, source, other, is_backward)
-  }
-
-  (behind, ahead)
+  limit = most_behind(own, at, source, ahead)
+  behind = min(stops.leading_zeros(), limit)
+  (
+    if behind > lanes_behind {
+      walk_back(dots, limit, at, source, other, is_backward)
+    } else {
+      behind
+    },
+    ahead,
+  )
 }
 
 const lanes_behind = 3
@@ -77,38 +88,45 @@ inline fn most_ahead(own: Loop, at: u32, source: Loop) -> Steps {
   min(Int(own.first) + own.size - at, Int(source.size)) - 1
 }
 
-simd fn grow_far(
+inline fn most_behind(own: Loop, at: u32, source: Loop, ahead: Steps) -> Steps {
+  min(Int(at) - own.first, source.size - ahead)
+}
+
+simd fn walk_ahead(
   dots: [Dot],
   own: Loop,
   at: u32,
   source: Loop,
   other: u32,
   is_backward: Bool,
-) -> (Steps, Steps) {
+) -> Steps {
   hint.no_inline()
+  (shift, limit) = (dots[at] -% dots[other], most_ahead(own, at, source))
   if is_backward {
-    walk_both_ways(dots, own, at, source, other, -1)
+    Walk { shift, own_way: 1, source_way: -1 }.count_around(dots, at, other, source, limit)
   } else {
-    walk_both_ways(dots, own, at, source, other, 1)
+    Walk { shift, own_way: 1, source_way: 1 }.count_around(dots, at, other, source, limit)
   }
 }
 
-inline fn walk_both_ways(
+simd fn walk_back(
   dots: [Dot],
-  own: Loop,
+  limit: Steps,
   at: u32,
   source: Loop,
   other: u32,
-  direction: Int,
-) -> (Steps, Steps) {
+  is_backward: Bool,
+) -> Steps {
+  hint.no_inline()
   shift = dots[at] -% dots[other]
-  onward = Walk { shift, own_way: 1, source_way: direction }
-  ahead = onward.count_around(dots, at, other, source, most_ahead(own, at, source))
-  back = Walk { shift, own_way: -1, source_way: -direction }
-  behind =
-    back.count_around(dots, at, other, source, min(Int(at - own.first), source.size - ahead) - 1)
-  first = dots[source.first + source.point_at(other - direction * (behind + 1))] +% shift
-  (behind + Int((dots[at - behind - 1] ^ first) <= 1), ahead)
+  count = if is_backward {
+    Walk { shift, own_way: -1, source_way: 1 }.count_around(dots, at, other, source, limit - 1)
+  } else {
+    Walk { shift, own_way: -1, source_way: -1 }.count_around(dots, at, other, source, limit - 1)
+  }
+
+  first = source.point_at(if is_backward { other + count + 1 } else { other - count - 1 })
+  count + Int((dots[at - count - 1] ^ (dots[source.first + first] +% shift)) <= 1)
 }
 
 // A walk along two contours in step. Each way is 1 or -1.

@@ -1,7 +1,8 @@
 // Puts the records that ../record describes in a sink, from flat outlines.
 
+import hint
 import leb128
-import ../fields { Sink, put_number, put_signed, put_size }
+import ../fields { Context, Sink, min_huge }
 import ./contexts
 import ./flat { Dot, Outlines, is_on_curve, x_of, y_of }
 import ./heading { Heading, step_between }
@@ -26,6 +27,26 @@ pub fn list_sources(runs: [Run], edit sources: List<u32>) {
     later = sources.count(source => source > run.letter)
     if sources.get(later) != run.letter { sources.insert(later, run.letter) }
   }
+}
+
+// These stand in for those of ../fields, which are too long to be inlined.
+inline fn put_number<S: Sink>(edit sink: S, context: Context, number: u64) {
+  if number >= min_huge {
+    hint.cold_path()
+    return fields.put_number(edit sink, context, number)
+  }
+
+  low_bits = (number >> 2).bit_width()
+  sink.symbol(context, 2 * low_bits + Int(number >> low_bits))
+  sink.bits(number, low_bits)
+}
+
+inline fn put_size<S: Sink>(edit sink: S, context: Context, size: Int) {
+  put_number(edit sink, context, u64(size))
+}
+
+inline fn put_signed<S: Sink>(edit sink: S, context: Context, number: Int) {
+  put_number(edit sink, context, leb128.zigzag(number))
 }
 
 pub data Record { outlines: read Outlines, letter: Size, sources: [u32] }

@@ -1,5 +1,6 @@
 // Numbers the seeds of ../search, once, so that each round of planning can look them up in a list.
 
+import hint
 import ./flat { Dot, Outlines, Unusual, shift_between }
 
 // A stroke is a seed and its reverse. A dot's seed is four times its stroke's number, plus 2 if it
@@ -12,12 +13,28 @@ pub data Seeds { of_dots: List<Seed>, slot_count: Size }
 pub inline fn forward_slot(seed: Seed) -> u32 { seed / 2 }
 pub inline fn backward_slot(seed: Seed) -> u32 { (seed / 2) ^ (seed % 2) }
 
+const block_size = 512
+
 pub fn seeds_of(outlines: Outlines) -> Seeds {
-  var strokes = Strokes.new(outlines.dots.size), of_dots = List.filled(outlines.dots.size, u32(0))
-  for number in 0..outlines.contour_starts.size - 1 {
-    contour = outlines.contour(number)
-    first = outlines.contour_starts[number]
-    strokes.number_seeds(contour, edit of_dots[first..first + contour.size])
+  dots = outlines.dots
+  var strokes = Strokes.new(dots.size), of_dots = List.filled(dots.size, u32(0))
+  var befores = [u32(0); block_size], afters = [u32(0); block_size], contour = 0
+  for first in 0..dots.size by block_size {
+    end = min(first + block_size, dots.size)
+    (low, high) = (max(first, 1), min(end, dots.size - 1))
+    befores[low - first..end - first].copy_from(dots[low - 1..end - 1])
+    afters[..high - first].copy_from(dots[first + 1..high + 1])
+
+    // A contour's ends are each other's neighbors.
+    while outlines.contour_starts[contour] < end {
+      (start, last) = (outlines.contour_starts[contour], outlines.contour_starts[contour + 1] - 1)
+      if start >= first { befores[start - first] = dots[last] }
+      if last >= end { break }
+      afters[last - first] = dots[start]
+      contour += 1
+    }
+
+    strokes.number_seeds(befores, dots[first..end], afters, edit of_dots[first..end])
   }
 
   stroke_count = renumber(edit of_dots, edit strokes.earlier)
@@ -27,6 +44,7 @@ pub fn seeds_of(outlines: Outlines) -> Seeds {
 // Leaves numbers only to the strokes that recur, which keeps the finder's tables small. `scratch`
 // has room for each stroke.
 fn renumber(edit seeds: [Seed], edit scratch: [u32]) -> Size {
+  hint.no_inline()
   scratch.fill(0)
   for seed in seeds { scratch[seed / 4] += 1 }
   var count: u32 = 0
@@ -51,37 +69,54 @@ const no_key = 1 << 32
 const max_chain = 64
 
 fn Strokes.new(dot_count: Size) -> Strokes {
-  var strokes = Strokes { latest: List.filled(dot_count / 2 + 1, 0), keys: [no_key], earlier: [0] }
-  strokes.keys.reserve_exact(dot_count)
-  strokes.earlier.reserve_exact(dot_count)
-  strokes
+  Strokes { latest: List.filled(dot_count / 2 + 1, 0), keys: [no_key], earlier: [0] }
 }
 
-fn Strokes.number_seeds(edit self, contour: [Dot], edit seeds: [Seed]) {
-  require seeds.size == contour.size, contour.size > 0
+type Block = [Dot; block_size]
 
-  var before = contour[contour.size - 1], stroke: Int = 0, direction = 1
-  for at, dot in contour {
-    after = contour[if at + 1 < contour.size { at + 1 } else { 0 }]
-    (back, ahead) = (shift_between(dot, before), shift_between(dot, after))
-    key = (u64(min(back, ahead)) << 32) | max(back, ahead) | (dot % 2)
+simd fn Strokes.number_seeds(
+  edit self,
+  befores: Block,
+  dots: [Dot],
+  afters: Block,
+  edit seeds: [Seed],
+) {
+  require seeds.size == dots.size, dots.size <= block_size
+
+  var keys = [u64(0); block_size + 2 * lookahead]
+  for at, dot in dots {
+    (back, ahead) = (shift_between(dot, befores[at]), shift_between(dot, afters[at]))
+    keys[at] = (u64(min(back, ahead)) << 32) | u64(max(back, ahead) | (dot % 2))
+    seeds[at] = 2 * u32(back > ahead) + u32(back != ahead)
+  }
+
+  var at: Size = 0, stroke = 0
+  while at < dots.size {
+    @latest.prefetch(@bucket(keys[at + 2 * lookahead]))
+    @keys.prefetch(@latest[@bucket(keys[at + lookahead])])
+    found = @find_or_add(keys[at])
+    direction = 1 - 2 * Int(found == stroke - 1)
+    stroke = found
 
     // Where outlines repeat, their strokes come in the order that they were numbered in, or its
     // reverse.
-    if @keys.get(stroke + direction) == key {
+    loop {
+      seeds[at] |= u32(4 * stroke)
+      at += 1
+      if at == dots.size or @keys.get(stroke + direction) != keys[at] { break }
       stroke += direction
-    } else {
-      found = @find_or_add(key)
-      (stroke, direction) = (found, 1 - 2 * Int(found == stroke - 1))
     }
-
-    seeds[at] = u32(4 * stroke + 2 * Int(back > ahead) + Int(back != ahead))
-    before = dot
   }
 }
 
+const lookahead = 4
+
+inline fn Strokes.bucket(self, key: u64) -> Int {
+  Int(((key ^ (key >> 29)) *% 0x9e37_79b9_7f4a_7c15).mul_high(u64(@latest.size)))
+}
+
 inline fn Strokes.find_or_add(edit self, key: u64) -> Size {
-  bucket = Int(((key ^ (key >> 29)) *% 0x9e37_79b9_7f4a_7c15).mul_high(u64(@latest.size)))
+  bucket = @bucket(key)
   var stroke = @latest[bucket]
   for _ in 0..max_chain {
     if stroke == 0 {

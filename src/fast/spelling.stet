@@ -1,6 +1,8 @@
 // The symbols that ../points spells each point with. They don't depend on the odds or on what's
 // shared, so they're worked out once, and then counting or pricing a point takes three lookups.
 
+import hint
+import cpu/simd512
 import ../fields { Context, huge_symbol, huge_width_bits }
 import ../model { Model, Tally }
 import ../odds { Symbol, bit }
@@ -112,6 +114,7 @@ pub fn PartPrices.total(self, parts: PartCounts) -> Int {
 pub fn PartPrices.add_up(self, spellings: [Spelling], edit totals: [Cost]) {
   require totals.size == spellings.size
 
+  hint.no_inline()
   var total = 0
   for index, spelling in spellings {
     total += Int(@costs[shape_part(spelling)])
@@ -148,6 +151,7 @@ pub fn spellings_of(outlines: Outlines) -> List<Spelling> {
 simd fn spell_block(marked: [Dot], edit spellings: [Spelling]) {
   require marked.size == spellings.size + 3
 
+  simd512.enable()
   for index in 0..spellings.size {
     (first, second, last, dot) =
       (marked[index], marked[index + 1], marked[index + 2], marked[index + 3])
