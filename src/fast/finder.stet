@@ -99,6 +99,8 @@ data Tried { lineup: u32 = 0, matched_to: u32 = u32.max_value() }
 pub simd fn Finder.find(edit self, letter: u32, edit found: List<Match>) {
   bounds = @outlines.bounds(letter)
   (first, end) = (bounds[0], bounds[bounds.size - 1])
+  flat.prefetch_after(@seeds, first, end)
+  flat.prefetch_after(@outlines.dots, first, end)
   @changes.grow_to(end - first + 1, 0)
   change_count = list_changes(@seeds[first..end], first, @chains, edit @changes)
   @prefetch(change_count)

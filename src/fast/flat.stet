@@ -36,6 +36,11 @@ pub inline fn wrapped(steps: Int, contour_size: Size) -> Size {
   if 0 <= steps < contour_size { steps } else { steps.floor_mod(contour_size) }
 }
 
+// Asks for the items a little after these, which the next letters will need.
+pub inline fn prefetch_after(items: [u32], start: u32, end: u32) {
+  for at in Int(start) + 256..Int(end) + 256 by 16 { items.prefetch(at) }
+}
+
 // Contours are numbered through the whole font. Each list of starts also has the end of the last.
 pub data Outlines {
   dots: List<Dot> = [],

@@ -9,7 +9,7 @@ import ./finder { Finder }
 import ./flat { FlatFont, Outlines }
 import ./font_plan { plan_font }
 import ./record_writer { Record, Run, list_sources, put_points }
-import ./seeds { seeds_of }
+import ./seeds { Seeds, seeds_of }
 import ./spelling { PartCounts, PartPrices, Spelling, spellings_of }
 import ./unpacker
 import ./writer { Writer }
@@ -26,11 +26,13 @@ pub fn pack(font: FlatFont, max_needs: MaxNeeds) -> List<u8> {
 }
 
 fn smaller_file(font: FlatFont, max_needs: MaxNeeds) -> List<u8> {
+  // The seeds come first, so that their hash table is gone before the spellings take up memory.
+  seeds = if max_needs > 0 { some(seeds_of(font.outlines)) } else { none }
   spelled = Spelled { font, max_needs, spellings: spellings_of(font.outlines) }
   (unshared_model, parts) = spelled.learn([])
-  if max_needs == 0 { return spelled.file(unshared_model, []) }
+  numbered = take seeds else return spelled.file(unshared_model, [])
 
-  (model, runs) = spelled.share(unshared_model)
+  (model, runs) = spelled.share(numbered, unshared_model)
   shared_file = spelled.file(model, runs)
   if shared_file.size < least_size(font.outlines, unshared_model, parts) { return shared_file }
   unshared_file = spelled.file(unshared_model, [])
@@ -48,8 +50,7 @@ fn least_size(outlines: Outlines, model: Model, parts: PartCounts) -> Int {
 type Spelled { font: read FlatFont, max_needs: MaxNeeds, spellings: List<Spelling> }
 
 // Returns runs, and the model by whose odds they were judged.
-fn Spelled.share(self, take model: Model) -> (Model, List<Run>) {
-  seeds = seeds_of(@font.outlines)
+fn Spelled.share(self, take seeds: Seeds, take model: Model) -> (Model, List<Run>) {
   var finder = Finder.new(@font.outlines, seeds), runs = List<Run>()
   for round in 0..packer.rounds {
     if round > 0 { model = @learn(runs).0 }

@@ -35,6 +35,7 @@ pub fn Prices.turn_to(edit self, letter: Size, spellings: [Spelling]) {
   bounds = @outlines.bounds(letter)
   own = spellings[bounds[0]..bounds[bounds.size - 1]]
   (@letter, @first_dot, @dot_count) = (letter, bounds[0], own.size)
+  flat.prefetch_after(spellings, bounds[0], bounds[bounds.size - 1])
   @spelled_to.grow_to(own.size, 0)
   @parts.add_up(own, edit @spelled_to[..own.size])
 }
