@@ -94,3 +94,14 @@ test "--max-needs limits what's listed for a letter" with scenarios {
     expect run_command("list font").stdout.ends_with(ending)
   })
 }
+
+test "a font that the fast path can't hold packs and unpacks too" with scenarios {
+  far = "letter far\n1,2\n3,4 (-70000,9000000000)\n5,6\n"
+  text = letter_a + far + letter_b
+  with_tool(() => {
+    expect run_command("pack - -o font", input: text) == CommandResult {}
+    expect run_command("unpack font") == CommandResult { stdout: text }
+    expect run_command("unpack font far") == CommandResult { stdout: far }
+    expect run_command("unpack font a") == CommandResult { stdout: letter_a }
+  })
+}

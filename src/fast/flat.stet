@@ -102,6 +102,26 @@ pub fn Outlines.add_last_letter_of(edit self, other: Outlines) {
 
 pub data FlatFont { names: List<Name> = [], outlines: Outlines = Outlines {} }
 
+// Whether each name has a letter, and the letters and contours divide up dots that are in reach.
+pub fn FlatFont.is_well_formed(self) -> Bool {
+  Outlines { dots, contour_starts, letter_starts } = @outlines
+  var all_bits: u32 = 0
+  for dot in dots { all_bits |= dot }
+  for number in 1..contour_starts.size {
+    if contour_starts[number] <= contour_starts[number - 1] { return false }
+  }
+
+  all_bits & spare_bits == 0
+    and letter_starts.size == @names.size + 1
+    and letter_starts.is_sorted()
+    and spans(contour_starts, dots.size)
+    and spans(letter_starts, contour_starts.size - 1)
+}
+
+fn spans(starts: [u32], count: Int) -> Bool {
+  starts.first() == 0 and starts[starts.size - 1] == count
+}
+
 pub fn FlatFont.add_letter(edit self, take name: Name) {
   @names.push(name)
   @outlines.end_letter()

@@ -15,7 +15,10 @@ import ./unpacker
 import ./writer { Writer }
 
 pub fn pack(font: FlatFont, max_needs: MaxNeeds) -> List<u8> {
-  tested claim if succeeds { unpacks_to(result, font, max_needs) }
+  require font.is_well_formed()
+
+  claim if succeeds { unpacks_to(result, font, max_needs) }
+  tested claim if succeeds { result == packer.pack(font.plain_letters(), max_needs) }
 
   file = smaller_file(font, max_needs)
   if not unpacks_to(file, font, max_needs) {

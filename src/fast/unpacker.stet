@@ -81,7 +81,7 @@ fn add_letter<E>(
   read_records: fn(Size, Size) -> List<u8> fails E,
 ) {
   // Whatever the file holds, only this letter and the set number of others are unpacked.
-  tested claim read_contours.calls.size <= 1 + max_needs
+  claim read_contours.calls.size <= 1 + max_needs
 
   var letters: List<u32> = [u32(index)], records = List<(u32, List<u8>)>(), sources = List<u32>()
   while records.size < letters.size {
