@@ -1,6 +1,5 @@
 // Finds the matches that ../search finds, in the same order.
 
-import hint
 import ../search { max_places_tried, seed_steps }
 import ./flat { Outlines }
 import ./growth { Loop }
@@ -58,7 +57,6 @@ pub fn Finder.clear(edit self) {
 
 // Files the next letter's seeds, apart from those inside its runs.
 pub fn Finder.add(edit self, letter: u32, runs: [Run]) {
-  hint.no_inline()
   var index = 0
   for contour in @outlines.letter_starts[letter]..@outlines.letter_starts[letter + 1] {
     (first, end) = (@outlines.contour_starts[contour], @outlines.contour_starts[contour + 1])
@@ -124,7 +122,6 @@ pub simd fn Finder.find(edit self, letter: u32, edit found: List<Match>) {
 // Lists the dots whose chains have other lineups than the dot before, and then the end. The seeds
 // are those from the dot `first` on. Returns how many dots it listed.
 fn list_changes(seeds: [Seed], first: u32, chains: [Chain], edit changes: [u32]) -> Size {
-  hint.no_inline()
   var count = 0, previous: u64 = 0
   for index, seed in seeds {
     lineups = (u64(chains[forward_slot(seed)].lineup) << 32) | chains[backward_slot(seed)].lineup
@@ -139,7 +136,6 @@ fn list_changes(seeds: [Seed], first: u32, chains: [Chain], edit changes: [u32])
 
 // Places lie all over memory. Following every chain at once lets their cache misses overlap.
 fn Finder.prefetch(edit self, change_count: Size) {
-  hint.no_inline()
   @frontier.grow_to(2 * change_count, 0)
   edit frontier = @frontier[..2 * change_count]
   var count = 0

@@ -1,6 +1,5 @@
 // Grows a seed that two contours share into the longest run through it, as ../search does.
 
-import hint
 import masks
 import ./flat { Dot }
 
@@ -100,7 +99,6 @@ simd fn walk_ahead(
   other: u32,
   is_backward: Bool,
 ) -> Steps {
-  hint.no_inline()
   (shift, limit) = (dots[at] -% dots[other], most_ahead(own, at, source))
   if is_backward {
     Walk { shift, own_way: 1, source_way: -1 }.count_around(dots, at, other, source, limit)
@@ -117,7 +115,6 @@ simd fn walk_back(
   other: u32,
   is_backward: Bool,
 ) -> Steps {
-  hint.no_inline()
   shift = dots[at] -% dots[other]
   count = if is_backward {
     Walk { shift, own_way: -1, source_way: 1 }.count_around(dots, at, other, source, limit - 1)

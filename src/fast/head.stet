@@ -1,7 +1,6 @@
 // Reads a font's head. It's one message, so even a search for one name decodes and checks all of
 // it, and that's most of the time that unpacking one letter takes.
 
-import hint
 import ../fields { Field }
 import ../odds { total }
 import ../outline { Name }
@@ -59,8 +58,6 @@ simd fn read_starts(
   wanted: Size,
   records_size: u32,
 ) -> List<u32> {
-  hint.no_inline()
-
   // A table of the size that each value probably stands for saves a search and a second division.
   var guesses = [Guess {}; 256], likeliest = [u8(0); total]
   for number in 0..256 {

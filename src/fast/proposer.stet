@@ -1,7 +1,6 @@
 // Proposes the runs that ../planner proposes. That weighs every source again each time it chooses
 // one. This keeps a bound on what each could still gain, and only weighs those that could win.
 
-import hint
 import ../needs { MaxNeeds }
 import ../planner { min_need_cost, typical_link_cost, typical_point_cost, typical_source_cost }
 import ./coverage { Coverage }
@@ -83,7 +82,6 @@ pub fn Proposer.propose(
 }
 
 fn Proposer.gather_offers(edit self, matches: [Match], prices: Prices) {
-  hint.no_inline()
   @priced.clear()
   @offers.clear()
   for found, whole in matches {
@@ -116,7 +114,6 @@ fn Proposer.choose_sources(
   edit needs: NeedLists,
   points_lent: Int,
 ) {
-  hint.no_inline()
   @coverage.reset(prices.first_dot, prices.dot_count)
   @chosen.clear()
   @unranked_count = 0
@@ -141,7 +138,6 @@ const max_parts_deducted = 8
 
 // Lowers the bounds of the matches that overlap a covered part.
 fn deduct(low: Cost, high: Cost, edit priced: [Priced], edit offers: [Offer]) {
-  hint.no_inline()
   for edit one in priced {
     if one.high <= low or one.low >= high { continue }
     loss = min(min(one.high, high) - max(one.low, low), one.bound)
@@ -152,7 +148,6 @@ fn deduct(low: Cost, high: Cost, edit priced: [Priced], edit offers: [Offer]) {
 
 // Drops the offers that can't pay, and puts the one with the highest bound first.
 fn Proposer.sift_hopeful(edit self) {
-  hint.no_inline()
   var kept: Size = 0, leader: Size = 0, highest = typical_source_cost
   for index in 0..@hopeful.size {
     offer = @hopeful[index]

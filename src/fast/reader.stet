@@ -1,7 +1,6 @@
 // Reads what ../symbols writes, apart from numbers of over 33 bits. Nearly everything
 // is inline, so that a reader stays in registers.
 
-import hint
 import leb128
 import masks
 import ../fields { Field, context_count, huge_symbol, huge_width_bits }
@@ -41,7 +40,6 @@ inline fn Reader.narrow(edit self, offset: Offset, range: Offset) {
     return
   }
 
-  hint.cold_path()
   if @position + 4 - window_bytes > @bytes.size { fail Unusual {} }
   @offset = (offset << 32) + Int(padded_word(@bytes, @position) >> 32)
   @range = range << 32
@@ -147,7 +145,6 @@ pub inline fn Reader.number(edit self, starts: Starts) -> Size { @number_after(@
 inline fn Reader.number_after(edit self, symbol: Symbol) -> Size {
   if symbol < 4 { return symbol }
   if symbol == huge_symbol {
-    hint.cold_path()
     (number, position, offset, range) = read_huge(@bytes, @position, @offset, @range)
     (@position, @offset, @range) = (position, offset, range)
     return number
@@ -164,7 +161,6 @@ fn read_huge(
   offset: Offset,
   range: Range,
 ) -> (Size, Size, Offset, Range) {
-  hint.no_inline()
   var reader = Reader { bytes, position, offset, range }
   count = Int(reader.bits(huge_width_bits))
   if count > 2 * max_precision { fail Unusual {} }

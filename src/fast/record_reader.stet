@@ -1,6 +1,5 @@
 // Reads the records that ../record and ../points describe, into flat outlines.
 
-import hint
 import ../needs { MaxNeeds }
 import ./contexts
 import ./flat { Dot, Outlines, Unusual, dot_at, is_on_curve, shift_between, span, x_of, y_of }
@@ -179,7 +178,6 @@ simd fn read_points(
   first: Size,
   count: Size,
 ) -> Reader {
-  hint.no_inline()
   (second_last, third_last) = (dots[max(dots.size - 2, first)], dots[max(dots.size - 3, first)])
   var last = dots[dots.size - 1], kinds = 2 * Int(is_on_curve(last)) + Int(is_on_curve(second_last))
   var step = step_between(second_last, last), step_before = step_between(third_last, second_last)

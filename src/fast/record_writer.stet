@@ -1,6 +1,5 @@
 // Puts the records that ../record describes in a sink, from flat outlines.
 
-import hint
 import leb128
 import ../fields { Context, Sink, min_huge }
 import ./contexts
@@ -31,10 +30,7 @@ pub fn list_sources(runs: [Run], edit sources: List<u32>) {
 
 // These stand in for those of ../fields, which are too long to be inlined.
 inline fn put_number<S: Sink>(edit sink: S, context: Context, number: u64) {
-  if number >= min_huge {
-    hint.cold_path()
-    return fields.put_number(edit sink, context, number)
-  }
+  if number >= min_huge { return fields.put_number(edit sink, context, number) }
 
   low_bits = (number >> 2).bit_width()
   sink.symbol(context, 2 * low_bits + Int(number >> low_bits))

@@ -1,6 +1,5 @@
 // Numbers the seeds of ../search, once, so that each round of planning can look them up in a list.
 
-import hint
 import ./flat { Dot, Outlines, Unusual, shift_between }
 
 // A stroke is a seed and its reverse. A dot's seed is four times its stroke's number, plus 2 if it
@@ -44,7 +43,6 @@ pub fn seeds_of(outlines: Outlines) -> Seeds {
 // Leaves numbers only to the strokes that recur, which keeps the finder's tables small. `scratch`
 // has room for each stroke.
 fn renumber(edit seeds: [Seed], edit scratch: [u32]) -> Size {
-  hint.no_inline()
   scratch.fill(0)
   for seed in seeds { scratch[seed / 4] += 1 }
   var count: u32 = 0

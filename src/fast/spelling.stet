@@ -1,7 +1,6 @@
 // The symbols that ../points spells each point with. They don't depend on the odds or on what's
 // shared, so they're worked out once, and then counting or pricing a point takes three lookups.
 
-import hint
 import cpu/simd512
 import ../fields { Context, huge_symbol, huge_width_bits }
 import ../model { Model, Tally }
@@ -114,7 +113,6 @@ pub fn PartPrices.total(self, parts: PartCounts) -> Int {
 pub fn PartPrices.add_up(self, spellings: [Spelling], edit totals: [Cost]) {
   require totals.size == spellings.size
 
-  hint.no_inline()
   var total = 0
   for index, spelling in spellings {
     total += Int(@costs[shape_part(spelling)])
