@@ -40,18 +40,30 @@ The packed format is described in src/font_file.stet and src/record.stet.
 
 ## Size and speed
 
-| Font | Letters | Points | Text, by `xz -9e` | Nothing shared | Packed | To pack | To unpack one |
-|-|-:|-:|-:|-:|-:|-:|-:|
-| A made-up script font (test/script_font.py) | 676 | 79,357 | 172 KB | 119 KB | 23 KB | 0.1 s | 2 ms |
-| DejaVu Sans, with its composites flattened | 6,253 | 205,976 | 317 KB | 383 KB | 193 KB | 0.5 s | 6 ms |
+| Font | Letters | Points | Packed | To pack | To unpack all | To unpack one |
+|-|-:|-:|-:|-:|-:|-:|
+| A made-up script font (test/script_font.py) | 2,600 | 306,761 | 80 KB | 46 ms | 8 ms | 0.6 ms |
+| A made-up text font (test/text_font.py) | 6,000 | 196,871 | 186 KB | 99 ms | 11 ms | 0.8 ms |
+| DejaVu Sans, with its composites flattened | 6,253 | 205,976 | 193 KB | 67 ms | 11 ms | 1.0 ms |
 
-The times are for the whole command. A made-up font of 65,533 letters and 7.7 million points packs
-in about 35 s and 700 MB, and one of its letters unpacks in 22 ms.
+The times are for the whole command. Each of these packs in under 7 MB of memory, unpacks whole in
+3 MB, and gives one letter in about 1.5 MB. DejaVu Sans takes 383 KB with nothing shared, and 317 KB
+as text under `xz -9e`. A made-up font of 65,533 letters and 7.7 million points packs in about 5 s
+and 145 MB, and one of its letters unpacks in 3 ms. `python3 bench/load.py PROGRAM...` times builds
+on a library of twenty fonts, and checks that they write the same bytes.
+
+That speed comes from a fast path, in src/fast. The plain code in src gives the same files and
+letters, and takes over when the fast path can't do the job, chiefly for a coordinate outside -8,192
+to 8,191, a name of over 255 bytes or a damaged file. It takes two to five times as long. `list`
+always uses it.
 
 ## How sure it is
 
 **Proved**
-- Unpacking one letter decodes that letter and at most the set number of others, whatever the file holds.
+- Unpacking one letter decodes that letter and at most the set number of others, whatever the file
+  holds. If the fast path gives up, the plain code starts again, within the same limit.
+
+**Proved of the plain code, and only tested for the fast path,** which nearly every font takes
 - A file is never larger than the one that sharing nothing would give.
 - A file with one byte changed is refused.
 - The prediction loses nothing: a step can be recovered exactly from how it differs from the prediction.
@@ -64,6 +76,9 @@ in about 35 s and 700 MB, and one of its letters unpacks in 22 ms.
   letter's needs against the limit. It stops with a panic if they differ. The round trip isn't proved.
 
 **Only tested**
+- The fast path agrees with the plain code, on generated fonts, mistyped text and forged files. The
+  plain search knows a pair of steps by a 64-bit hash, so a font that's crafted to make two hashes
+  collide could get other runs from it.
 - Reading and writing the text, the range coder, and finding the runs. The choice of runs is a
   heuristic, and may not be the best.
 - A letter that's unpacked alone is right, even with all that it doesn't need erased.

@@ -24,3 +24,11 @@ test "flat outlines hold the same points" (seed: u64) {
   outlines = fonts.flattened(letters)
   for index, letter in letters { expect outlines.plain_contours(index) == letter.contours }
 }
+
+test "a font with more letters than names isn't well formed" {
+  var font = FlatFont {}
+  font.add_letter("a")
+  expect font.is_well_formed()
+  font.outlines.end_letter()
+  expect not font.is_well_formed()
+}

@@ -1,6 +1,6 @@
 // The prices of ../savings, and its rule that a run is shared only if it pays.
 
-import ../fields { Context, Sink, context_count }
+import ../fields { Context, Sink }
 import ../model { Model }
 import ../odds { Symbol, bit, symbol_count }
 import ./contexts
