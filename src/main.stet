@@ -5,7 +5,8 @@
 
 import cli
 import io
-import ./fast/flat { FlatFont, Unusual }
+import ./fast/drawing { Unpacked }
+import ./fast/flat { Unusual }
 import ./fast/flat_packer
 import ./fast/parser
 import ./fast/printer
@@ -69,7 +70,7 @@ fn unpack(input: Path?, names: [Text], output: Path?) {
 }
 
 // Unpacks a regular file without holding all of it, or returns none.
-fn unpack_in_place(file: io.File, names: [Text]) -> FlatFont? {
+fn unpack_in_place(file: io.File, names: [Text]) -> Unpacked? {
   stat = file.stat()
   if stat.kind is not :file { return none }
   unpacker.unpack(
@@ -81,7 +82,7 @@ fn unpack_in_place(file: io.File, names: [Text]) -> FlatFont? {
   }
 }
 
-fn print(font: FlatFont, output: Path?) {
+fn print(font: Unpacked, output: Path?) {
   io.save_or_print(output, add => printer.print(font, add))
 }
 

@@ -91,15 +91,6 @@ pub fn Outlines.plain_contours(self, letter: Int) -> List<Contour> {
   contours
 }
 
-pub fn Outlines.add_last_letter_of(edit self, other: Outlines) {
-  for number in other.letter_starts[other.letter_count() - 1]..other.contour_starts.size - 1 {
-    @dots.extend(other.contour(number))
-    @end_contour()
-  }
-
-  @end_letter()
-}
-
 pub data FlatFont { names: List<Name> = [], outlines: Outlines = Outlines {} }
 
 // Whether each name has a letter, and the letters and contours divide up dots that are in reach.

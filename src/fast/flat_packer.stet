@@ -104,5 +104,5 @@ fn unpacks_to(file: [u8], font: FlatFont, max_needs: MaxNeeds) -> Bool {
     return packer.unpacks_to(file, font.plain_letters(), max_needs)
   }
 
-  file[font_file.magic.size] == max_needs and unpacked == font
+  file[font_file.magic.size] == max_needs and unpacked.is_same_as(font)
 }

@@ -5,6 +5,7 @@ import ../outline { Contour, Letter, Point }
 import ../runs { Plan }
 import ../samples
 import ./record_writer { Run }
+import ./drawing { Drawing, Unpacked }
 import ./flat { FlatFont, Outlines, reach }
 
 pub fn flattened(letters: [Letter]) -> Outlines {
@@ -19,6 +20,15 @@ pub fn flattened(letters: [Letter]) -> Outlines {
 
 pub fn flat_font(letters: [Letter]) -> FlatFont {
   FlatFont { names: letters.map(letter => letter.name), outlines: flattened(letters) }
+}
+
+pub fn unpacked(letters: [Letter]) -> Unpacked {
+  drawings = letters.map(letter => {
+    outlines = flattened([letter])
+    Drawing { dots: outlines.dots, starts: outlines.contour_starts }
+  })
+
+  Unpacked { names: letters.map(letter => letter.name), drawings }
 }
 
 pub fn flat_runs(outlines: Outlines, letter: Size, plan: Plan) -> List<Run> {

@@ -1,6 +1,7 @@
-// Writes flat outlines as the text that ../outline_text describes.
+// Writes unpacked letters as the text that ../outline_text describes.
 
-import ./flat { Dot, FlatFont, Outlines, is_on_curve, reach, span, x_of, y_of }
+import ./drawing { Drawing, Unpacked }
+import ./flat { Dot, is_on_curve, reach, span, x_of, y_of }
 
 // Each coordinate's text and a comma, lowest byte first. The top byte is the size without the
 // comma.
@@ -15,21 +16,21 @@ const points_at_once = 256
 const flush_size = 64 * 1024
 
 // Passes the font's text to `add`, a piece at a time.
-pub fn print<E>(font: FlatFont, add: fn([u8]) fails E) {
+pub fn print<E>(font: Unpacked, add: fn([u8]) fails E) {
   var printer = Printer {}
-  for letter, name in font.names { printer.print(name, font.outlines, letter, add) }
+  for letter, name in font.names { printer.print(name, font.drawings[letter], add) }
   printer.flush(add)
 }
 
 // Only the first `size` bytes of the buffer are text.
 type Printer { buffer: List<u8> = [], size: Size = 0 }
 
-fn Printer.print<E>(edit self, name: Str, outlines: Outlines, letter: Size, add: fn([u8]) fails E) {
+fn Printer.print<E>(edit self, name: Str, drawing: Drawing, add: fn([u8]) fails E) {
   @put("letter ")
   @put(name)
   @put("\n")
-  for number in outlines.letter_starts[letter]..outlines.letter_starts[letter + 1] {
-    for dots in outlines.contour(number).chunks(points_at_once) {
+  for number in 0..drawing.contour_count() {
+    for dots in drawing.contour(number).chunks(points_at_once) {
       if @size >= flush_size { @flush(add) }
       @make_room(point_room * dots.size)
       @size += put_points(edit @buffer[@size..], dots)

@@ -5,7 +5,7 @@ import ./fonts
 
 fn compare_with_plain(letters: [Letter]) {
   var text = List<u8>()
-  print(fonts.flat_font(letters), piece => text.extend(piece))
+  print(fonts.unpacked(letters), piece => text.extend(piece))
   expect text == letters.map(outline_text.format).join("").bytes
 }
 

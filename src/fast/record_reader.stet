@@ -1,8 +1,9 @@
-// Reads the records that ../record and ../points describe, into flat outlines.
+// Reads the records that ../record and ../points describe, into drawings.
 
 import ../needs { MaxNeeds }
 import ./contexts
-import ./flat { Dot, Outlines, Unusual, dot_at, is_on_curve, shift_between, span, x_of, y_of }
+import ./drawing { Drawing }
+import ./flat { Dot, Unusual, dot_at, is_on_curve, shift_between, span, x_of, y_of }
 import ./heading { Heading, scale, step_between }
 import ./reader { Reader, Starts }
 
@@ -29,11 +30,14 @@ pub simd fn read_sources(
   input
 }
 
-// Reads the rest of a record, and adds its letter. `sources` are positions in `outlines`.
-pub simd fn read_contours(start: Reader, model: [Starts], sources: [u32], edit outlines: Outlines) {
-  var input = copy start, expected_start = flat.origin
+// Reads the rest of a record, given the letters that `read_sources` named.
+pub simd fn read_contours(start: Reader, model: [Starts], sources: [read Drawing]) -> Drawing {
+  var input = copy start, expected_start = flat.origin, dots = List<Dot>(), starts = List<u32>()
+  dots.reserve(512)  // Shrinking once is quicker than growing several times.
+  starts.reserve(4)
+  starts.push(0)
   for number in 0..input.number(model[contexts.contour_count]) {
-    first = outlines.dots.size
+    first = dots.size
     var previous: Run? = none
     loop {
       is_first = Int(previous is none)
@@ -41,49 +45,59 @@ pub simd fn read_contours(start: Reader, model: [Starts], sources: [u32], edit o
       gap = input.number(model[contexts.point_count + 2 * is_first + Int(slot == 0)])
       var next: Run? = none
       if slot > 0 {
-        bounds = outlines.bounds(sources.get(slot - 1) else fail Unusual {})
-        next = read_run(edit input, model, bounds, number, previous, gap)
+        if slot > sources.size { fail Unusual {} }
+        next = read_run(edit input, model, slot - 1, sources[slot - 1], number, previous, gap)
       }
 
       if previous is none {
         var is_traced = false
         if next is some(run) and gap == 0 {
-          (expected_start, is_traced) = (outlines.dots[run.source + run.point], true)
+          (expected_start, is_traced) = (sources[run.slot].dots[run.source + run.point], true)
         }
 
         expected_start = read_start(edit input, model, expected_start, is_traced)
-        outlines.dots.push(expected_start)
+        dots.push(expected_start)
       }
 
-      if gap > 0 {
-        input = read_points(input, model, edit outlines.dots, first, gap)
-      }
+      if gap > 0 { input = read_points(input, model, edit dots, first, gap) }
 
       run = next else break
-      end = outlines.dots.size
+      end = dots.size
       if end + run.size >= flat.max_dots { fail Unusual {} }
-      outlines.dots.grow_by(run.size, 0)
-      follow(run, outlines.dots[..end], edit outlines.dots[end..])
+      dots.grow_by(run.size, 0)
+      follow(run, sources[run.slot].dots, dots[end - 1], edit dots[end..])
       previous = run
     }
 
-    outlines.end_contour()
+    starts.push(u32.of(dots.size) else fail Unusual {})
   }
 
-  outlines.end_letter()
+  dots.shrink_to_fit()
+  Drawing { dots, starts }
 }
 
-// `source` is where the source contour starts among the dots, and `point` is counted from there.
-type Run { start: Size, size: Size, source: u32, source_size: u32, point: Size, is_backward: Bool }
+// `source` is where the source contour starts among the dots of the letter in that slot, and
+// `point` is counted from there.
+type Run {
+  start: Size,
+  size: Size,
+  slot: Size,
+  source: u32,
+  source_size: u32,
+  point: Size,
+  is_backward: Bool,
+}
 
 inline fn read_run(
   edit input: Reader,
   model: [Starts],
-  bounds: [u32],
+  slot: Size,
+  letter: Drawing,
   number: Size,
   previous: Run?,
   gap: Size,
 ) -> Run {
+  bounds = letter.starts
   contour = if bounds.size > 2 {
     input.number(model[contexts.run_contour + min(number, 3)])
   } else {
@@ -101,7 +115,10 @@ inline fn read_run(
   is_backward = input.flag(model[contexts.run_direction + direction])
 
   var expected = 0, context = 1 + Int(start == 0)
-  if previous is some(run) and run.source == source and run.is_backward == is_backward {
+  if previous is some(run)
+      and run.slot == slot
+      and run.source == source
+      and run.is_backward == is_backward {
     expected = run.point + if is_backward { run.start - start } else { start - run.start }
     context = 0
   }
@@ -113,6 +130,7 @@ inline fn read_run(
   Run {
     start,
     size: if size == 0 { to_end } else { size },
+    slot,
     source,
     source_size,
     point,
@@ -127,10 +145,10 @@ inline fn read_start(edit input: Reader, model: [Starts], expected: Dot, is_trac
   dot_at(x_of(expected) + dx, y_of(expected) + dy, on_curve)
 }
 
-// Fills `added` with the run's points, which follow the last of `earlier`.
-simd fn follow(run: Run, earlier: [Dot], edit added: [Dot]) {
-  source = earlier[run.source..run.source + run.source_size]
-  shift = shift_between(source[run.point], earlier[earlier.size - 1])
+// Fills `added` with the run's points, which follow `last`. `dots` are its source letter's.
+simd fn follow(run: Run, dots: [Dot], last: Dot, edit added: [Dot]) {
+  source = dots[run.source..run.source + run.source_size]
+  shift = shift_between(source[run.point], last)
   var all_bits: u32 = 0
   if run.is_backward {
     count = min(added.size, run.point)

@@ -6,12 +6,14 @@ import ./fonts
 test "records read back as the letters that the plain code packed" (seed: u64) {
   letters = fonts.any_font(seed, 12)
   file = packer.pack(letters, 4)
-  var rest = cursor.new(file[5..]), outlines = Outlines {}, sources = List<u32>()
+  var rest = cursor.new(file[5..]), drawings = List<Drawing>(), sources = List<u32>()
   (model, _) = reader.read_model(rest.length_prefixed())
   for index, bytes in Font.open(file).records {
     input = read_sources(bytes, model, index, 4, edit sources)
-    read_contours(input, model, sources, edit outlines)
+    var picked = List<read Drawing>()
+    for source in sources { picked.push(drawings[source]) }
+    drawings.push(read_contours(input, model, picked))
   }
 
-  expect outlines == fonts.flattened(letters)
+  expect drawings == fonts.unpacked(letters).drawings
 }

@@ -4,7 +4,8 @@ import leb128
 import ../font_file { magic }
 import ../needs { MaxNeeds }
 import ../outline { Name }
-import ./flat { FlatFont, Outlines, Unusual }
+import ./drawing { Drawing, Unpacked }
+import ./flat { Unusual }
 import ./head { Head }
 import ./need_lists { NeedLists }
 import ./record_reader { read_contours, read_sources }
@@ -15,7 +16,7 @@ pub fn unpack<E>(
   file_size: Size,
   names: [Text],
   read_at: fn(Size, edit [u8]) -> Int fails E,
-) -> FlatFont {
+) -> Unpacked {
   file = SealedFile.check(file_size, read_at)
   front = file.read(0, min(Int(file.size), magic.size + 1 + leb128.max_size), read_at)
   if not front.starts_with(magic) { fail Unusual {} }
@@ -27,59 +28,67 @@ pub fn unpack<E>(
   head_end: Size = file.size - records_size
   head_bytes = file.read(head_start, head_end, read_at)
 
-  var font = FlatFont {}
   if names is [name] {
     found = head.read_up_to(head_bytes, records_size, name)
-    add_letter(edit font, name, found, found.record_starts.size - 2, max_needs, (start, end) => {
+    drawing = one_letter(found, found.record_starts.size - 2, max_needs, (start, end) => {
       file.read(head_end + start, head_end + end, read_at)
     })
 
-    return font
+    known = Name.of(name) else panic("the font has a letter by that name")
+    return Unpacked { names: [known], drawings: [drawing] }
   }
 
   (whole, all_names) = head.read_with_names(head_bytes, records_size)
   if names.is_empty() {
     records = file.read(head_end, file.size, read_at)
-    return FlatFont { names: all_names, outlines: all_letters(whole, records, max_needs) }
+    return Unpacked { names: all_names, drawings: all_letters(whole, records, max_needs) }
   }
 
+  var unpacked = Unpacked {}
   for name in names {
     index = all_names.find_where(known => known == name) else fail Unusual {}
-    add_letter(edit font, name, whole, index, max_needs, (start, end) => {
+    unpacked.names.push(all_names[index])
+    unpacked.drawings.push(one_letter(whole, index, max_needs, (start, end) => {
       file.read(head_end + start, head_end + end, read_at)
-    })
+    }))
   }
 
-  font
+  unpacked
 }
 
-pub fn unpack_bytes(file: [u8], names: [Text]) -> FlatFont {
+pub fn unpack_bytes(file: [u8], names: [Text]) -> Unpacked {
   unpack(file.size, names, (at, edit buffer) => sealed_file.copy_at(file, at, edit buffer))
 }
 
-fn all_letters(whole: Head, records: [u8], max_needs: MaxNeeds) -> Outlines {
-  var outlines = Outlines {}, needs = NeedLists.new(), sources = List<u32>()
+fn all_letters(whole: Head, records: [u8], max_needs: MaxNeeds) -> List<Drawing> {
+  var drawings = List<Drawing>(), needs = NeedLists.new(), sources = List<u32>()
+  drawings.reserve_exact(whole.record_starts.size)
   for index in 0..whole.record_starts.size - 1 {
     bytes = records[whole.record_starts[index]..whole.record_starts[index + 1]]
     rest = read_sources(bytes, whole.model, index, max_needs, edit sources)
     for source in sources { needs.add_source(source) }
     if needs.count() > max_needs { fail Unusual {} }
     needs.end_letter()
-    read_contours(rest, whole.model, sources, edit outlines)
+    drawings.push(read_contours(rest, whole.model, pick(drawings, sources)))
   }
 
-  outlines
+  drawings
+}
+
+fn pick(drawings: [Drawing], positions: [u32]) -> List<read Drawing> {
+  var picked = List<read Drawing>()
+  picked.reserve_exact(positions.size)
+  for position in positions { picked.push(drawings[position]) }
+  picked
 }
 
 // `read_records` returns a range of the records' bytes.
-fn add_letter<E>(
-  edit font: FlatFont,
-  name: Str,
+fn one_letter<E>(
   found: Head,
   index: Size,
   max_needs: MaxNeeds,
   read_records: fn(Size, Size) -> List<u8> fails E,
-) {
+) -> Drawing {
   // Whatever the file holds, only this letter and the set number of others are unpacked.
   claim read_contours.calls.size <= 1 + max_needs
 
@@ -93,13 +102,12 @@ fn add_letter<E>(
     records.insert(records.count(record => record.0 < letter), (letter, bytes))
   }
 
-  var unpacked = Outlines {}
+  var drawings = List<Drawing>()
   for (letter, bytes) in records {
     rest = read_sources(bytes, found.model, letter, max_needs, edit sources)
     for edit source in sources { source = u32(records.count(record => record.0 < source)) }
-    read_contours(rest, found.model, sources, edit unpacked)
+    drawings.push(read_contours(rest, found.model, pick(drawings, sources)))
   }
 
-  font.names.push(Name.of(name) else panic("the font has a letter by that name"))
-  font.outlines.add_last_letter_of(unpacked)
+  drawings.pop() else panic("the letter comes after all that it needs")
 }

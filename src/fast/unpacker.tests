@@ -9,27 +9,26 @@ import ./fonts
 test "letters unpack together, alone or a few at a time" (seed: u64) {
   letters = fonts.any_font(seed, 10)
   file = packer.pack(letters, 3)
-  expect unpack_bytes(file, []).plain_letters() == letters
-  expect unpack_bytes(file, ["a.9", "a.2", "a.9"]).plain_letters()
-    == [letters[9], letters[2], letters[9]]
+  expect unpack_bytes(file, []) == fonts.unpacked(letters)
+  expect unpack_bytes(file, ["a.9", "a.2", "a.9"])
+    == fonts.unpacked([letters[9], letters[2], letters[9]])
   for letter in letters {
-    expect unpack_bytes(file, [letter.name]).plain_letters() == [letter]
+    expect unpack_bytes(file, [letter.name]) == fonts.unpacked([letter])
   }
 }
 
 fn compare_with_plain(file: [u8], names: [Text]) {
   unpacked = unpack_bytes(file, names) catch Unusual(_) { return }
   font = Font.open(file)
-  expect unpacked.plain_letters()
-    == if names.is_empty() {
-      font.letters()
-    } else {
-      names.map(
-        name => font.letter(
-          font.names.find_where(known => known == name) else panic("it was found")
-        )
-      )
-    }
+  letters = if names.is_empty() {
+    font.letters()
+  } else {
+    names.map(
+      name => font.letter(font.names.find_where(known => known == name) else panic("it was found"))
+    )
+  }
+
+  expect unpacked == fonts.unpacked(letters)
 }
 
 test "a forged file is only accepted if the plain code reads the same letters from it" (seed: u64) {

@@ -1,0 +1,28 @@
+// Unpacked letters. Each has its own lists, so it's the same value whatever is unpacked with it.
+
+import ../outline { Name }
+import ./flat { Dot, FlatFont, Outlines }
+
+// One letter's dots. `starts` has where each contour starts among them, and where the last ends.
+pub data Drawing { dots: List<Dot> = [], starts: List<u32> = [0] }
+
+pub inline fn Drawing.contour_count(self) -> Int { @starts.size - 1 }
+
+pub inline fn Drawing.contour(self, number: Int) -> [Dot] {
+  @dots[@starts[number]..@starts[number + 1]]
+}
+
+// Whether it has just the contours of that letter.
+fn Drawing.is_letter_of(self, outlines: Outlines, letter: Size) -> Bool {
+  first = outlines.letter_starts[letter]
+  @contour_count() == outlines.letter_starts[letter + 1] - first
+    and every number in 0..@contour_count() { @contour(number) == outlines.contour(first + number) }
+}
+
+pub data Unpacked { names: List<Name> = [], drawings: List<Drawing> = [] }
+
+pub fn Unpacked.is_same_as(self, font: FlatFont) -> Bool {
+  @names == font.names
+    and @drawings.size == font.outlines.letter_count()
+    and every letter, drawing in @drawings { drawing.is_letter_of(font.outlines, letter) }
+}
