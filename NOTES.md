@@ -5,6 +5,9 @@
   TrueType or OpenType. Advance widths, kerning and hints aren't outlines, so they aren't stored.
 - SPEC.md doesn't say what the "set number" of other letters is. It's chosen when packing, by
   `--max-needs`, and is 8 by default.
+- SPEC.md sets no limit on a font's size, but a tiny file can unpack to any size. So unpacking stops
+  at 20 million points, or bytes of names, unless `--max-size` allows more. Is that the right default?
+  `pack` has no limit, so it can write a font that takes the option to unpack.
 
 ## Rules that must always hold
 1. Every outline comes back with its exact points, its starting point and its direction.
@@ -14,6 +17,7 @@
 4. Sharing never makes my font file larger.
 5. A letter that's unpacked alone is the same as when the whole font is unpacked.
 6. A mistake in my outlines, or a damaged font file, is reported and never turns into wrong letters.
+7. No font file, however it was made, unpacks to more than `--max-size` allows.
 
 ## Other rules
 - A name is one word of UTF-8 with no ASCII control characters, and no two letters have the same one.

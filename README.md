@@ -22,9 +22,15 @@ unpacked without unpacking the rest.
     c.swash: 9 bytes, needs l l.swash c
 
 `pack --max-needs N` sets the most that any letter may need, from 0 to 255. It's 8 by default, and 0
-shares nothing. `-` stands for standard input or output. The exit code is 1 for a mistake in the
-outlines, a damaged font or an unknown letter, and 2 for a wrong command line or a file that can't
-be read or written.
+shares nothing.
+
+A file of under 1 KB can stand for more points than any machine holds. So `unpack` refuses a font of
+over 20 million points, or a letter that has that many together with those it needs. It and `list`
+also refuse to hold over 20 million bytes of names. `--max-size N` sets another limit for both.
+
+`-` stands for standard input or output. The exit code is 1 for a mistake in the outlines, a damaged
+or too large font or an unknown letter, and 2 for a wrong command line or a file that can't be read
+or written.
 
 ## Outlines
 
@@ -82,5 +88,4 @@ always uses it.
 - Reading and writing the text, the range coder, and finding the runs. The choice of runs is a
   heuristic, and may not be the best.
 - A letter that's unpacked alone is right, even with all that it doesn't need erased.
-- Other damage is refused, and nonsense with a forged checksum doesn't cause a panic. A letter's size
-  has no limit, so a small file that's crafted to unpack to a huge one can use up memory.
+- Other damage is refused, and nonsense with a forged checksum doesn't cause a panic.

@@ -17,6 +17,7 @@ import ./outline { Letter, Name }
 import ./range_coder { Damaged, Decoder }
 import ./record
 import ./runs { Plan }
+import ./size_limit { default_max_size }
 import ./symbols { Reader }
 
 pub const magic = "COP1"
@@ -73,13 +74,18 @@ fn put_directory<S: Sink>(edit sink: S, names: [Name], sizes: [Size]) {
 // A font file whose head has been read. Its letters are still packed.
 pub type Font {
   pub readonly max_needs: MaxNeeds,
+  pub readonly max_size: Size,
   model: Model,
   pub readonly names: List<Name>,
   pub readonly records: List<[u8]>,
 } where names.size == records.size
 
-pub fn Font.open(file: [u8]) -> Font {
+// The font will refuse to unpack more than `max_size` points, or bytes of names.
+pub fn Font.open(file: [u8], max_size: Size = default_max_size) -> Font {
   claim if succeeds { is_sealed(file) and result.max_needs == file[magic.size] }
+  claim if succeeds {
+    result.max_size == max_size and result.names.sum(name => name.size) <= max_size
+  }
 
   var rest = cursor.new(checked_contents(file))
   max_needs = rest.u8() catch _ { fail Damaged {} }
@@ -87,14 +93,14 @@ pub fn Font.open(file: [u8]) -> Font {
   model = Model.read(edit decoder)
 
   var reader = Reader { model, decoder }, records = List<[u8]>()
-  names = read_names(edit reader)
+  names = read_names(edit reader, max_size)
   for _ in names {
     size = reader.size(Field.record_size.context())
     records.push(rest.bytes(size) catch _ { fail Damaged {} })
   }
 
   if not rest.is_at_end() { fail Damaged {} }
-  Font { max_needs, model, names, records }
+  Font { max_needs, max_size, model, names, records }
 }
 
 // Returns what's between the magic number and the checksum.
@@ -135,20 +141,46 @@ fn Font.sources_of(self, index: Size) -> List<Size> {
 pub fn Font.letter(self, index: Size) -> Letter {
   // Whatever the file holds, only this letter and the set number of others are unpacked.
   claim record.read_contours.calls.size <= 1 + @max_needs
+  claim if succeeds { result.point_count() <= @max_size }
 
-  var unpacked = Map<Size, Letter>()
-  for other in @needs_of(index) { unpacked[other] = @unpack(other, unpacked) }
-  @unpack(index, unpacked)
+  var unpacked = Unpacked {}
+  for other in @needs_of(index) {
+    invariant unpacked.is_within(@max_size)
+
+    @add(other, edit unpacked)
+  }
+
+  @add(index, edit unpacked)
+  unpacked.letters.swap_remove(index) else panic("it was just added")
 }
 
 pub fn Font.letters(self) -> List<Letter> {
-  var unpacked = Map<Size, Letter>()
+  claim if succeeds { result.sum(letter => letter.point_count()) <= @max_size }
+
+  var unpacked = Unpacked {}
   for index in 0..@names.size {
+    invariant unpacked.is_within(@max_size)
+
     _ = @needs_of(index)  // This fails for a letter that couldn't be unpacked alone.
-    unpacked[index] = @unpack(index, unpacked)
+    @add(index, edit unpacked)
   }
 
-  unpacked.values()
+  unpacked.letters.values()
+}
+
+data Unpacked { letters: Map<Size, Letter> = Map(), point_count: Int = 0 }
+
+spec fn Unpacked.is_within(self, max_size: Size) -> Bool {
+  @letters.values().sum(letter => letter.point_count()) <= @point_count <= max_size
+}
+
+fn Font.add(self, index: Size, edit unpacked: Unpacked) {
+  claim if succeeds and (old unpacked).is_within(@max_size) { unpacked.is_within(@max_size) }
+
+  letter = @unpack(index, unpacked.letters)
+  unpacked.point_count += letter.point_count()
+  size_limit.check(unpacked.point_count, @max_size)
+  unpacked.letters[index] = letter
 }
 
 fn Font.unpack(self, index: Size, unpacked: Map<Size, Letter>) -> Letter {
@@ -157,5 +189,5 @@ fn Font.unpack(self, index: Size, unpacked: Map<Size, Letter>) -> Letter {
     sources.push(unpacked.get(source) else panic("a letter's sources are unpacked before it"))
   }
 
-  Letter { name: @names[index], contours: record.read_contours(edit reader, sources) }
+  Letter { name: @names[index], contours: record.read_contours(edit reader, sources, @max_size) }
 }

@@ -16,12 +16,14 @@ import ./needs { MaxNeeds }
 import ./outline_text { Mistake }
 import ./packer
 import ./range_coder { Damaged }
+import ./size_limit { TooLarge, default_max_size }
 
 // Packs letter outlines into a small font file, without changing a point.
 type Command =
   | pack(outlines: cli.FileOrDash, PackOptions)  // pack outlines that are written as text
   | unpack(font: cli.FileOrDash, letters: List<Text>, UnpackOptions)  // print some letters, or all
-  | list(font: cli.FileOrDash)  // print each letter's size, and the letters that it needs
+  // print each letter's size, and the letters that it needs
+  | list(font: cli.FileOrDash, ListOptions)
 
 data PackOptions {
   out: cli.FileOrDash,      // the font file to write
@@ -29,12 +31,18 @@ data PackOptions {
 }
 
 data UnpackOptions {
-  out: cli.FileOrDash?,  // write the outlines to this file
+  out: cli.FileOrDash?,               // write the outlines to this file
+  max_size: Size = default_max_size,  // the most points, or bytes of names, to unpack
+}
+
+data ListOptions {
+  max_size: Size = default_max_size,  // the most bytes of names to unpack
 }
 
 Command is cli.Cli
 PackOptions is cli.Cli { out as "-o --out FILE" }
 UnpackOptions is cli.Cli { out as "-o --out FILE" }
+ListOptions is cli.Cli
 
 data NoSuchLetter { name: Text }
 data OutputIsInput {}
@@ -52,30 +60,31 @@ fn pack(input: Path?, options: PackOptions) {
   io.save_or_print(options.out.path(), add => add(file))
 }
 
-fn unpack(input: Path?, names: [Text], output: Path?) {
+fn unpack(input: Path?, names: [Text], max_size: Size, output: Path?) {
   refuse_to_overwrite(input, output)
   file = if input is some(path) {
     opened = io.open(path)
-    if unpack_in_place(opened, names) is some(font) { return print(font, output) }
+    if unpack_in_place(opened, names, max_size) is some(font) { return print(font, output) }
     opened.into_reader().read_all()
   } else {
     read_all(none)
   }
 
-  font = unpacker.unpack_bytes(file, names) catch Unusual(_) {
-    return unpack_plainly(file, names, output)
+  font = unpacker.unpack_bytes(file, names, max_size) catch Unusual(_) {
+    return unpack_plainly(file, names, max_size, output)
   }
 
   print(font, output)
 }
 
 // Unpacks a regular file without holding all of it, or returns none.
-fn unpack_in_place(file: io.File, names: [Text]) -> Unpacked? {
+fn unpack_in_place(file: io.File, names: [Text], max_size: Size) -> Unpacked? {
   stat = file.stat()
   if stat.kind is not :file { return none }
   unpacker.unpack(
     stat.size,
     names,
+    max_size,
     (at, edit buffer) => file.read_at(at, edit buffer),
   ) catch Unusual(_) {
     none
@@ -86,8 +95,8 @@ fn print(font: Unpacked, output: Path?) {
   io.save_or_print(output, add => printer.print(font, add))
 }
 
-fn unpack_plainly(file: [u8], names: [Text], output: Path?) {
-  font = Font.open(file)
+fn unpack_plainly(file: [u8], names: [Text], max_size: Size, output: Path?) {
+  font = Font.open(file, max_size)
   letters = if names.is_empty() {
     font.letters()
   } else {
@@ -103,18 +112,21 @@ fn find_letter(font: Font, name: Str) -> Size {
   font.names.find_where(known => known == name) else fail NoSuchLetter { name }
 }
 
-fn list(input: Path?) {
+fn list(input: Path?, max_size: Size) {
   file = read_all(input)
-  font = Font.open(file)
-  var listing = ""
-  for index, name in font.names {
-    listing.add("{name}: {font.records[index].size.with_noun("byte")}")
-    needed = font.needs_of(index).map(other => font.names[other])
-    if not needed.is_empty() { listing.add(", needs {needed.join(" ")}") }
-    listing.push('\n')
-  }
+  font = Font.open(file, max_size)
 
-  io.with_stdout(add => add(listing))
+  // A damaged font prints nothing. The listing isn't held, since it can repeat a long name any
+  // number of times.
+  for index in 0..font.names.size { _ = font.needs_of(index) }
+  io.with_stdout(add => {
+    for index, name in font.names {
+      add("{name}: {font.records[index].size.with_noun("byte")}")
+      needed = font.needs_of(index).map(other => font.names[other])
+      if not needed.is_empty() { add(", needs {needed.join(" ")}") }
+      add("\n")
+    }
+  })
 }
 
 fn read_all(input: Path?) -> List<u8> { io.reader_or_stdin(input).read_all() }
@@ -128,8 +140,9 @@ fn refuse_to_overwrite(input: Path?, output: Path?) {
 fn run(command: Command) {
   match command {
     :pack(outlines, options) => pack(outlines.path(), options)
-    :unpack(font, names, options) => unpack(font.path(), names, options.out?.path())
-    :list(font) => list(font.path())
+    :unpack(font, names, options) =>
+      unpack(font.path(), names, options.max_size, options.out?.path())
+    :list(font, options) => list(font.path(), options.max_size)
   }
 }
 
@@ -141,6 +154,8 @@ fn main() -> u8 {
         io.report(1, "outlinepack: line {mistake.line_number}: {mistake.problem.message}")
       NotAFont(_) => io.report(1, "outlinepack: that isn't a packed font file")
       Damaged(_) => io.report(1, "outlinepack: the font file is damaged")
+      TooLarge(_) =>
+        io.report(1, "outlinepack: the font is too large to unpack without a higher --max-size")
       NoSuchLetter(letter) => io.report(1, "outlinepack: the font has no letter {letter.name}")
       OutputIsInput(_) => io.report(2, "outlinepack: the output would overwrite the input")
       io.Error(reason) => io.report(2, "outlinepack: {reason}")

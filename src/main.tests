@@ -105,3 +105,34 @@ test "a font that the fast path can't hold packs and unpacks too" with scenarios
     expect run_command("unpack font a") == CommandResult { stdout: letter_a }
   })
 }
+
+const too_large = "the font is too large to unpack without a higher --max-size"
+
+test "--max-size counts the points of a letter and those it needs, on either path" with scenarios {
+  x = each(0, 70_000)
+  points = List.filled_by(40, index => "{x + index * index},{index % 7}").join(" ")
+  (first, second) = ("letter a\n{points}\n", "letter b\n{points}\n")
+  with_tool(() => {
+    expect run_command("pack - -o font", input: first + second) == CommandResult {}
+    expect run_command("unpack font --max-size 80") == CommandResult { stdout: first + second }
+    expect run_command("unpack font b --max-size 80") == CommandResult { stdout: second }
+    expect run_command("unpack font a --max-size 40") == CommandResult { stdout: first }
+    expect run_command("unpack font b --max-size 79") == refusal(1, too_large)
+    expect run_command("unpack font a --max-size 39") == refusal(1, too_large)
+    expect run_command("unpack font -o other --max-size 79") == refusal(1, too_large)
+    expect read_file("other") == letter_b
+  })
+}
+
+test "--max-size counts the bytes of names too, on either path" with scenarios {
+  stem = "n".repeat(each(20, 300))
+  text = "letter {stem}.a\nletter {stem}.b\n"
+  size = 2 * (stem.size + 2)
+  with_tool(() => {
+    expect run_command("pack - -o font", input: text) == CommandResult {}
+    expect run_command("unpack font --max-size {size}") == CommandResult { stdout: text }
+    expect run_command("list font --max-size {size}").exit_code == 0
+    expect run_command("unpack font --max-size {size - 1}") == refusal(1, too_large)
+    expect run_command("list font --max-size {size - 1}") == refusal(1, too_large)
+  })
+}

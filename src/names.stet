@@ -6,6 +6,7 @@
 import ./fields { Context, Field, Sink, put_size }
 import ./outline { Name }
 import ./range_coder { Damaged }
+import ./size_limit
 import ./symbols { Reader }
 
 pub fn put_names<S: Sink>(edit sink: S, names: [Name]) {
@@ -18,11 +19,17 @@ pub fn put_names<S: Sink>(edit sink: S, names: [Name]) {
   }
 }
 
-pub fn read_names(edit reader: Reader) -> List<Name> {
-  var names = List<Name>(), stems = Lexicon.new(0), suffixes = Lexicon.new(1)
+pub fn read_names(edit reader: Reader, max_size: Size) -> List<Name> {
+  claim if succeeds { result.sum(name => name.size) <= max_size }
+
+  var names = List<Name>(), size = 0, stems = Lexicon.new(0), suffixes = Lexicon.new(1)
   for _ in 0..reader.size(Field.letter_count.context()) {
-    var bytes = stems.read(edit reader)
-    bytes.append(suffixes.read(edit reader))
+    invariant size == names.sum(name => name.size) and size <= max_size
+
+    var bytes = stems.read(edit reader, max_size)
+    bytes.append(suffixes.read(edit reader, max_size))
+    size += bytes.size
+    size_limit.check(size, max_size)
     text = bytes.into_text() else fail Damaged {}
     names.push(Name.of(text) else fail Damaged {})
   }
@@ -54,13 +61,13 @@ fn Lexicon.put<S: Sink>(edit self, edit sink: S, part: [u8]) {
   }
 }
 
-fn Lexicon.read(edit self, edit reader: Reader) -> List<u8> {
+fn Lexicon.read(edit self, edit reader: Reader, max_size: Size) -> List<u8> {
   code = reader.size(@context)
   if code > @parts.size { fail Damaged {} }
   if code > 0 {
     @last_used = (@last_used + code - 1) % @parts.size
   } else {
-    part = read_spelling(edit reader, @newest())
+    part = read_spelling(edit reader, @newest(), max_size)
     @last_used = @parts.size
     @parts.push(part)
   }
@@ -84,11 +91,12 @@ fn put_spelling<S: Sink>(edit sink: S, previous: [u8], part: [u8]) {
   }
 }
 
-fn read_spelling(edit reader: Reader, previous: [u8]) -> List<u8> {
+fn read_spelling(edit reader: Reader, previous: [u8], max_size: Size) -> List<u8> {
   kept = reader.size(Field.name_kept.context())
   if kept > previous.size { fail Damaged {} }
   var part = copy previous[..kept]
   for _ in 0..reader.size(Field.name_added.context()) {
+    size_limit.check(part.size + 1, max_size)
     high_bits = reader.symbol(high_bits_context(part))
     if high_bits >= 8 { fail Damaged {} }
     part.push(u8(32 * high_bits + reader.symbol(Field.name_low_bits.context(high_bits))))

@@ -9,6 +9,8 @@ pub type Contour = List<Point> where it.size > 0
 pub type Name = Text where is_name(it)
 pub data Letter { name: Name, contours: List<Contour> }
 
+pub fn Letter.point_count(self) -> Size { @contours.sum(contour => contour.size) }
+
 // The move to a point from the one before it. A stroke has the same steps wherever it's placed.
 pub data Step { dx: Int, dy: Int, on_curve: Bool }
 

@@ -7,6 +7,7 @@ import ./outline { Letter }
 import ./planner
 import ./record
 import ./runs { Plan }
+import ./size_limit { no_limit }
 
 // Which runs pay depends on the odds, and the odds depend on which runs are shared, so the two are
 // worked out in turn.
@@ -57,7 +58,7 @@ fn learn(letters: [Letter], plans: [Plan]) -> Model {
 }
 
 pub fn unpacks_to(file: [u8], letters: [Letter], max_needs: MaxNeeds) -> Bool {
-  font = Font.open(file) catch _ { return false }
+  font = Font.open(file, no_limit) catch _ { return false }
   unpacked = font.letters() catch _ { return false }
   font.max_needs == max_needs and unpacked == letters
 }

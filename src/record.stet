@@ -13,6 +13,7 @@ import ./outline { Contour, Letter, Point, Step }
 import ./points { put_point, read_point }
 import ./range_coder { Damaged }
 import ./runs { Plan, Run, Trace }
+import ./size_limit
 import ./symbols { Reader }
 
 // One of a font's letters, with the sources that its record lists, latest first.
@@ -88,16 +89,29 @@ pub fn Record.put_link<S: Sink>(self, edit sink: S, number: Size, previous: Run?
 }
 
 // Reads the rest of a record, given the letters that `read_sources` named.
-pub fn read_contours(edit reader: Reader, sources: [read Letter]) -> List<Contour> {
-  var contours = List<Contour>()
+pub fn read_contours(edit reader: Reader, sources: [read Letter], max_size: Size) -> List<Contour> {
+  claim if succeeds { result.sum(contour => contour.size) <= max_size }
+
+  var contours = List<Contour>(), room = max_size
   for _ in 0..reader.size(Field.contour_count.context()) {
-    contours.push(read_contour(edit reader, sources, contours))
+    invariant room == max_size - contours.sum(contour => contour.size)
+
+    contour = read_contour(edit reader, sources, contours, room)
+    room -= contour.size
+    contours.push(contour)
   }
 
   contours
 }
 
-fn read_contour(edit reader: Reader, sources: [read Letter], earlier: [Contour]) -> Contour {
+fn read_contour(
+  edit reader: Reader,
+  sources: [read Letter],
+  earlier: [Contour],
+  room: Size,
+) -> Contour {
+  claim if succeeds { result.size <= room }
+
   var link = read_link(edit reader, sources, earlier.size, none)
   var traced_start: Point? = none
   if link.next is some(run) and run.start == 0 {
@@ -106,6 +120,7 @@ fn read_contour(edit reader: Reader, sources: [read Letter], earlier: [Contour])
 
   var contour: List<Point> = [read_start(edit reader, earlier, traced_start)]
   loop {
+    size_limit.check(contour.size + link.gap + (link.next?.size else 0), room)
     for _ in 0..link.gap { contour.push(read_point(edit reader, contour)) }
     run = link.next else return contour
     source = sources[run.trace.letter].contours[run.trace.contour]

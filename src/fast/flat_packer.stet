@@ -5,6 +5,7 @@ import ../model { Model, Tally }
 import ../needs { MaxNeeds }
 import ../odds { bit }
 import ../packer
+import ../size_limit { no_limit }
 import ./finder { Finder }
 import ./flat { FlatFont, Outlines }
 import ./font_plan { plan_font }
@@ -100,7 +101,7 @@ fn each_record(outlines: Outlines, runs: [Run], visit: fn(Record, [Run])) {
 }
 
 fn unpacks_to(file: [u8], font: FlatFont, max_needs: MaxNeeds) -> Bool {
-  unpacked = unpacker.unpack_bytes(file, []) catch _ {
+  unpacked = unpacker.unpack_bytes(file, [], no_limit) catch _ {
     return packer.unpacks_to(file, font.plain_letters(), max_needs)
   }
 

@@ -4,6 +4,7 @@
 import ../fields { Field }
 import ../odds { total }
 import ../outline { Name }
+import ../size_limit { default_max_size }
 import ./flat { Unusual }
 import ./reader { Guess, Reader, Starts, read_model }
 
@@ -11,15 +12,26 @@ import ./reader { Guess, Reader, Starts, read_model }
 pub data Head { model: List<Starts>, record_starts: List<u32> }
 
 // `records_size` is how many bytes the file has for records.
-pub simd fn read_with_names(bytes: [u8], records_size: u32) -> (Head, List<Name>) {
+pub simd fn read_with_names(
+  bytes: [u8],
+  records_size: u32,
+  max_size: Size = default_max_size,
+) -> (Head, List<Name>) {
+  claim if succeeds { result.1.sum(name => name.size) <= max_size }
+
   (model, rest) = read_model(bytes)
   var input = copy rest, stems = Lexicon {}, suffixes = Lexicon {}
-  var stem_texts = List<Text>(), suffix_texts = List<Text>(), names = List<Name>()
+  var stem_texts = List<Text>(), suffix_texts = List<Text>(), names = List<Name>(), size = 0
   for _ in 0..input.number(model[letter_count_context]) {
+    invariant size == names.sum(name => name.size) and size <= max_size
+
     if stems.read(edit input, model, 0) { stem_texts.push(stems.newest().utf8_lossy()) }
     if suffixes.read(edit input, model, 1) { suffix_texts.push(suffixes.newest().utf8_lossy()) }
     if stems.is_at_empty() and suffixes.is_at_empty() { fail Unusual {} }
-    names.push(stem_texts[stems.last_used] + suffix_texts[suffixes.last_used])
+    name = stem_texts[stems.last_used] + suffix_texts[suffixes.last_used]
+    size += name.size
+    size_limit.check(size, max_size)
+    names.push(name)
   }
 
   record_starts =

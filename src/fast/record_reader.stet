@@ -1,6 +1,7 @@
 // Reads the records that ../record and ../points describe, into drawings.
 
 import ../needs { MaxNeeds }
+import ../size_limit
 import ./contexts
 import ./drawing { Drawing }
 import ./flat { Dot, Unusual, dot_at, is_on_curve, shift_between, span, x_of, y_of }
@@ -31,7 +32,14 @@ pub simd fn read_sources(
 }
 
 // Reads the rest of a record, given the letters that `read_sources` named.
-pub simd fn read_contours(start: Reader, model: [Starts], sources: [read Drawing]) -> Drawing {
+pub simd fn read_contours(
+  start: Reader,
+  model: [Starts],
+  sources: [read Drawing],
+  max_size: Size,
+) -> Drawing {
+  claim if succeeds { result.dots.size <= max_size }
+
   var input = copy start, expected_start = flat.origin, dots = List<Dot>(), starts = List<u32>()
   dots.reserve(512)  // Shrinking once is quicker than growing several times.
   starts.reserve(4)
@@ -49,6 +57,7 @@ pub simd fn read_contours(start: Reader, model: [Starts], sources: [read Drawing
         next = read_run(edit input, model, slot - 1, sources[slot - 1], number, previous, gap)
       }
 
+      size_limit.check(dots.size + is_first + gap + (next?.size else 0), max_size)
       if previous is none {
         var is_traced = false
         if next is some(run) and gap == 0 {
@@ -63,7 +72,6 @@ pub simd fn read_contours(start: Reader, model: [Starts], sources: [read Drawing
 
       run = next else break
       end = dots.size
-      if end + run.size >= flat.max_dots { fail Unusual {} }
       dots.grow_by(run.size, 0)
       follow(run, sources[run.slot].dots, dots[end - 1], edit dots[end..])
       previous = run
@@ -196,6 +204,8 @@ simd fn read_points(
   first: Size,
   count: Size,
 ) -> Reader {
+  claim if succeeds { dots.size == old dots.size + count }
+
   (second_last, third_last) = (dots[max(dots.size - 2, first)], dots[max(dots.size - 3, first)])
   var last = dots[dots.size - 1], kinds = 2 * Int(is_on_curve(last)) + Int(is_on_curve(second_last))
   var step = step_between(second_last, last), step_before = step_between(third_last, second_last)

@@ -12,7 +12,7 @@ test "records read back as the letters that the plain code packed" (seed: u64) {
     input = read_sources(bytes, model, index, 4, edit sources)
     var picked = List<read Drawing>()
     for source in sources { picked.push(drawings[source]) }
-    drawings.push(read_contours(input, model, picked))
+    drawings.push(read_contours(input, model, picked, size_limit.no_limit))
   }
 
   expect drawings == fonts.unpacked(letters).drawings

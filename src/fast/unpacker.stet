@@ -4,6 +4,7 @@ import leb128
 import ../font_file { magic }
 import ../needs { MaxNeeds }
 import ../outline { Name }
+import ../size_limit { default_max_size }
 import ./drawing { Drawing, Unpacked }
 import ./flat { Unusual }
 import ./head { Head }
@@ -15,8 +16,14 @@ import ./sealed_file { SealedFile }
 pub fn unpack<E>(
   file_size: Size,
   names: [Text],
+  max_size: Size,
   read_at: fn(Size, edit [u8]) -> Int fails E,
 ) -> Unpacked {
+  claim if succeeds and names.is_empty() {
+    result.drawings.sum(drawing => drawing.dots.size) <= max_size
+      and result.names.sum(name => name.size) <= max_size
+  }
+
   file = SealedFile.check(file_size, read_at)
   front = file.read(0, min(Int(file.size), magic.size + 1 + leb128.max_size), read_at)
   if not front.starts_with(magic) { fail Unusual {} }
@@ -30,7 +37,7 @@ pub fn unpack<E>(
 
   if names is [name] {
     found = head.read_up_to(head_bytes, records_size, name)
-    drawing = one_letter(found, found.record_starts.size - 2, max_needs, (start, end) => {
+    drawing = one_letter(found, found.record_starts.size - 2, max_needs, max_size, (start, end) => {
       file.read(head_end + start, head_end + end, read_at)
     })
 
@@ -38,17 +45,17 @@ pub fn unpack<E>(
     return Unpacked { names: [known], drawings: [drawing] }
   }
 
-  (whole, all_names) = head.read_with_names(head_bytes, records_size)
+  (whole, all_names) = head.read_with_names(head_bytes, records_size, max_size)
   if names.is_empty() {
     records = file.read(head_end, file.size, read_at)
-    return Unpacked { names: all_names, drawings: all_letters(whole, records, max_needs) }
+    return Unpacked { names: all_names, drawings: all_letters(whole, records, max_needs, max_size) }
   }
 
   var unpacked = Unpacked {}
   for name in names {
     index = all_names.find_where(known => known == name) else fail Unusual {}
     unpacked.names.push(all_names[index])
-    unpacked.drawings.push(one_letter(whole, index, max_needs, (start, end) => {
+    unpacked.drawings.push(one_letter(whole, index, max_needs, max_size, (start, end) => {
       file.read(head_end + start, head_end + end, read_at)
     }))
   }
@@ -56,20 +63,32 @@ pub fn unpack<E>(
   unpacked
 }
 
-pub fn unpack_bytes(file: [u8], names: [Text]) -> Unpacked {
-  unpack(file.size, names, (at, edit buffer) => sealed_file.copy_at(file, at, edit buffer))
+pub fn unpack_bytes(file: [u8], names: [Text], max_size: Size = default_max_size) -> Unpacked {
+  unpack(
+    file.size,
+    names,
+    max_size,
+    (at, edit buffer) => sealed_file.copy_at(file, at, edit buffer),
+  )
 }
 
-fn all_letters(whole: Head, records: [u8], max_needs: MaxNeeds) -> List<Drawing> {
-  var drawings = List<Drawing>(), needs = NeedLists.new(), sources = List<u32>()
+fn all_letters(whole: Head, records: [u8], max_needs: MaxNeeds, max_size: Size) -> List<Drawing> {
+  claim if succeeds { result.sum(drawing => drawing.dots.size) <= max_size }
+
+  var drawings = List<Drawing>(), size = 0, needs = NeedLists.new(), sources = List<u32>()
   drawings.reserve_exact(whole.record_starts.size)
   for index in 0..whole.record_starts.size - 1 {
+    invariant size == drawings.sum(drawing => drawing.dots.size) and size <= max_size
+
     bytes = records[whole.record_starts[index]..whole.record_starts[index + 1]]
     rest = read_sources(bytes, whole.model, index, max_needs, edit sources)
     for source in sources { needs.add_source(source) }
     if needs.count() > max_needs { fail Unusual {} }
     needs.end_letter()
-    drawings.push(read_contours(rest, whole.model, pick(drawings, sources)))
+    drawing = read_contours(rest, whole.model, pick(drawings, sources), max_size)
+    size += drawing.dots.size
+    size_limit.check(size, max_size)
+    drawings.push(drawing)
   }
 
   drawings
@@ -87,10 +106,12 @@ fn one_letter<E>(
   found: Head,
   index: Size,
   max_needs: MaxNeeds,
+  max_size: Size,
   read_records: fn(Size, Size) -> List<u8> fails E,
 ) -> Drawing {
   // Whatever the file holds, only this letter and the set number of others are unpacked.
   claim read_contours.calls.size <= 1 + max_needs
+  claim if succeeds { result.dots.size <= max_size }
 
   var letters: List<u32> = [u32(index)], records = List<(u32, List<u8>)>(), sources = List<u32>()
   while records.size < letters.size {
@@ -102,11 +123,16 @@ fn one_letter<E>(
     records.insert(records.count(record => record.0 < letter), (letter, bytes))
   }
 
-  var drawings = List<Drawing>()
+  var drawings = List<Drawing>(), size = 0
   for (letter, bytes) in records {
+    invariant size == drawings.sum(drawing => drawing.dots.size) and size <= max_size
+
     rest = read_sources(bytes, found.model, letter, max_needs, edit sources)
     for edit source in sources { source = u32(records.count(record => record.0 < source)) }
-    drawings.push(read_contours(rest, found.model, pick(drawings, sources)))
+    drawing = read_contours(rest, found.model, pick(drawings, sources), max_size)
+    size += drawing.dots.size
+    size_limit.check(size, max_size)
+    drawings.push(drawing)
   }
 
   drawings.pop() else panic("the letter comes after all that it needs")

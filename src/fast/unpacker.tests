@@ -1,9 +1,10 @@
 import crc
 import random
 import ../font_file { Font, checksum_size }
-import ../outline { Point }
+import ../outline { Letter, Point }
 import ../packer
 import ../samples
+import ../size_limit { TooLarge }
 import ./fonts
 
 test "letters unpack together, alone or a few at a time" (seed: u64) {
@@ -17,18 +18,21 @@ test "letters unpack together, alone or a few at a time" (seed: u64) {
   }
 }
 
-fn compare_with_plain(file: [u8], names: [Text]) {
-  unpacked = unpack_bytes(file, names) catch Unusual(_) { return }
+fn unpack_plainly(file: [u8], names: [Text]) -> List<Letter> {
   font = Font.open(file)
-  letters = if names.is_empty() {
-    font.letters()
-  } else {
-    names.map(
-      name => font.letter(font.names.find_where(known => known == name) else panic("it was found"))
-    )
+  if names.is_empty() { return font.letters() }
+  names.map(
+    name => font.letter(font.names.find_where(known => known == name) else panic("it was found"))
+  )
+}
+
+fn compare_with_plain(file: [u8], names: [Text]) {
+  unpacked = unpack_bytes(file, names) catch e {
+    if e is TooLarge(_) { expect unpack_plainly(file, names) fails _ }
+    return
   }
 
-  expect unpacked == fonts.unpacked(letters)
+  expect unpacked == fonts.unpacked(unpack_plainly(file, names))
 }
 
 test "a forged file is only accepted if the plain code reads the same letters from it" (seed: u64) {
