@@ -6,6 +6,8 @@
 
 must only panic explicitly
 
+import ./range_model { Span, leading, span_of, word_at }
+
 // The coder sees 56 bits of the fraction at a time, and moves on by 32 when under 24 are left.
 pub const window_bytes = 7
 pub const window = 1 << 56
@@ -28,12 +30,18 @@ pub type Encoder { bytes: List<u8>, low: Fraction, range: Range }
 
 pub fn Encoder.new() -> Encoder { Encoder { bytes: [], low: 0, range: window } }
 
+spec fn Encoder.span(self) -> Span { range_model.written_span(@bytes, @low, @range) }
+
 pub fn Encoder.put(edit self, share: Share) {
+  claim if (old self).span().fits() { @span() == (old self).span().narrowed(share) }
+
   unit = @range >> share.precision
   @raise_low(unit * share.start)
   range = unit * share.size
   if range < min_range {
+    spec earlier = @bytes
     @bytes.put_be32(u32(@low >> 24))
+    proof range_model.word_is_added(earlier, @bytes, @low >> 24)
     @low = (@low % min_range) << 32
     @range = range << 32
   } else {
@@ -53,11 +61,15 @@ pub fn Encoder.put_bits(edit self, value: u64, count: Int) {
 
 // Returns the shortest fraction in the range that's left.
 pub fn Encoder.finish(take self) -> List<u8> {
+  claim if (old self).span().fits() { (old self).span().has(result) }
+
   for size in 0..=window_bytes {
     distance = (window - @low) % (window >> (8 * size))
     if distance < @range {
       @raise_low(distance)
+      spec earlier = @bytes
       @bytes.extend(u64(@low).be_bytes()[1..1 + size])
+      proof range_model.ending_is_added(earlier, @bytes, @low, size)
       break
     }
   }
@@ -67,20 +79,63 @@ pub fn Encoder.finish(take self) -> List<u8> {
 
 // A sum that leaves the window is carried into the bytes that are already written.
 fn Encoder.raise_low(edit self, amount: Fraction) {
+  claim @bytes.size == old @bytes.size
+    and @range == old @range
+    and @low == (old @low + amount) % window
+  claim if (old self).span().fits() and amount < @range {
+    @span().low == (old self).span().low + amount
+  }
+
   sum = @low + amount
   @low = sum % window
-  if sum < window { return }
+  if sum >= window { carry(edit @bytes, proof_only(0)) }
+}
 
-  for index in reverse 0..@bytes.size {
-    @bytes[index] = @bytes[index] +% 1
-    if @bytes[index] != 0 { break }
+// Adds one to the message that begins at `start`.
+pub fn carry(edit bytes: [u8], start: ProofOnly<Size>) {
+  claim if start <= bytes.size and range_model.has_room((old bytes)[start..]) {
+    bytes[..start] == (old bytes)[..start]
+      and leading(bytes[start..], bytes.size - start)
+        == leading((old bytes)[start..], bytes.size - start) + 1
+  }
+
+  proof if start <= bytes.size and every at in start..bytes.size { bytes[at] == 255 } {
+    range_model.full_bytes_have_no_room(bytes[start..], bytes.size - start)
+  }
+
+  for index in reverse 0..bytes.size {
+    invariant bytes[..index] == (old bytes)[..index]
+    invariant every at in index..bytes.size { (old bytes)[at] == 255 and bytes[at] == 0 }
+
+    bytes[index] = bytes[index] +% 1
+    if bytes[index] != 0 {
+      proof if start <= index {
+        range_model.one_is_carried(
+          (old bytes)[start..],
+          bytes[start..],
+          index - start,
+          bytes.size - start,
+        )
+      }
+
+      return
+    }
   }
 }
 
 // `offset` is how far the message is above the bottom of the range.
 pub type Decoder { bytes: [u8], position: Size, offset: Fraction, range: Range }
 
+spec fn Decoder.is_at(self, span: Span) -> Bool {
+  @position == span.size + window_bytes
+    and @range == span.range
+    and @offset == span.offset_of(@bytes)
+}
+
 pub fn Decoder.new(bytes: [u8]) -> Decoder {
+  claim result.bytes == bytes and result.is_at(span_of([]))
+
+  proof range_model.leading_window(bytes, 0)
   offset = (Int(padded_word(bytes, 0)) << 24) + (padded_word(bytes, 4) >> 8)
   Decoder { bytes, position: window_bytes, offset, range: window }
 }
@@ -128,8 +183,36 @@ pub fn Decoder.bits(edit self, count: Int) -> u64 {
 
 // Reads four bytes, as if zeros followed the end.
 fn padded_word(bytes: [u8], at: Size) -> u32 {
+  claim result == word_at(bytes, at)
+
   if bytes.be32(at) is some(word) { return word }
   var padded = [u8(0); 4]
   for index in 0..4 { padded[index] = bytes.get(at + index) else 0 }
   padded.load_be32(0)
+}
+
+// The round trip: whatever shares are put in a message, a decoder finds each of them in turn.
+pub fn shares_read_back(shares: [Share]) -> Bool {
+  claim succeeds and result
+
+  var encoder = Encoder.new()
+  for count, share in shares {
+    invariant encoder.span() == span_of(shares[..count])
+
+    encoder.put(share)
+  }
+
+  message = encoder.finish()
+  var decoder = Decoder.new(message)
+  for count, share in shares {
+    invariant decoder.bytes == message and decoder.is_at(span_of(shares[..count]))
+
+    proof range_model.earlier_spans_have(shares, count + 1, message)
+    proof range_model.share_is_found(span_of(shares[..count]), share, message)
+    proof range_model.leading_word(message, decoder.position)
+    if not (0 <= Int(decoder.peek(share.precision)) - share.start < share.size) { return false }
+    decoder.consume(share)
+  }
+
+  true
 }

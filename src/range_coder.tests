@@ -6,18 +6,6 @@ fn encode(shares: [Share]) -> List<u8> {
   encoder.finish()
 }
 
-fn reads_back(shares: [Share]) -> Bool {
-  bytes = encode(shares)
-  var decoder = Decoder.new(bytes)
-  for share in shares {
-    value = Int(decoder.peek(share.precision))
-    if not (0 <= value - share.start < share.size) { return false }
-    decoder.consume(share)
-  }
-
-  true
-}
-
 fn byte_share(byte: u8) -> Share { Share { start: byte, size: 1, precision: 8 } }
 
 test "messages worked by hand" {
@@ -47,7 +35,7 @@ test "any shares read back, and take within a byte of what their odds call for" 
     bits += F64(precision) - F64(size).log2()
   }
 
-  expect reads_back(shares)
+  expect shares_read_back(shares)
   expect F64(encode(shares).size) <= bits / 8.0 + 1.01
 }
 
@@ -56,7 +44,7 @@ test "a carry runs through many bytes" {
   var shares = List.filled(200, Share { start: 1, size: 2, precision: 2 })
   shares.push(Share { start: 0xffff, size: 1, precision: 16 })
   expect encode(shares)[..4] == [0x80, 0, 0, 0]
-  expect reads_back(shares)
+  expect shares_read_back(shares)
 }
 
 test "reading far past the end fails" {
