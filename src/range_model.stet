@@ -1,7 +1,7 @@
 // What a range-coded message means, for proofs. The coders in ./range_coder and ./fast keep only a
 // window on these numbers.
 
-import ./range_coder { Share, min_range, window, window_bytes }
+import ./range_coder { Precision, Share, min_range, window, window_bytes }
 
 // The fractions that a message could still be, once `size` bytes of it are written. They're counted
 // in units of the last bit of the window that follows those bytes.
@@ -20,11 +20,17 @@ pub spec fn fraction_count(size: Int) -> Int {
   if size <= 0 { 1 } else { 256 * fraction_count(size - 1) }
 }
 
+pub spec fn Span.is_below_one(self) -> Bool { @low < fraction_count(@size) * window }
+
 pub spec fn Span.narrowed(self, share: Share) -> Span {
   claim if @fits() { result.fits() }
 
-  unit = @range >> share.precision
-  (low, range) = (@low + unit * share.start, unit * share.size)
+  @narrowed_to(share.start, share.size, share.precision)
+}
+
+pub spec fn Span.narrowed_to(self, start: Int, size: Int, precision: Precision) -> Span {
+  unit = @range >> precision
+  (low, range) = (@low + unit * start, unit * size)
   if range >= min_range {
     Span { low, range, size: @size }
   } else {

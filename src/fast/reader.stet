@@ -1,11 +1,14 @@
 // Reads what ../symbols writes, apart from numbers of over 33 bits. Nearly everything
 // is inline, so that a reader stays in registers.
 
+part round_trip
+
 import leb128
 import masks
 import ../fields { Field, context_count, huge_symbol, huge_width_bits }
 import ../odds { Level, Symbol, precision, symbol_count, total, weight }
 import ../range_coder { Precision, max_precision, min_range, window, window_bytes }
+import ../range_model
 import ./flat { Unusual }
 
 // Where each symbol's share starts in one context, and where the last one ends.
@@ -30,6 +33,8 @@ inline fn Reader.after_bits(bytes: [u8], count: Size) -> Reader {
 
 // Reads eight bytes, as if zeros followed the end.
 inline fn padded_word(bytes: [u8], at: Size) -> u64 {
+  claim result == (range_model.word_at(bytes, at) << 32) + range_model.word_at(bytes, at + 4)
+
   if at + 8 <= bytes.size { return bytes.load_be64(at) }
   if at >= bytes.size { 0 } else { bytes[at..].load_le64_padded().swap_bytes() }
 }
@@ -55,11 +60,16 @@ pub inline fn Reader.symbol(edit self, starts: Starts) -> Symbol {
   unit = @range >> precision
   value = @peek()
   if value >= total { fail Unusual {} }
-  target = u16(value)
-  symbol: Symbol = masks.bitmask_x32(lane => starts[lane + 1] > target).trailing_zeros()
+  symbol = symbol_at(starts, u16(value))
   start = starts[symbol]
   @narrow(@offset - unit * start, unit * (starts[symbol + 1] - start))
   symbol
+}
+
+inline fn symbol_at(starts: Starts, value: u16) -> Symbol {
+  claim value < starts[result + 1] and (result == 0 or starts[result] <= value)
+
+  masks.bitmask_x32(lane => starts[lane + 1] > value).trailing_zeros()
 }
 
 // Reads the next symbol. That takes no division and no search if the guess is right.
@@ -128,7 +138,11 @@ pub inline fn Reader.likely_number(edit self, starts: Starts, edit guess: Guess)
 }
 
 // Returns a number that lies in the next symbol's share, unless the message is damaged.
-pub inline fn Reader.peek(self) -> u64 { @divide_by(@range >> precision).0 }
+pub inline fn Reader.peek(self) -> u64 {
+  claim result == @offset / (@range >> precision)
+
+  @divide_by(@range >> precision).0
+}
 
 pub inline fn Reader.flag(edit self, starts: Starts) -> Bool {
   unit = @range >> precision
