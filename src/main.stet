@@ -10,6 +10,7 @@ import ./fast/flat { Unusual }
 import ./fast/flat_packer
 import ./fast/parser
 import ./fast/printer
+import ./fast/source { Source, is_read }
 import ./fast/unpacker
 import ./font_file { Font, NotAFont }
 import ./needs { MaxNeeds }
@@ -81,13 +82,29 @@ fn unpack(input: Path?, names: [Text], max_size: Size, output: Path?) {
 fn unpack_in_place(file: io.File, names: [Text], max_size: Size) -> Unpacked? {
   stat = file.stat()
   if stat.kind is not :file { return none }
-  unpacker.unpack(
-    stat.size,
-    names,
-    max_size,
-    (at, edit buffer) => file.read_at(at, edit buffer),
-  ) catch Unusual(_) {
-    none
+  var input = OpenFile { file }
+  unpacker.unpack(edit input, stat.size, names, max_size) catch Unusual(_) { none }
+}
+
+// Proofs go by what each read returned, since another program could change the file.
+type OpenFile { file: read io.File, reads: ProofOnly<List<Read>> = proof_only([]) }
+spec data Read { at: Int, buffer: List<u8>, count: Int }
+
+OpenFile is Source {
+  spec fn holds(self, contents: [u8]) -> Bool {
+    every one in @reads { is_read(contents, one.at, one.buffer, one.count) }
+  }
+
+  fn read_at(edit self, at: Size, edit buffer: [u8]) -> Int fails io.Error {
+    claim every contents: List<u8> {
+      if succeeds and (old self).holds(contents) and io.holds(@file.name, contents) {
+        @holds(contents)
+      }
+    }
+
+    count = @file.read_at(at, edit buffer)
+    @reads = proof_only(@reads + [Read { at, buffer, count }])
+    count
   }
 }
 

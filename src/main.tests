@@ -2,6 +2,7 @@
 
 import server/scenarios {
   CommandResult, check_all_or_nothing, check_concurrent, read_file, read_file_bytes, run_command,
+  write_file,
 }
 
 const letter_a = "letter a\n0,0 (40,5) (80,30) 80,90\n5,5\n"
@@ -134,5 +135,17 @@ test "--max-size counts the bytes of names too, on either path" with scenarios {
     expect run_command("list font --max-size {size}").exit_code == 0
     expect run_command("unpack font --max-size {size - 1}") == refusal(1, too_large)
     expect run_command("list font --max-size {size - 1}") == refusal(1, too_large)
+  })
+}
+
+test "a file with a changed byte gives no letters, wherever that byte is" with scenarios {
+  command = each("unpack font", "unpack font l", "unpack font c l", "list font")
+  with_tool(() => {
+    for at in 4..packed_swashes.size by 13 {
+      var changed = copy packed_swashes
+      changed[at] ^= 1
+      write_file("font", changed)
+      expect run_command(command) == refusal(1, "the font file is damaged")
+    }
   })
 }
