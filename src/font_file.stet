@@ -129,13 +129,15 @@ pub proof fn changed_byte_is_noticed(file: [u8], at: Size, byte: u8) {
 pub fn Font.needs_of(self, index: Size) -> List<Size> {
   claim if succeeds { result.size <= @max_needs }
 
-  found = needs.gather(@sources_of(index), @max_needs, other => @sources_of(other))
+  found = needs.gather(@open_record(index).0, @max_needs, other => @open_record(other).0)
   (found else fail Damaged {}).sorted()
 }
 
-fn Font.sources_of(self, index: Size) -> List<Size> {
+// Returns a letter's sources, and a reader of the rest of its record.
+fn Font.open_record(self, index: Size) -> (List<Size>, Reader) {
   var reader = Reader.new(@model, @records[index])
-  record.read_sources(edit reader, index, @max_needs)
+  sources = record.read_sources(edit reader, index, @max_needs)
+  (sources, reader)
 }
 
 pub fn Font.letter(self, index: Size) -> Letter {
@@ -143,9 +145,13 @@ pub fn Font.letter(self, index: Size) -> Letter {
   claim record.read_contours.calls.size <= 1 + @max_needs
   claim if succeeds { result.point_count() <= @max_size }
 
+  // It's the same letter as when the whole font is unpacked.
+  claim if succeeds and @letters() returns whole { result == whole[index] }
+
   var unpacked = Unpacked {}
   for other in @needs_of(index) {
     invariant unpacked.is_within(@max_size)
+    invariant if @letters() returns whole { unpacked.is_part_of(whole) }
 
     @add(other, edit unpacked)
   }
@@ -156,16 +162,38 @@ pub fn Font.letter(self, index: Size) -> Letter {
 
 pub fn Font.letters(self) -> List<Letter> {
   claim if succeeds { result.sum(letter => letter.point_count()) <= @max_size }
+  claim if succeeds { @is_whole(result) }
 
-  var unpacked = Unpacked {}
+  var letters = List<Letter>(), point_count = 0
   for index in 0..@names.size {
-    invariant unpacked.is_within(@max_size)
+    invariant point_count == letters.sum(letter => letter.point_count())
+      and point_count <= @max_size
+    invariant letters.size == index
+      and every at in 0..index { @next_letter(letters[..at]) == letters[at] }
 
     _ = @needs_of(index)  // This fails for a letter that couldn't be unpacked alone.
-    @add(index, edit unpacked)
+    letter = @unpack_after(letters)
+    point_count += letter.point_count()
+    size_limit.check(point_count, @max_size)
+    letters.push(letter)
   }
 
-  unpacked.letters.values()
+  letters
+}
+
+// Whether each letter is what its record makes of those before it.
+spec fn Font.is_whole(self, letters: [Letter]) -> Bool {
+  letters.size == @names.size
+    and every at in 0..letters.size { @next_letter(letters[..at]) == letters[at] }
+}
+
+fn Font.next_letter(self, earlier: [Letter]) -> Letter? {
+  @unpack_after(earlier) catch _ { none }
+}
+
+fn Font.unpack_after(self, earlier: [Letter]) -> Letter {
+  (sources, rest) = @open_record(earlier.size)
+  @read_letter(earlier.size, rest, pick(earlier, sources))
 }
 
 data Unpacked { letters: Map<Size, Letter> = Map(), point_count: Int = 0 }
@@ -174,20 +202,48 @@ spec fn Unpacked.is_within(self, max_size: Size) -> Bool {
   @letters.values().sum(letter => letter.point_count()) <= @point_count <= max_size
 }
 
+spec fn Unpacked.is_part_of(self, whole: [Letter]) -> Bool {
+  every index, letter in @letters { index < whole.size and letter == whole[index] }
+}
+
 fn Font.add(self, index: Size, edit unpacked: Unpacked) {
   claim if succeeds and (old unpacked).is_within(@max_size) { unpacked.is_within(@max_size) }
+  claim if succeeds { unpacked.letters.has(index) }
+  claim if succeeds and @letters() returns whole and (old unpacked).is_part_of(whole) {
+    unpacked.is_part_of(whole)
+  }
 
-  letter = @unpack(index, unpacked.letters)
+  (sources, rest) = @open_record(index)
+  var picked = List<read Letter>()
+  for count, source in sources {
+    invariant picked.size == count
+      and every at in 0..count { unpacked.letters.get(sources[at]) == picked[at] }
+
+    picked.push(
+      unpacked.letters.get(source) else panic("a letter's sources are unpacked before it")
+    )
+  }
+
+  prove if @letters() returns whole and unpacked.is_part_of(whole) {
+    picked == pick(whole[..index], sources)
+  }
+
+  letter = @read_letter(index, rest, picked)
   unpacked.point_count += letter.point_count()
   size_limit.check(unpacked.point_count, @max_size)
   unpacked.letters[index] = letter
 }
 
-fn Font.unpack(self, index: Size, unpacked: Map<Size, Letter>) -> Letter {
-  var reader = Reader.new(@model, @records[index]), sources = List<read Letter>()
-  for source in record.read_sources(edit reader, index, @max_needs) {
-    sources.push(unpacked.get(source) else panic("a letter's sources are unpacked before it"))
+fn Font.read_letter(self, index: Size, take reader: Reader, sources: [read Letter]) -> Letter {
+  Letter { name: @names[index], contours: record.read_contours(edit reader, sources, @max_size) }
+}
+
+fn pick(letters: [Letter], positions: [Size]) -> List<read Letter> {
+  claim result.size == positions.size and every at, position in positions {
+    position < letters.size and result[at] == letters[position]
   }
 
-  Letter { name: @names[index], contours: record.read_contours(edit reader, sources, @max_size) }
+  var picked = List<read Letter>()
+  for position in positions { picked.push(letters[position]) }
+  picked
 }
