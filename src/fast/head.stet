@@ -34,18 +34,23 @@ pub simd fn read_with_names(
     names.push(name)
   }
 
-  record_starts =
-    read_starts(input, model[record_size_context], names.size, names.size, records_size)
+  record_starts = read_starts(input, model[record_size_context], names.size, records_size)
   (Head { model, record_starts }, names)
 }
 
-// Returns the head of the font as far as the letter with this name, which is then its last.
-pub simd fn read_up_to(bytes: [u8], records_size: u32, name: [u8]) -> Head {
+// Returns the head, and the position of the letter with this name.
+pub simd fn find_name(
+  bytes: [u8],
+  records_size: u32,
+  name: Str,
+  max_size: Size = default_max_size,
+) -> (Head, Size) {
   (model, rest) = read_model(bytes)
-  dot = name.find_or_end('.')
+  dot = name.bytes.find_or_end('.')
   var input = copy rest, stems = Lexicon {}, suffixes = Lexicon {}, found: Size? = none
-  var stem = Sought { part: name[..dot] }, suffix = Sought { part: name[dot..] }
+  var stem = Sought { part: name.bytes[..dot] }, suffix = Sought { part: name.bytes[dot..] }
   count = input.number(model[letter_count_context])
+  size_limit.check(count, max_size)  // Each name has a byte at least.
   for index in 0..count {
     if stems.read(edit input, model, 0) { stem.compare(stems) }
     if suffixes.read(edit input, model, 1) { suffix.compare(suffixes) }
@@ -58,18 +63,12 @@ pub simd fn read_up_to(bytes: [u8], records_size: u32, name: [u8]) -> Head {
   }
 
   index = found else fail Unusual {}
-  record_starts = read_starts(input, model[record_size_context], count, index + 1, records_size)
-  Head { model, record_starts }
+  record_starts = read_starts(input, model[record_size_context], count, records_size)
+  (Head { model, record_starts }, index)
 }
 
-// Reads the sizes of `count` records, and returns the starts of the first `wanted`.
-simd fn read_starts(
-  start: Reader,
-  shares: Starts,
-  count: Size,
-  wanted: Size,
-  records_size: u32,
-) -> List<u32> {
+// Reads the sizes of `count` records, and returns their starts.
+simd fn read_starts(start: Reader, shares: Starts, count: Size, records_size: u32) -> List<u32> {
   // A table of the size that each value probably stands for saves a search and a second division.
   var guesses = [Guess {}; 256], likeliest = [u8(0); total]
   for number in 0..256 {
@@ -81,12 +80,12 @@ simd fn read_starts(
     )
   }
 
-  var input = copy start, starts = List.filled(wanted + 1, u32(0)), end = 0
+  var input = copy start, starts = List.filled(count + 1, u32(0)), end = 0
   for index in 0..count {
     guess = guesses[likeliest.get(Int(input.peek())) else fail Unusual {}]
     end += if input.confirm(guess) { guess.number } else { input.number(shares) }
     if end > records_size { fail Unusual {} }
-    if index < wanted { starts[index + 1] = u32(end) }
+    starts[index + 1] = u32(end)
   }
 
   if end != records_size { fail Unusual {} }

@@ -42,12 +42,12 @@ test "any names and sizes read back, and each name is found" (
   expect all_names == names and head.record_starts == starts
   for name in names {
     index = names.find(name) else panic("it's one of them")
-    expect read_up_to(bytes, size, name).record_starts == starts[..index + 2]
-    expect read_up_to(bytes, size + 1, name) fails Unusual {}
+    expect find_name(bytes, size, name) == (head, index)
+    expect find_name(bytes, size + 1, name) fails Unusual {}
   }
 
-  expect read_up_to(bytes, size, "ac") fails Unusual {}
-  expect read_up_to(bytes, size, "") fails Unusual {}
+  expect find_name(bytes, size, "ac") fails Unusual {}
+  expect find_name(bytes, size, "") fails Unusual {}
 }
 
 test "a very long name is left to the plain code" {

@@ -8,18 +8,21 @@ import ./flat { Dot, Unusual, dot_at, is_on_curve, shift_between, span, x_of, y_
 import ./heading { Heading, scale, step_between }
 import ./reader { Reader, Starts }
 
-// Replaces `sources` with the record's, and returns a reader of the rest of it.
+// Returns the record's sources, and a reader of the rest of it.
 pub simd fn read_sources(
   bytes: [u8],
   model: [Starts],
   index: Size,
   max_needs: MaxNeeds,
-  edit sources: List<u32>,
-) -> Reader {
-  var input = Reader.new(bytes), end = index
+) -> (List<u32>, Reader) {
+  claim if succeeds {
+    every source in result.0 { source < index }
+  }
+
+  var input = Reader.new(bytes), end = index, sources = List<u32>()
   count = input.number(model[contexts.source_count])
   if count > max_needs { fail Unusual {} }
-  sources.clear()
+  sources.reserve_exact(count)
   for _ in 0..count {
     is_from_front = input.flag(model[contexts.source_end])
     distance = input.number(model[contexts.source_distance + Int(is_from_front)])
@@ -28,7 +31,7 @@ pub simd fn read_sources(
     sources.push(u32(end))
   }
 
-  input
+  (sources, input)
 }
 
 // Reads the rest of a record, given the letters that `read_sources` named.
