@@ -26,3 +26,12 @@ pub fn Unpacked.is_same_as(self, font: FlatFont) -> Bool {
     and @drawings.size == font.outlines.letter_count()
     and every letter, drawing in @drawings { drawing.is_letter_of(font.outlines, letter) }
 }
+
+// Whether each letter has the drawing that it has under that name in the whole font.
+pub spec fn Unpacked.is_part_of(self, whole: Unpacked) -> Bool {
+  @drawings.size == @names.size and every at, name in @names {
+    any letter, known in whole.names {
+      known == name and whole.drawings.get(letter) == @drawings[at]
+    }
+  }
+}

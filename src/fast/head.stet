@@ -18,15 +18,34 @@ pub simd fn read_with_names(
   max_size: Size = default_max_size,
 ) -> (Head, List<Name>) {
   claim if succeeds { result.1.sum(name => name.size) <= max_size }
+  claim if succeeds {
+    contents_of(bytes, records_size) is some(contents)
+      and contents.has_head(result.0)
+      and are_texts(result.1, contents.names)
+  }
 
   (model, rest) = read_model(bytes)
   var input = copy rest, stems = Lexicon {}, suffixes = Lexicon {}
   var stem_texts = List<Text>(), suffix_texts = List<Text>(), names = List<Name>(), size = 0
-  for _ in 0..input.number(model[letter_count_context]) {
+  count = input.number(model[letter_count_context])
+  spec first = input
+  prove opening(bytes) == (model, first, count)
+  for index in 0..count {
+    invariant progress(first, model, index) is some(done)
+      and done.is_at(input, stems, suffixes)
+      and are_texts(stem_texts, done.stems.texts)
+      and are_texts(suffix_texts, done.suffixes.texts)
+      and are_texts(names, done.names)
     invariant size == names.sum(name => name.size) and size <= max_size
 
-    if stems.read(edit input, model, 0) { stem_texts.push(stems.newest().utf8_lossy()) }
-    if suffixes.read(edit input, model, 1) { suffix_texts.push(suffixes.newest().utf8_lossy()) }
+    if stems.read(edit input, model, 0) {
+      stem_texts.push(stems.newest().utf8() else fail Unusual {})
+    }
+
+    if suffixes.read(edit input, model, 1) {
+      suffix_texts.push(suffixes.newest().utf8() else fail Unusual {})
+    }
+
     if stems.is_at_empty() and suffixes.is_at_empty() { fail Unusual {} }
     name = stem_texts[stems.last_used] + suffix_texts[suffixes.last_used]
     size += name.size
@@ -34,7 +53,7 @@ pub simd fn read_with_names(
     names.push(name)
   }
 
-  record_starts = read_starts(input, model[record_size_context], names.size, records_size)
+  record_starts = read_starts(input, model[record_size_context], count, records_size)
   (Head { model, record_starts }, names)
 }
 
@@ -45,13 +64,28 @@ pub simd fn find_name(
   name: Str,
   max_size: Size = default_max_size,
 ) -> (Head, Size) {
+  claim if succeeds {
+    contents_of(bytes, records_size) is some(contents)
+      and contents.has_head(result.0)
+      and contents.names.get(result.1) == name.bytes
+  }
+
   (model, rest) = read_model(bytes)
   dot = name.bytes.find_or_end('.')
   var input = copy rest, stems = Lexicon {}, suffixes = Lexicon {}, found: Size? = none
   var stem = Sought { part: name.bytes[..dot] }, suffix = Sought { part: name.bytes[dot..] }
   count = input.number(model[letter_count_context])
   size_limit.check(count, max_size)  // Each name has a byte at least.
+  spec first = input
+  prove opening(bytes) == (model, first, count)
   for index in 0..count {
+    invariant progress(first, model, index) is some(done)
+      and done.is_at(input, stems, suffixes)
+      and stem.is_right(stems, done.stems.texts)
+      and suffix.is_right(suffixes, done.suffixes.texts)
+      and if found is some(at) { done.names.get(at) == name.bytes }
+    invariant stem.part == name.bytes[..dot] and suffix.part == name.bytes[dot..]
+
     if stems.read(edit input, model, 0) { stem.compare(stems) }
     if suffixes.read(edit input, model, 1) { suffix.compare(suffixes) }
     if stems.is_at_empty() and suffixes.is_at_empty() { fail Unusual {} }
@@ -127,6 +161,23 @@ inline fn Lexicon.is_at_empty(self) -> Bool { @last_used == @empty_part }
 
 // Reads which part is used next, and returns whether it's a new one.
 inline fn Lexicon.read(edit self, edit input: Reader, model: [Starts], which: Int) -> Bool {
+  claim if succeeds and result {
+    @last_used == old @count
+      and @count == old @count + 1
+      and @kept <= @size
+      and @spelling[..@kept] == (old @spelling)[..@kept]
+  }
+
+  claim if succeeds and not result { @count == old @count and @spelling == old @spelling }
+
+  claim if succeeds {
+    next_part(old input, old self, model, which) == (input, self, result)
+  }
+
+  @read_part(edit input, model, which)
+}
+
+simd fn Lexicon.read_part(edit self, edit input: Reader, model: [Starts], which: Int) -> Bool {
   code = input.likely_number(model[part_context + which], edit @last_code)
   if code > 0 {
     if code > @count { fail Unusual {} }
@@ -147,6 +198,10 @@ inline fn Lexicon.read(edit self, edit input: Reader, model: [Starts], which: In
 }
 
 inline fn Lexicon.read_spelling(edit self, edit input: Reader, model: [Starts]) {
+  claim if succeeds {
+    @count == old @count and @kept <= @size and @spelling[..@kept] == (old @spelling)[..@kept]
+  }
+
   kept = input.likely_number(model[kept_context], edit @last_kept)
   size = kept + input.likely_number(model[added_context], edit @last_added)
   if kept > @size or size > max_part_size { fail Unusual {} }
@@ -182,7 +237,30 @@ inline fn Lexicon.read_spelling(edit self, edit input: Reader, model: [Starts]) 
 // A part that's being looked for. `matched` is how much of it the newest spelling begins with.
 type Sought { part: [u8], matched: Size = 0, position: Int = nowhere }
 
+spec fn Sought.agrees_on(self, lexicon: Lexicon) -> Bool {
+  spec size = min(@matched, lexicon.kept)
+  @matched <= @part.size and @part[..size] == lexicon.spelling[..size]
+}
+
+// `texts` are the lexicon's parts so far.
+spec fn Sought.is_right(self, lexicon: Lexicon, texts: [List<u8>]) -> Bool {
+  texts.size == lexicon.count
+    and @begins(lexicon.spelling)
+    and (@position == nowhere or (0 <= @position < texts.size and texts[@position] == @part))
+}
+
+spec fn Sought.begins(self, spelling: [u8]) -> Bool {
+  @matched <= @part.size and @matched <= spelling.size and @part[..@matched] == spelling[..@matched]
+}
+
 inline fn Sought.compare(edit self, lexicon: Lexicon) {
+  claim @part == old @part
+  claim if succeeds and (old self).agrees_on(lexicon) {
+    @begins(lexicon.spelling)
+      and (@position == old @position
+        or (@position == lexicon.last_used and lexicon.newest() == @part))
+  }
+
   if @matched < lexicon.kept { return }
   @matched = lexicon.kept
   while @matched < min(@part.size, lexicon.size) and @part[@matched] == lexicon.spelling[@matched] {
@@ -193,4 +271,86 @@ inline fn Sought.compare(edit self, lexicon: Lexicon) {
     if @position != nowhere { fail Unusual {} }  // The packer never spells a part twice.
     @position = lexicon.last_used
   }
+}
+
+// What a head holds. Both ways of reading one are proved to go by this.
+pub spec data Contents { model: List<Starts>, record_starts: List<u32>, names: List<List<u8>> }
+
+pub spec fn Contents.has_head(self, head: Head) -> Bool {
+  @model == head.model and @record_starts == head.record_starts
+}
+
+pub spec fn contents_of(bytes: [u8], records_size: u32) -> Contents? {
+  opaque
+
+  (model, first, count) = try opening(bytes)
+  done = try progress(first, model, count)
+  Contents {
+    model,
+    record_starts: try starts_after(done.input, model, count, records_size),
+    names: done.names,
+  }
+}
+
+fn opening(bytes: [u8]) -> (List<Starts>, Reader, Size)? {
+  (model, rest) = read_model(bytes) catch _ { return none }
+  var input = copy rest
+  count = input.number(model[letter_count_context]) catch _ { return none }
+  (model, input, count)
+}
+
+fn starts_after(input: Reader, model: [Starts], count: Size, records_size: u32) -> List<u32>? {
+  read_starts(input, model[record_size_context], count, records_size) catch _ { none }
+}
+
+// How far the reading of names has got, with every part and name so far.
+spec data Progress { input: Reader, stems: Parts, suffixes: Parts, names: List<List<u8>> }
+spec data Parts { lexicon: Lexicon, texts: List<List<u8>> }
+
+spec fn Progress.is_at(self, input: Reader, stems: Lexicon, suffixes: Lexicon) -> Bool {
+  @input == input and @stems.lexicon == stems and @suffixes.lexicon == suffixes
+}
+
+spec fn progress(first: Reader, model: [Starts], count: Int) -> Progress? {
+  claim if result is some(done) { done.names.size == max(count, 0) }
+
+  if count <= 0 {
+    empty = Parts { lexicon: Lexicon {}, texts: [] }
+    return Progress { input: first, stems: empty, suffixes: empty, names: [] }
+  }
+
+  done = try progress(first, model, count - 1)
+  (middle, stem_lexicon, has_new_stem) = try next_part(done.input, done.stems.lexicon, model, 0)
+  (input, suffix_lexicon, has_new_suffix) = try next_part(middle, done.suffixes.lexicon, model, 1)
+  stems = done.stems.then(stem_lexicon, has_new_stem)
+  suffixes = done.suffixes.then(suffix_lexicon, has_new_suffix)
+  Progress {
+    input,
+    stems,
+    suffixes,
+    names: done.names + [stems.last_used() + suffixes.last_used()],
+  }
+}
+
+spec fn Parts.then(self, lexicon: Lexicon, is_new: Bool) -> Parts {
+  Parts {
+    lexicon,
+    texts: if is_new { @texts + [lexicon.spelling[..lexicon.size]] } else { @texts },
+  }
+}
+
+spec fn Parts.last_used(self) -> [u8] { @texts.get(@lexicon.last_used) else [] }
+
+fn next_part(
+  take input: Reader,
+  take lexicon: Lexicon,
+  model: [Starts],
+  which: Int,
+) -> (Reader, Lexicon, Bool)? {
+  is_new = lexicon.read_part(edit input, model, which) catch _ { return none }
+  (input, lexicon, is_new)
+}
+
+pub spec fn are_texts(texts: [Text], spellings: [List<u8>]) -> Bool {
+  texts.size == spellings.size and every at in 0..texts.size { texts[at].bytes == spellings[at] }
 }

@@ -1,7 +1,7 @@
 // Unpacks the file that ../font_file describes.
 
 import leb128
-import ../font_file { is_sealed, magic }
+import ../font_file { checksum_size, is_sealed, magic }
 import ../needs { MaxNeeds }
 import ../outline { Name }
 import ../size_limit { default_max_size }
@@ -25,6 +25,11 @@ pub fn unpack<S: Source>(
     if succeeds and input.holds(contents) { (old input).holds(contents) and is_sealed(contents) }
   }
 
+  // Letters that are unpacked by name are the same as in the whole font.
+  claim every contents: List<u8> {
+    if succeeds and input.holds(contents) { is_from(result, contents, names, max_size) }
+  }
+
   claim if succeeds and names.is_empty() {
     result.drawings.sum(drawing => drawing.dots.size) <= max_size
       and result.names.sum(name => name.size) <= max_size
@@ -40,34 +45,61 @@ pub fn unpack<S: Source>(
   if names is [name] {
     (found, index) = head.find_name(head_bytes, layout.records_size, name, max_size)
     directory = Directory { head: found, max_needs: layout.max_needs, max_size }
-    known = Name.of(name) else panic("the font has a letter by that name")
-    return Unpacked {
-      names: [known],
-      drawings: [read_letter(edit input, file, layout.head_end, directory, index)],
+    drawing = read_letter(edit input, file, layout.head_end, directory, index)
+    prove every contents: List<u8> {
+      if input.holds(contents) and known_font(contents[..file.size], max_size) is some(whole) {
+        whole.names.get(index) == name and whole.drawings.get(index) == drawing
+      }
     }
+
+    known = Name.of(name) else panic("the font has a letter by that name")
+    return Unpacked { names: [known], drawings: [drawing] }
   }
 
   (found, all_names) = head.read_with_names(head_bytes, layout.records_size, max_size)
   directory = Directory { head: found, max_needs: layout.max_needs, max_size }
   var unpacked = Unpacked {}
-  for name in names {
+  spec checked = input
+  for count, name in names {
+    invariant unpacked.names == names[..count] and unpacked.drawings.size == count
     invariant every contents: List<u8> {
-      if input.holds(contents) { (old input).holds(contents) and is_sealed(contents) }
+      if input.holds(contents) {
+        checked.holds(contents)
+          and if known_font(contents[..file.size], max_size) is some(whole) {
+            unpacked.is_part_of(whole)
+          }
+      }
     }
 
     index = all_names.find_where(known => known == name) else fail Unusual {}
+    drawing = read_letter(edit input, file, layout.head_end, directory, index)
+    prove every contents: List<u8> {
+      if input.holds(contents) and known_font(contents[..file.size], max_size) is some(whole) {
+        whole.names.get(index) == name and whole.drawings.get(index) == drawing
+      }
+    }
+
     unpacked.names.push(all_names[index])
-    unpacked.drawings.push(read_letter(edit input, file, layout.head_end, directory, index))
+    unpacked.drawings.push(drawing)
   }
 
   unpacked
 }
 
 pub fn unpack_bytes(file: [u8], names: [Text], max_size: Size = default_max_size) -> Unpacked {
-  claim if succeeds { is_sealed(file) }
+  claim if succeeds { is_sealed(file) and is_from(result, file, names, max_size) }
 
   var input = InMemory { file }
   unpack(edit input, file.size, names, max_size)
+}
+
+pub proof fn letters_alone_are_the_same(file: [u8], names: [Text], max_size: Size) {
+  require not names.is_empty()
+
+  claim if unpack_bytes(file, [], max_size) returns whole
+      and unpack_bytes(file, names, max_size) returns some_letters {
+    some_letters.names == names and some_letters.is_part_of(whole)
+  }
 }
 
 pub proof fn changed_byte_is_refused(
@@ -82,6 +114,17 @@ pub proof fn changed_byte_is_refused(
   claim not (unpack_bytes(file.with_item_at(at, byte), names, max_size) returns _)
 
   font_file.changed_byte_is_noticed(file, at, byte)
+}
+
+spec fn is_from(unpacked: Unpacked, file: [u8], names: [Text], max_size: Size) -> Bool {
+  if file.size < checksum_size { return false }
+  whole = known_font(file[..file.size - checksum_size], max_size)
+  if names.is_empty() { return whole == unpacked }
+  unpacked.names == names and if whole is some(font) { unpacked.is_part_of(font) }
+}
+
+fn known_font(file: [u8], max_size: Size) -> Unpacked? {
+  whole_font(file, max_size) catch _ { none }
 }
 
 // `file` leaves out the checksum.
