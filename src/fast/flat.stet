@@ -28,6 +28,12 @@ pub inline fn x_of(dot: Dot) -> Int { Int((dot >> 16) % span) - reach }
 pub inline fn y_of(dot: Dot) -> Int { Int((dot >> 1) % span) - reach }
 pub inline fn is_on_curve(dot: Dot) -> Bool { dot % 2 == 1 }
 
+pub proof fn dot_has_its_point(dot: Dot) {
+  require dot & spare_bits == 0
+
+  claim dot_at(x_of(dot), y_of(dot), is_on_curve(dot)) == dot
+}
+
 // What has to be added to `from` to move it to where `to` is, and leave its kind alone.
 pub inline fn shift_between(from: Dot, to: Dot) -> u32 { (to | 1) -% (from | 1) }
 

@@ -5,7 +5,7 @@ import ../size_limit
 import ./contexts
 import ./drawing { Drawing }
 import ./flat { Dot, Unusual, dot_at, is_on_curve, shift_between, span, x_of, y_of }
-import ./heading { Heading, scale, step_between }
+import ./heading { Heading, along_of, dot_after, has_along, has_bend, scale, step_between }
 import ./reader { Reader, Starts }
 
 // Returns the record's sources, and a reader of the rest of it.
@@ -220,24 +220,24 @@ simd fn read_points(
     role = 2 * kinds + on_curve
 
     var along = 0, guide = scale(heading.along)
-    if shape / 8 != 1 {
-      size = 1 + input.number(model[contexts.along_size + 8 * role + guide])
-      if size >= span { fail Unusual {} }
-      (along, guide) = (size * (1 - shape / 8), 8 + scale(size))
+    if has_along(shape) {
+      number = input.number(model[contexts.along_size + 8 * role + guide])
+      if number + 1 >= span { fail Unusual {} }
+      (along, guide) = (along_of(shape, number), 8 + scale(number + 1))
     }
 
     var across = 0
     if shape % 4 == 1 {
-      context = min(heading.tolerance(along).bit_width(), 5)
-      across = heading.straight_ahead(along) + input.signed(model[contexts.join_error + context])
-    } else if shape % 4 > 1 {
-      size = 1 + input.number(model[contexts.across_size + 16 * role + guide])
-      across = heading.straight_ahead(along) + size * (5 - 2 * (shape % 4))
+      context = contexts.join_error + min(heading.tolerance(along).bit_width(), 5)
+      across = heading.across_of(shape, along, input.number(model[context]))
+    } else if has_bend(shape) {
+      context = contexts.across_size + 16 * role + guide
+      across = heading.across_of(shape, along, input.number(model[context]))
     }
 
     step_before = step
     step = heading.step(along, across)
-    last = dot_at(x_of(last) + step.0, y_of(last) + step.1, on_curve == 1)
+    last = dot_after(last, step, shape)
     dots.push(last)
     kinds = 2 * on_curve + kinds / 2
   }

@@ -4,7 +4,7 @@ import leb128
 import ../fields { Context, Sink, min_huge }
 import ./contexts
 import ./flat { Dot, Outlines, is_on_curve, x_of, y_of }
-import ./heading { Heading, step_between }
+import ./heading { Heading, along_number, step_between }
 import ./spelling { Spelling }
 
 // ../runs's Run. `start` and `end` are positions among the font's dots, and both contours are
@@ -161,22 +161,25 @@ pub fn put_points<S: Sink>(
   for at in from..end {
     heading = Heading.of(step)
     step = step_between(dots[at - 1], dots[at])
-    (along, across) = heading.offset(step)
-    (shape_context, shape) = spelling.shape_symbol(spelling.shape_part(spellings[at]))
-      else panic("it isn't a starting point")
-    sink.symbol(shape_context, shape)
-    if spelling.along_symbol(spelling.along_part(spellings[at])) is some((context, _)) {
-      put_size(edit sink, context, along.abs() - 1)
-    }
+    put_point(edit sink, heading, step, spellings[at])
+  }
+}
 
-    if spelling.bend_symbol(spelling.bend_part(spellings[at])) is some((context, _)) {
-      error = across - heading.straight_ahead(along)
-      is_smooth = shape % 4 == 1
-      put_number(
-        edit sink,
-        context,
-        if is_smooth { leb128.zigzag(error) } else { u64(error.abs() - 1) },
-      )
-    }
+pub inline fn put_point<S: Sink>(
+  edit sink: S,
+  heading: Heading,
+  step: (Int, Int),
+  spelled: Spelling,
+) {
+  (along, across) = heading.offset(step)
+  (shape_context, shape) =
+    spelling.shape_symbol(spelling.shape_part(spelled)) else panic("it isn't a starting point")
+  sink.symbol(shape_context, shape)
+  if spelling.along_symbol(spelling.along_part(spelled)) is some((context, _)) {
+    put_size(edit sink, context, along_number(along))
+  }
+
+  if spelling.bend_symbol(spelling.bend_part(spelled)) is some((context, _)) {
+    put_number(edit sink, context, heading.bend_number(shape, along, across))
   }
 }

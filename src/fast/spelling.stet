@@ -6,7 +6,8 @@ import ../fields { Context, huge_symbol, huge_width_bits }
 import ../model { Model, Tally }
 import ../odds { Symbol, bit }
 import ./contexts
-import ./flat { Dot, Outlines, span }
+import ./flat { Dot, Outlines, is_on_curve, span }
+import ./heading { Heading, has_along, has_bend, step_between }
 
 // A point's symbols and their contexts. From the lowest bit:
 //
@@ -126,6 +127,34 @@ pub fn PartPrices.add_up(self, spellings: [Spelling], edit totals: [Cost]) {
 const start_mark: u32 = 1 << 15
 const block_size = 512
 
+// Whether the spelling has the symbols of the dot's shape and of its numbers, and no others.
+pub spec fn is_spelling_of(spelling: Spelling, second_last: Dot, last: Dot, dot: Dot) -> Bool {
+  opaque
+
+  (heading, step) = (Heading.of(step_between(second_last, last)), step_between(last, dot))
+  (along, across) = heading.offset(step)
+  (_, shape) = shape_symbol(shape_part(spelling)) else return false
+  shape == heading.shape_of(step, is_on_curve(dot))
+    and (if along_symbol(along_part(spelling)) is some((_, symbol)) {
+      has_along(shape) and is_symbol_of(symbol, along.abs() - 1)
+    } else {
+      not has_along(shape)
+    })
+    and bend_part(spelling) < part_count
+    and (if bend_symbol(bend_part(spelling)) is some((_, symbol)) {
+      has_bend(shape) and is_symbol_of(symbol, heading.exact_bend_number(shape, along, across))
+    } else {
+      not has_bend(shape)
+    })
+}
+
+// Whether the dot is spelled right, for a contour that starts at `first`.
+pub spec fn is_spelled(spellings: [Spelling], dots: [Dot], first: Int, at: Int) -> Bool {
+  0 <= first < at < dots.size
+    and at < spellings.size
+    and is_spelling_of(spellings[at], dots[max(at - 2, first)], dots[at - 1], dots[at])
+}
+
 pub fn spellings_of(outlines: Outlines) -> List<Spelling> {
   var spellings = List.filled(outlines.dots.size, u32(0))
   var marked = [u32(0); 3 + block_size]
@@ -173,6 +202,8 @@ inline fn x_step(from: Dot, to: Dot) -> Distance {
 inline fn y_step(from: Dot, to: Dot) -> Distance { i32((to >> 1) % span) - i32((from >> 1) % span) }
 
 inline fn spell(third_last: Dot, second_last: Dot, last: Dot, dot: Dot) -> Spelling {
+  claim is_spelling_of(result, second_last, last, dot)
+
   (dx, dy) = (x_step(second_last, last), y_step(second_last, last))
   length: Extent = max(size_of(dx), size_of(dy))
   is_slanted = min(size_of(dx), size_of(dy)) > 0
@@ -213,11 +244,43 @@ inline fn spell(third_last: Dot, second_last: Dot, last: Dot, dot: Dot) -> Spell
   number = if offset.is_smooth { 2 * size - i32(offset.error < 0) } else { size - 1 }
   bend = if kind == 0 { u32(32 * no_bend) } else { 32 * context + number_symbol(number) }
 
+  spec heading = Heading.of(step_between(second_last, last))
+  spec shape = heading.shape_of(step_between(last, dot), is_on_curve(dot))
+  prove shape == 8 * sign + 4 * (dot % 2) + kind
+  prove if kind != 0 {
+    number == heading.exact_bend_number(shape, offset.along, offset.across)
+  }
+
+  prove if offset.along != 0 { along < no_along }
+  prove if kind != 0 { context < no_bend and 0 <= number < 1 << 16 }
+  joined(kind, sign, approach, role, scale(length), along, bend)
+}
+
+inline fn joined(
+  kind: u32,
+  sign: u32,
+  approach: u32,
+  role: u32,
+  heading_scale: u32,
+  along: u32,
+  bend: u32,
+) -> Spelling {
+  proved require kind < 4,
+    sign < 3,
+    approach <= 12,
+    role < 8,
+    heading_scale < 8,
+    along < 32,
+    bend <= 32 * no_bend
+  claim shape_part(result) == kind + 4 * sign + 16 * approach + 256 * role
+  claim along_part(result) == first_along + role + 8 * heading_scale + 64 * along
+  claim bend_part(result) == first_bend + bend
+
   kind
     | (sign << 2)
     | (approach << 4)
     | (role << 8)
-    | (scale(length) << 11)
+    | (heading_scale << 11)
     | (along << 14)
     | (bend << 19)
 }
@@ -232,6 +295,14 @@ inline fn offset_of(
   dx: Distance,
   dy: Distance,
 ) -> Offset {
+  spec heading = Heading.of((heading_x, heading_y))
+  claim (Int(result.along), Int(result.across)) == heading.offset((dx, dy))
+  claim result.error == result.across - heading.line_at(result.along)
+  claim result.is_smooth
+    == (heading.slack_at(result.along) > 0
+      and Int(result.error).abs() <= heading.slack_at(result.along))
+  claim -2 * span < result.error < 2 * span
+
   (x, y) = (if heading_x < 0 { -dx } else { dx }, if heading_y < 0 { -dy } else { dy })
   swaps_axes = size_of(heading_y) > size_of(heading_x)
   (along, across) = (if swaps_axes { y } else { x }, if swaps_axes { x } else { y })
@@ -256,7 +327,19 @@ type Quotient = i32 where -1 <= it <= 2 * span
 // Vectors can't divide whole numbers. The quotient is under 2^15, so rounding a float's gives
 // either that or one more.
 inline fn divide(dividend: Dividend, divisor: Extent) -> Quotient {
-  rounded = i32((F32(dividend) * (1.0 / F32(divisor)) + 0.5).to_int_clamped(0, 2 * span))
+  spec is_small = divisor > 0 and dividend < (2 * span - 1) * divisor
+  claim if is_small { result == dividend / divisor }
+
+  estimate = F32(dividend) * (1.0 / F32(divisor)) + 0.5
+  prove if is_small {
+    (F64(estimate) - 0.5 - F64(dividend) / F64(divisor)).abs() <= 0.1
+  }
+
+  rounded = i32(estimate.to_int_clamped(0, 2 * span))
+  prove if is_small {
+    (rounded - 1) * divisor <= dividend < (rounded + 1) * divisor
+  }
+
   rounded - i32(rounded * divisor > dividend)
 }
 
@@ -264,11 +347,54 @@ type Small = u32 where it < 32
 
 // A float's exponent and first bit are the number's width and second bit.
 inline fn number_symbol(number: i32) -> Small {
+  claim if 0 <= number < 1 << 16 { is_symbol_of(result, number) }
+
+  proof if 0 <= number < 1 << 16 { was_tried(tried, number) }
+  symbol_by_float(number)
+}
+
+// The symbol that ../fields gives a number of up to 16 bits.
+pub fn is_symbol_of(symbol: Int, number: Int) -> Bool {
+  if not (0 <= number < 1 << 16) { return false }
+  low_bits = (number >> 2).bit_width()
+  symbol == 2 * low_bits + (number >> low_bits)
+}
+
+// The prover can't follow a float's bits, so the build tries every number.
+type Tried { count: i32 }
+  claim every number: i32 {
+    if 0 <= number < @count { is_symbol_of(symbol_by_float(number), number) }
+  }
+
+const tried: Tried = try_each_number()
+
+fn try_each_number() -> Tried {
+  var count: i32 = 0
+  while is_symbol_of(symbol_by_float(count), count) {
+    invariant every number: i32 {
+      if 0 <= number < count { is_symbol_of(symbol_by_float(number), number) }
+    }
+
+    count += 1
+  }
+
+  Tried { count }
+}
+
+proof fn was_tried(numbers: Tried, number: i32) {
+  require 0 <= number < numbers.count
+
+  claim is_symbol_of(symbol_by_float(number), number)
+}
+
+inline fn symbol_by_float(number: i32) -> Small {
   if number < 2 { u32(number == 1) } else { ((F32(number).bits() >> 22) + 2) % 32 }
 }
 
 // Returns the number's width in bits, if that's no more than `most`.
 inline fn width(number: i32, most: Small) -> Small {
+  claim result <= most
+
   if number < 1 { 0 } else { min(((F32(number).bits() >> 23) + 2) % 32, most) }
 }
 
