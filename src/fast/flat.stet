@@ -101,10 +101,23 @@ pub data FlatFont { names: List<Name> = [], outlines: Outlines = Outlines {} }
 
 // Whether each name has a letter, and the letters and contours divide up dots that are in reach.
 pub fn FlatFont.is_well_formed(self) -> Bool {
+  claim if result { @outlines.is_orderly() }
+
   Outlines { dots, contour_starts, letter_starts } = @outlines
   var all_bits: u32 = 0
-  for dot in dots { all_bits |= dot }
+  for count, dot in dots {
+    invariant if all_bits & spare_bits == 0 {
+      every at in 0..count { dots[at] & spare_bits == 0 }
+    }
+
+    all_bits |= dot
+  }
+
   for number in 1..contour_starts.size {
+    invariant every later in 0..number {
+      every earlier in 0..later { contour_starts[earlier] < contour_starts[later] }
+    }
+
     if contour_starts[number] <= contour_starts[number - 1] { return false }
   }
 
@@ -113,6 +126,15 @@ pub fn FlatFont.is_well_formed(self) -> Bool {
     and letter_starts.is_sorted()
     and spans(contour_starts, dots.size)
     and spans(letter_starts, contour_starts.size - 1)
+}
+
+// The part of that which proofs rely on.
+pub spec fn Outlines.is_orderly(self) -> Bool {
+  (every dot in @dots { dot & spare_bits == 0 })
+    and @contour_starts.first() == 0
+    and every later in 0..@contour_starts.size {
+      every earlier in 0..later { @contour_starts[earlier] < @contour_starts[later] }
+    }
 }
 
 fn spans(starts: [u32], count: Int) -> Bool {

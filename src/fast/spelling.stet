@@ -1,6 +1,8 @@
 // The symbols that ../points spells each point with. They don't depend on the odds or on what's
 // shared, so they're worked out once, and then counting or pricing a point takes three lookups.
 
+part spelling_proofs
+
 import cpu/simd512
 import ../fields { Context, huge_symbol, huge_width_bits }
 import ../model { Model, Tally }
@@ -127,56 +129,94 @@ pub fn PartPrices.add_up(self, spellings: [Spelling], edit totals: [Cost]) {
 const start_mark: u32 = 1 << 15
 const block_size = 512
 
-// Whether the spelling has the symbols of the dot's shape and of its numbers, and no others.
-pub spec fn is_spelling_of(spelling: Spelling, second_last: Dot, last: Dot, dot: Dot) -> Bool {
-  opaque
-
-  (heading, step) = (Heading.of(step_between(second_last, last)), step_between(last, dot))
-  (along, across) = heading.offset(step)
-  (_, shape) = shape_symbol(shape_part(spelling)) else return false
-  shape == heading.shape_of(step, is_on_curve(dot))
-    and (if along_symbol(along_part(spelling)) is some((_, symbol)) {
-      has_along(shape) and is_symbol_of(symbol, along.abs() - 1)
-    } else {
-      not has_along(shape)
-    })
-    and bend_part(spelling) < part_count
-    and (if bend_symbol(bend_part(spelling)) is some((_, symbol)) {
-      has_bend(shape) and is_symbol_of(symbol, heading.exact_bend_number(shape, along, across))
-    } else {
-      not has_bend(shape)
-    })
-}
-
-// Whether the dot is spelled right, for a contour that starts at `first`.
-pub spec fn is_spelled(spellings: [Spelling], dots: [Dot], first: Int, at: Int) -> Bool {
-  0 <= first < at < dots.size
-    and at < spellings.size
-    and is_spelling_of(spellings[at], dots[max(at - 2, first)], dots[at - 1], dots[at])
-}
-
 pub fn spellings_of(outlines: Outlines) -> List<Spelling> {
+  claim result.size == outlines.dots.size
+  claim if outlines.is_orderly() {
+    every at, spelling in result { is_spelled(spelling, outlines, at) }
+  }
+
   var spellings = List.filled(outlines.dots.size, u32(0))
   var marked = [u32(0); 3 + block_size]
-  var contour = 0
-  for first in 0..spellings.size by block_size {
+  var contour = 0, first: Size = 0
+  while first < spellings.size {
+    invariant if outlines.is_orderly() {
+      (every at in 0..first { is_spelled(spellings[at], outlines, at) })
+        and is_next_start(outlines.contour_starts, contour, first)
+        and (first == spellings.size or every back in 1..3 {
+          is_marked(marked[3 + block_size - back], outlines, first - back)
+        })
+    }
+
     size = min(block_size, spellings.size - first)
     marked.copy_items(block_size, 0, 3)
     marked[3..3 + size].copy_from(outlines.dots[first..first + size])
-    while outlines.contour_starts[contour] < first + size {
-      marked[3 + outlines.contour_starts[contour] - first] |= start_mark
-      contour += 1
+    mark_starts(edit marked[3..3 + size], outlines, first, edit contour)
+    prove if outlines.is_orderly() {
+      every index in 1..3 + size { is_marked(marked[index], outlines, first + index - 3) }
     }
 
     spell_block(marked[..3 + size], edit spellings[first..first + size])
+    prove if outlines.is_orderly() {
+      every at in first..first + size { is_spelled(spellings[at], outlines, at) }
+    } by {
+      prove every at in first..first + size { is_spelled(spellings[at], outlines, at) } by {
+        marks_show_starts(
+          spellings[at],
+          marked[at - first + 1],
+          marked[at - first + 2],
+          marked[at - first + 3],
+          outlines,
+          at,
+        )
+      }
+    }
+
+    first += size
   }
 
   spellings
 }
 
+// Marks the starts among a copy of the dots from `first` on, and moves `contour` past them.
+inline fn mark_starts(edit block: [Dot], outlines: Outlines, first: Size, edit contour: Int) {
+  proved require first + block.size <= outlines.dots.size
+    and block == outlines.dots[first..first + block.size]
+  spec is_ready =
+    outlines.is_orderly() and is_next_start(outlines.contour_starts, old contour, first)
+  claim if is_ready {
+    is_next_start(outlines.contour_starts, contour, first + block.size)
+      and every index, dot in block { is_marked(dot, outlines, first + index) }
+  }
+
+  while outlines.contour_starts[contour] < first + block.size {
+    invariant if is_ready {
+      old contour <= contour
+        and (every number in 0..contour {
+          outlines.contour_starts.get(number) is some(start) and start < first + block.size
+        })
+        and every index, dot in block {
+          dot
+            == outlines.dots[first + index]
+              | if any number in 0..contour { outlines.contour_starts[number] == first + index } {
+                start_mark
+              } else {
+                0
+              }
+        }
+    }
+
+    block[outlines.contour_starts[contour] - first] |= start_mark
+    contour += 1
+  }
+}
+
 // `marked` begins with the three dots before the block.
 simd fn spell_block(marked: [Dot], edit spellings: [Spelling]) {
   require marked.size == spellings.size + 3
+
+  claim every at, spelling in spellings {
+    is_spelled_by_marks(spelling, marked[at + 1], marked[at + 2], marked[at + 3])
+  }
 
   simd512.enable()
   for index in 0..spellings.size {
@@ -351,40 +391,6 @@ inline fn number_symbol(number: i32) -> Small {
 
   proof if 0 <= number < 1 << 16 { was_tried(tried, number) }
   symbol_by_float(number)
-}
-
-// The symbol that ../fields gives a number of up to 16 bits.
-pub fn is_symbol_of(symbol: Int, number: Int) -> Bool {
-  if not (0 <= number < 1 << 16) { return false }
-  low_bits = (number >> 2).bit_width()
-  symbol == 2 * low_bits + (number >> low_bits)
-}
-
-// The prover can't follow a float's bits, so the build tries every number.
-type Tried { count: i32 }
-  claim every number: i32 {
-    if 0 <= number < @count { is_symbol_of(symbol_by_float(number), number) }
-  }
-
-const tried: Tried = try_each_number()
-
-fn try_each_number() -> Tried {
-  var count: i32 = 0
-  while is_symbol_of(symbol_by_float(count), count) {
-    invariant every number: i32 {
-      if 0 <= number < count { is_symbol_of(symbol_by_float(number), number) }
-    }
-
-    count += 1
-  }
-
-  Tried { count }
-}
-
-proof fn was_tried(numbers: Tried, number: i32) {
-  require 0 <= number < numbers.count
-
-  claim is_symbol_of(symbol_by_float(number), number)
 }
 
 inline fn symbol_by_float(number: i32) -> Small {
