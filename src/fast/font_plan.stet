@@ -27,10 +27,10 @@ pub fn plan_font(
   runs.clear()
   finder.clear()
 
-  var prices = Prices.new(model, outlines), proposer = Proposer.new(outlines, max_needs)
+  var prices = Prices.new(model, outlines, spellings), proposer = Proposer.new(outlines, max_needs)
   var needs = NeedLists.new(), matches = List<Match>(), shared = List<Run>(), sources = List<u32>()
   for letter, lent in points_lent {
-    prices.turn_to(letter, spellings)
+    prices.turn_to(letter)
     finder.find(u32(letter), edit matches)
     proposer.propose(matches, prices, edit needs, lent, edit shared)
     prices.drop_unprofitable(edit shared, edit sources)

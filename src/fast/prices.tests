@@ -9,7 +9,9 @@ test "the runs that are kept are those that the plain code keeps" (seed: u64) {
   outlines = fonts.flattened(letters)
   spellings = spelling.spellings_of(outlines)
   model = Model.even()
-  var rng = random.new(seed), index = search.Index.new(), prices = Prices.new(model, outlines)
+  var rng = random.new(seed)
+  var index = search.Index.new()
+  var prices = Prices.new(model, outlines, spellings)
   for letter in 0..letters.size {
     var plan = runs.nothing_shared(letters[letter].contours)
     for found in index.matches(letters, letter) {
@@ -18,7 +20,7 @@ test "the runs that are kept are those that the plain code keeps" (seed: u64) {
     }
 
     var shared = fonts.flat_runs(outlines, letter, plan), sources = List<u32>()
-    prices.turn_to(letter, spellings)
+    prices.turn_to(letter)
     prices.drop_unprofitable(edit shared, edit sources)
     savings.Prices.new(model, letters, letter).drop_unprofitable(edit plan)
     expect shared == fonts.flat_runs(outlines, letter, plan)

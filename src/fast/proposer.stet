@@ -68,7 +68,7 @@ pub fn Proposer.propose(
   if @chosen.is_empty() { return }
   needs.drop_sources()
 
-  @coverage.reset(prices.first_dot, prices.dot_count)
+  @coverage.reset(prices.first_dot, prices.dot_count())
   @queue.clear()
   for index in 0..@chosen.size { @add_to_queue(@chosen[index], -1) }
   _ = @cover(matches, prices)
@@ -114,7 +114,7 @@ fn Proposer.choose_sources(
   edit needs: NeedLists,
   points_lent: Int,
 ) {
-  @coverage.reset(prices.first_dot, prices.dot_count)
+  @coverage.reset(prices.first_dot, prices.dot_count())
   @chosen.clear()
   @unranked_count = 0
   @hopeful.clear()

@@ -21,10 +21,27 @@ pub data Run {
 
 // Replaces `sources` with the letters that the runs come from, latest first.
 pub fn list_sources(runs: [Run], edit sources: List<u32>) {
+  claim sources == sources_of(runs)
+
   sources.clear()
-  for run in runs {
+  for count, run in runs {
+    invariant sources == sources_of(runs[..count])
+
     later = sources.count(source => source > run.letter)
     if sources.get(later) != run.letter { sources.insert(later, run.letter) }
+  }
+}
+
+pub spec fn sources_of(runs: [Run]) -> [u32] {
+  claim result.size <= runs.size and every run in runs { result.has(run.letter) }
+
+  run = runs.last() else return []
+  sources = sources_of(runs[..runs.size - 1])
+  later = sources.count(source => source > run.letter)
+  if sources.get(later) == run.letter {
+    sources
+  } else {
+    sources[..later] + [run.letter] + sources[later..]
   }
 }
 

@@ -111,13 +111,28 @@ pub fn PartPrices.total(self, parts: PartCounts) -> Int {
   total
 }
 
+pub spec fn PartPrices.price_of(self, spelling: Spelling) -> Int {
+  Int(@costs[shape_part(spelling)])
+    + @costs[along_part(spelling)]
+    + (@costs.get(bend_part(spelling)) else 0)
+}
+
+pub spec fn PartPrices.sum_of(self, spellings: [Spelling]) -> Int {
+  spellings.sum(spelling => @price_of(spelling))
+}
+
 // Sets each of `totals` to the cost of spelling the points up to that one. A starting point is
 // free.
 pub fn PartPrices.add_up(self, spellings: [Spelling], edit totals: [Cost]) {
   require totals.size == spellings.size
 
+  claim every at, total in totals { total == @sum_of(spellings[..=at]) }
+
   var total = 0
   for index, spelling in spellings {
+    invariant total == @sum_of(spellings[..index])
+    invariant every at in 0..index { totals[at] == @sum_of(spellings[..=at]) }
+
     total += Int(@costs[shape_part(spelling)])
       + @costs[along_part(spelling)]
       + @costs[bend_part(spelling)]
