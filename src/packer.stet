@@ -7,6 +7,7 @@ import ./outline { Letter }
 import ./planner
 import ./record
 import ./runs { Plan }
+import ./savings { is_paying }
 import ./size_limit { no_limit }
 
 // Which runs pay depends on the odds, and the odds depend on which runs are shared, so the two are
@@ -16,7 +17,14 @@ pub const rounds = 3
 // Runs, and the model by whose odds they were judged. A file has to keep the two together.
 data Draft { model: Model, plans: List<Plan> }
 
+spec fn Draft.pays(self, letters: [Letter]) -> Bool {
+  every index, plan in @plans { is_paying(@model, letters, index, plan) }
+}
+
 fn Draft.file(self, letters: [Letter], max_needs: MaxNeeds) -> List<u8> {
+  // A run is only written if it pays, at the odds that it's written with.
+  proved require @pays(letters)
+
   font_file.write(letters, @plans, @model, max_needs)
 }
 
@@ -38,12 +46,18 @@ pub fn pack(letters: [Letter], max_needs: MaxNeeds) -> List<u8> {
 }
 
 fn unshared_draft(letters: [Letter]) -> Draft {
+  claim result.pays(letters)
+
   plans = letters.map(letter => runs.nothing_shared(letter.contours))
   Draft { model: learn(letters, plans), plans }
 }
 
 fn shared_draft(letters: [Letter], take draft: Draft, max_needs: MaxNeeds) -> Draft {
+  claim result.pays(letters)
+
   for round in 0..rounds {
+    invariant round == 0 or draft.pays(letters)
+
     if round > 0 { draft.model = learn(letters, draft.plans) }
     draft.plans = planner.plan_font(letters, draft.model, max_needs, draft.plans)
   }

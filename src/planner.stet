@@ -6,7 +6,7 @@ import ./needs { MaxNeeds }
 import ./odds { bit }
 import ./outline { Contour, Letter }
 import ./runs { Plan, Run }
-import ./savings { Prices }
+import ./savings { Prices, is_paying }
 import ./search { Index, Match }
 
 // These were tuned on three real fonts and a made-up script font.
@@ -23,9 +23,14 @@ pub fn plan_font(
   max_needs: MaxNeeds,
   draft: [Plan],
 ) -> List<Plan> {
+  claim every index, plan in result { is_paying(model, letters, index, plan) }
+
   lent = points_lent(draft)
   var plans = List<Plan>(), earlier_sources = List<List<Size>>(), seeds = Index.new()
   for index in 0..letters.size {
+    invariant plans.size == index
+      and every at in 0..index { is_paying(model, letters, at, plans[at]) }
+
     prices = Prices.new(model, letters, index)
     planner = Planner {
       letters,

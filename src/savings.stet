@@ -40,11 +40,7 @@ pub fn Prices.saving(self, contour: Size, run: Run) -> Int {
 
 // Drops runs until the record would cost more without any one of those that are left.
 pub fn Prices.drop_unprofitable(self, edit plan: Plan) {
-  // Each run pays for its link, and each source's runs together pay for listing that source.
-  claim every contour, shared in plan { @all_pay(@record_for(plan), contour, shared) }
-  claim every source in @record_for(plan).sources {
-    @net_cost(plan) < @net_cost(without_source(plan, source))
-  }
+  claim @is_profitable(plan)
 
   // Dropping a run changes what its neighbors and the other sources cost, so they're judged again.
   loop {
@@ -55,12 +51,56 @@ pub fn Prices.drop_unprofitable(self, edit plan: Plan) {
       continue
     }
 
-    cost = @net_cost(plan)
-    unprofitable = record.sources.first_where(
-      source => @net_cost(without_source(plan, source)) <= cost
-    ) else return
+    unprofitable = @unprofitable_source(plan, record.sources) else return
     plan = without_source(plan, unprofitable)
   }
+}
+
+fn Prices.unprofitable_source(self, plan: Plan, sources: [Size]) -> Size? {
+  claim if result is none {
+    @known_cost(plan) is some(cost) and every source in sources { @source_pays(plan, source, cost) }
+  }
+
+  cost = @net_cost(plan)
+  for count, source in sources {
+    invariant every at in 0..count { @source_pays(plan, sources[at], cost) }
+
+    if @net_cost(without_source(plan, source)) <= cost { return source }
+  }
+
+  none
+}
+
+spec fn Prices.source_pays(self, plan: Plan, source: Size, cost: Int) -> Bool {
+  @known_cost_without(plan, source) is some(other) and cost < other
+}
+
+// Each run pays for its link, and each source's runs together pay for listing that source.
+pub spec fn Prices.is_profitable(self, plan: Plan) -> Bool {
+  opaque
+
+  record = @known_record(plan) else return false
+  cost = @known_cost(plan) else return false
+  (every contour, shared in plan { @all_pay(record, contour, shared) })
+    and every source in record.sources { @source_pays(plan, source, cost) }
+}
+
+// Whether a letter shares nothing, or only what pays at the model's odds.
+pub spec fn is_paying(model: Model, letters: [Letter], index: Size, plan: Plan) -> Bool {
+  (every shared in plan { shared.is_empty() })
+    or (known_prices(model, letters, index) is some(prices) and prices.is_profitable(plan))
+}
+
+// To a proof, these are none if the code wouldn't return.
+fn known_prices(model: Model, letters: [Letter], index: Size) -> Prices? {
+  Prices.new(model, letters, index)
+}
+
+fn Prices.known_record(self, plan: Plan) -> Record? { @record_for(plan) }
+fn Prices.known_cost(self, plan: Plan) -> Int? { @net_cost(plan) }
+
+fn Prices.known_cost_without(self, plan: Plan, source: Size) -> Int? {
+  @net_cost(without_source(plan, source))
 }
 
 fn Prices.record_for(self, plan: Plan) -> Record {

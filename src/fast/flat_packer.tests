@@ -25,8 +25,9 @@ test "the sample packs as it always did, and a name may be very long" {
 test "the unshared records are never under their least size" (seed: u64, count: FewLetters) {
   font = fonts.flat_font(fonts.any_font(seed, count))
   spelled = Spelled { font, max_needs: 0, spellings: spellings_of(font.outlines) }
-  (model, parts) = spelled.learn([])
-  file = spelled.file(model, [])
+  unshared = FontPlan.nothing_shared(count)
+  (model, parts) = spelled.learn(unshared)
+  file = spelled.file(model, unshared)
   size = font_file.Font.open(file).records.sum(bytes => bytes.size)
   expect least_size(font.outlines, model, parts) <= size
 }

@@ -4,6 +4,19 @@ part of prices
 
 import ./record_writer { sources_of }
 
+pub spec fn are_paying(
+  model: Model,
+  outlines: Outlines,
+  spellings: [Spelling],
+  letter: Int,
+  runs: [Run],
+) -> Bool {
+  runs.is_empty()
+    or (Size.of(letter) is some(index)
+      and known_tariff(model) is some(tariff)
+      and tariff.all_pay(outlines, spellings, index, runs))
+}
+
 // Each run pays for its link, and each source's runs together pay for listing that source.
 pub spec fn Tariff.all_pay(
   self,
@@ -83,6 +96,8 @@ spec fn neighbor(runs: [Run], at: Int, run: Run) -> Run? {
 fn Tariff.known_link_cost(self, record: Record, contour: u32, previous: Run?, next: Run?) -> Size? {
   @link_cost(record, contour, previous, next)
 }
+
+fn known_tariff(model: Model) -> Tariff? { Tariff.new(model) }
 
 fn Tariff.known_sources_cost(self, record: Record) -> Size? { @sources_cost(record) }
 
