@@ -12,6 +12,11 @@ pub fn Model.even() -> Model { Model { odds: List.filled(context_count, Odds.eve
 
 pub fn Model.odds_of(self, context: Context) -> read Odds { @odds[context] }
 
+// For proofs, to which it's none if the code wouldn't return.
+pub fn Model.cost_of(self, context: Context, symbol: Symbol) -> Int? {
+  @odds_of(context).cost(symbol)
+}
+
 // The directory's odds can only be learned once the records have been coded, as it has their sizes.
 pub fn Model.with_directory_of(self, other: Model) -> Model {
   boundary = fields.first_record_field.context()

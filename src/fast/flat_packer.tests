@@ -1,6 +1,7 @@
 import random
 import ../outline_text
 import ../samples
+import ../symbols
 import ./fonts
 
 type FewNeeds = u8 where it <= 9
@@ -39,4 +40,36 @@ test "the check before writing notices a moved starting point, and another limit
   file = pack(font, 2)
   expect not unpacks_to(file, fonts.flat_font(samples.named([[points[3..] + points[..3]]])), 2)
   expect not unpacks_to(file, font, 1)
+}
+
+fn record_cost(spelled: Spelled, model: Model, letter: Size, runs: [Run]) -> Int {
+  var sources = List<u32>()
+  list_sources(runs, edit sources)
+  record = Record { outlines: spelled.font.outlines, letter, sources }
+  symbols.measure(
+    model,
+    (edit meter) => record.put(edit meter, runs, (edit sink, first, from, end) => {
+      put_points(edit sink, spelled.font.outlines.dots, spelled.spellings, first, from, end)
+    }),
+  )
+}
+
+// The proofs go by a record's parts. This prices all of it, and compares that with the file.
+test "a record costs more without any run or source, and takes the bytes that it costs" (
+  seed: u64,
+) {
+  font = fonts.flat_font(fonts.any_font(seed, 20))
+  spelled = Spelled { font, max_needs: 4, spellings: spellings_of(font.outlines) }
+  (model, plan) = spelled.share(seeds_of(font.outlines), Model.even())
+  file = spelled.file(model, plan)
+  for letter, bytes in font_file.Font.open(file).records {
+    runs = plan.runs_of(letter)
+    cost = record_cost(spelled, model, letter, runs)
+    expect cost / (8 * bit) - 4 <= bytes.size <= cost / (8 * bit) + 2
+    for run in runs {
+      expect cost < record_cost(spelled, model, letter, runs.filter(other => other != run))
+      expect cost
+        < record_cost(spelled, model, letter, runs.filter(other => other.letter != run.letter))
+    }
+  }
 }

@@ -1,6 +1,6 @@
 // The prices of ../savings, and its rule that a run is shared only if it pays.
 
-part paying
+part paying, real_prices
 
 import ../fields { Context, Sink }
 import ../model { Model }
@@ -19,6 +19,14 @@ pub type Tariff {
 }
 
 pub fn Tariff.new(model: Model) -> Tariff {
+  claim result.symbols.size == contexts.step_shape and every context in 0..contexts.step_shape {
+    every symbol in 0..symbol_count {
+      model.cost_of(context, symbol) == Int(result.symbols[context][symbol])
+    }
+  }
+
+  claim result.parts.are_of(model)
+
   var symbols = List.filled(contexts.step_shape, [u16(0); symbol_count])
   for context in 0..symbols.size {
     for symbol in 0..symbol_count {

@@ -46,7 +46,7 @@ pub spec fn sources_of(runs: [Run]) -> [u32] {
 }
 
 // These stand in for those of ../fields, which are too long to be inlined.
-inline fn put_number<S: Sink>(edit sink: S, context: Context, number: u64) {
+pub inline fn put_number<S: Sink>(edit sink: S, context: Context, number: u64) {
   if number >= min_huge { return fields.put_number(edit sink, context, number) }
 
   low_bits = (number >> 2).bit_width()
@@ -106,13 +106,19 @@ pub fn Record.put_sources<S: Sink>(self, edit sink: S) {
 pub fn Record.put_link<S: Sink>(self, edit sink: S, previous: read Run?, run: Run) {
   first = @outlines.contour_starts[run.contour]
   is_first = Int(previous is none)
-  put_size(
-    edit sink,
-    contexts.source_slot + is_first,
-    @sources.count(source => source >= run.letter),
-  )
+  put_size(edit sink, contexts.source_slot + is_first, @slot_of(run.letter))
   put_size(edit sink, contexts.point_count + 2 * is_first, run.start - (previous?.end else first))
+  @put_run(edit sink, previous, run, first)
+  if previous is none {
+    traced = if run.start == first { some(@outlines.contour(run.source)[run.point]) } else { none }
+    @put_start(edit sink, run.contour, traced)
+  }
+}
 
+inline fn Record.slot_of(self, letter: u32) -> Size { @sources.count(source => source >= letter) }
+
+// `first` is where the run's contour starts.
+inline fn Record.put_run<S: Sink>(self, edit sink: S, previous: read Run?, run: Run, first: u32) {
   first_source = @outlines.letter_starts[run.letter]
   if @outlines.letter_starts[run.letter + 1] - first_source > 1 {
     number = run.contour - @outlines.letter_starts[@letter]
@@ -134,10 +140,6 @@ pub fn Record.put_link<S: Sink>(self, edit sink: S, previous: read Run?, run: Ru
   put_size(edit sink, contexts.run_point + context, flat.wrapped(run.point - expected, source.size))
   size_context = contexts.run_size + Int((run.start == first) & (run.point == 0))
   put_size(edit sink, size_context, size * Int(size != source.size - 1 - run.point))
-
-  if previous is none {
-    @put_start(edit sink, run.contour, if run.start == first { source[run.point] } else { none })
-  }
 }
 
 // Puts the link to a contour's end.

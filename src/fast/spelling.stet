@@ -65,7 +65,7 @@ fn symbol_of(part: Size) -> (Context, Symbol)? {
 }
 
 // How many plain bits follow a number's symbol. A huge number between dots is always 16 bits wide.
-fn low_bits(symbol: Symbol) -> Int {
+pub fn low_bits(symbol: Symbol) -> Int {
   if symbol == huge_symbol { huge_width_bits + 15 } else { max(symbol / 2 - 1, 0) }
 }
 
@@ -94,15 +94,37 @@ pub type Cost = Int where 0 <= it < 1 << 49
 pub type PartPrices { costs: List<u32> } where costs.size == part_count
 
 pub fn PartPrices.new(model: Model) -> PartPrices {
-  costs = List.filled_by(part_count, part => {
-    (context, symbol) = symbol_of(part) else return u32(0)
-    u32(
-      model.odds_of(context).cost(symbol)
-        + if part < first_along { 0 } else { low_bits(symbol) * bit }
-    )
-  })
+  claim result.are_of(model)
+
+  var costs = List<u32>()
+  costs.reserve_exact(part_count)
+  for part in 0..part_count {
+    invariant costs.size == part and every at in 0..part { known_part_cost(model, at) == costs[at] }
+
+    costs.push(part_cost(model, part))
+  }
 
   PartPrices { costs }
+}
+
+inline fn part_cost(model: Model, part: Size) -> u32 {
+  (context, symbol) = symbol_of(part) else return 0
+  u32(
+    model.odds_of(context).cost(symbol)
+      + if part < first_along { 0 } else { low_bits(symbol) * bit }
+  )
+}
+
+pub spec fn PartPrices.are_of(self, model: Model) -> Bool {
+  every part in 0..part_count { known_part_cost(model, part) == @costs[part] }
+}
+
+pub fn known_part_cost(model: Model, part: Size) -> u32? { part_cost(model, part) }
+
+pub inline fn PartPrices.cost(self, spelling: Spelling) -> Int {
+  claim result == @price_of(spelling)
+
+  Int(@costs[shape_part(spelling)]) + @costs[along_part(spelling)] + @costs[bend_part(spelling)]
 }
 
 pub fn PartPrices.total(self, parts: PartCounts) -> Int {
@@ -133,9 +155,7 @@ pub fn PartPrices.add_up(self, spellings: [Spelling], edit totals: [Cost]) {
     invariant total == @sum_of(spellings[..index])
     invariant every at in 0..index { totals[at] == @sum_of(spellings[..=at]) }
 
-    total += Int(@costs[shape_part(spelling)])
-      + @costs[along_part(spelling)]
-      + @costs[bend_part(spelling)]
+    total += @cost(spelling)
     totals[index] = total
   }
 }

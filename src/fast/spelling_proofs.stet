@@ -49,10 +49,13 @@ pub spec fn spells_step(
 }
 
 // The symbol that ../fields gives a number of up to 16 bits.
-pub fn is_symbol_of(symbol: Int, number: Int) -> Bool {
-  if not (0 <= number < 1 << 16) { return false }
+pub spec fn is_symbol_of(symbol: Int, number: Int) -> Bool {
+  0 <= number < 1 << 16 and symbol == plain_symbol(u16(number))
+}
+
+fn plain_symbol(number: u16) -> Int {
   low_bits = (number >> 2).bit_width()
-  symbol == 2 * low_bits + (number >> low_bits)
+  2 * low_bits + Int(number >> low_bits)
 }
 
 spec fn is_next_start(starts: [u32], contour: Int, at: Int) -> Bool {
@@ -111,7 +114,7 @@ const tried: Tried = try_each_number()
 
 fn try_each_number() -> Tried {
   var count: i32 = 0
-  while is_symbol_of(symbol_by_float(count), count) {
+  while count < 1 << 16 and symbol_by_float(count) == plain_symbol(u16(count)) {
     invariant every number: i32 {
       if 0 <= number < count { is_symbol_of(symbol_by_float(number), number) }
     }
@@ -126,4 +129,15 @@ proof fn was_tried(numbers: Tried, number: i32) {
   require 0 <= number < numbers.count
 
   claim is_symbol_of(symbol_by_float(number), number)
+}
+
+pub proof fn symbol_tells_width(symbol: Symbol, number: Int) {
+  require is_symbol_of(symbol, number)
+
+  claim if number < fields.min_huge {
+    symbol == 2 * low_bits(symbol) + (number >> low_bits(symbol))
+      and (u64(number) >> 2).bit_width() == low_bits(symbol)
+  } else {
+    symbol == huge_symbol and u64(number).bit_width() == 16
+  }
 }
