@@ -50,6 +50,8 @@ pub fn assemble(
   record_model: Model,
   max_needs: MaxNeeds,
 ) -> List<u8> {
+  claim result.size > records.size
+
   var tally = Tally.new()
   put_directory(edit tally, names, sizes)
   model = record_model.with_directory_of(tally.model())

@@ -1,4 +1,5 @@
 import random
+import ../odds { bit }
 import ../outline_text
 import ../samples
 import ../symbols
@@ -23,14 +24,18 @@ test "the sample packs as it always did, and a name may be very long" {
   expect pack(fonts.flat_font(letters), 255) == packer.pack(letters, 255)
 }
 
-test "the unshared records are never under their least size" (seed: u64, count: FewLetters) {
+test "sharing never makes even a tiny font larger" (seed: u64, count: FewLetters) {
   font = fonts.flat_font(fonts.any_font(seed, count))
+  expect pack(font, 8).size <= pack(font, 0).size
+}
+
+test "the unshared records are soon seen to exceed a small size, and never their own" {
+  font = fonts.flat_font(samples.collage(1, 20))
   spelled = Spelled { font, max_needs: 0, spellings: spellings_of(font.outlines) }
-  unshared = FontPlan.nothing_shared(count)
-  (model, parts) = spelled.learn(unshared)
-  file = spelled.file(model, unshared)
+  model = spelled.unshared_model()
+  file = spelled.unshared_file(model)
   size = font_file.Font.open(file).records.sum(bytes => bytes.size)
-  expect least_size(font.outlines, model, parts) <= size
+  expect spelled.unshared_exceeds(model, size / 2) and not spelled.unshared_exceeds(model, size)
 }
 
 test "the check before writing notices a moved starting point, and another limit" {

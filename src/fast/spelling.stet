@@ -127,12 +127,6 @@ pub inline fn PartPrices.cost(self, spelling: Spelling) -> Int {
   Int(@costs[shape_part(spelling)]) + @costs[along_part(spelling)] + @costs[bend_part(spelling)]
 }
 
-pub fn PartPrices.total(self, parts: PartCounts) -> Int {
-  var total = 0
-  for part, count in parts.counts { total += Int(count) * @costs[part] }
-  total
-}
-
 pub spec fn PartPrices.price_of(self, spelling: Spelling) -> Int {
   Int(@costs[shape_part(spelling)])
     + @costs[along_part(spelling)]
