@@ -109,7 +109,7 @@ OpenFile is Source {
 }
 
 fn print(font: Unpacked, output: Path?) {
-  io.save_or_print(output, add => printer.print(font, add))
+  io.save_or_print(output, add => { _ = printer.print(font, add) })
 }
 
 fn unpack_plainly(file: [u8], names: [Text], max_size: Size, output: Path?) {

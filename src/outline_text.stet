@@ -8,6 +8,7 @@
 must only panic explicitly
 
 import ./outline { Contour, Letter, Name, Point }
+import ./text_model { letter_text, point_text, spaced_text }
 
 pub table Problem | message: LogLine {
   not_utf8        | "the line isn't UTF-8"
@@ -61,15 +62,26 @@ fn parse_point(word: Str) -> Point? {
 }
 
 pub fn format(letter: Letter) -> Text {
+  claim result.bytes == letter_text(letter.name.bytes, letter.contours)
+
   var text = "letter {letter.name}\n"
-  for contour in letter.contours {
+  for number, contour in letter.contours {
+    invariant text.bytes == letter_text(letter.name.bytes, letter.contours[..number])
+
+    spec earlier = text.bytes
     for index, point in contour {
+      invariant text.bytes + (if index > 0 { " " } else { "" }).bytes
+        == earlier + spaced_text(contour[..index])
+
       if index > 0 { text.push(' ') }
+      spec before = text.bytes
       if point.on_curve {
         text.add("{point.x},{point.y}")
       } else {
         text.add("({point.x},{point.y})")
       }
+
+      prove text.bytes == before + point_text(point)
     }
 
     text.push('\n')

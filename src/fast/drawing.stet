@@ -1,7 +1,7 @@
 // Unpacked letters. Each has its own lists, so it's the same value whatever is unpacked with it.
 
-import ../outline { Name }
-import ./flat { Dot, FlatFont, Outlines }
+import ../outline { Name, Point }
+import ./flat { Dot, FlatFont, Outlines, points_of }
 
 // One letter's dots. `starts` has where each contour starts among them, and where the last ends.
 pub data Drawing { dots: List<Dot> = [], starts: List<u32> = [0] }
@@ -10,6 +10,12 @@ pub inline fn Drawing.contour_count(self) -> Int { @starts.size - 1 }
 
 pub inline fn Drawing.contour(self, number: Int) -> [Dot] {
   @dots[@starts[number]..@starts[number + 1]]
+}
+
+// The points of the first `count` contours.
+pub spec fn Drawing.contours(self, count: Int) -> [List<Point>] {
+  (some(start), some(end)) = (@starts.get(count - 1), @starts.get(count)) else return []
+  @contours(count - 1) + [points_of(@dots.slice(start, end) else [])]
 }
 
 // Whether it has just the contours of that letter.

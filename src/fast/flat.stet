@@ -28,6 +28,12 @@ pub inline fn x_of(dot: Dot) -> Int { Int((dot >> 16) % span) - reach }
 pub inline fn y_of(dot: Dot) -> Int { Int((dot >> 1) % span) - reach }
 pub inline fn is_on_curve(dot: Dot) -> Bool { dot % 2 == 1 }
 
+pub inline fn point_of(dot: Dot) -> Point {
+  Point { x: x_of(dot), y: y_of(dot), on_curve: is_on_curve(dot) }
+}
+
+pub spec fn points_of(dots: [Dot]) -> [Point] { dots.map(dot => point_of(dot)) }
+
 pub proof fn dot_has_its_point(dot: Dot) {
   require dot & spare_bits == 0
 
@@ -90,8 +96,7 @@ pub fn Outlines.add_contour(edit self, points: Contour) {
 pub fn Outlines.plain_contours(self, letter: Int) -> List<Contour> {
   var contours = List<Contour>()
   for number in @letter_starts[letter]..@letter_starts[letter + 1] {
-    contours.push(@contour(number)
-      .map(dot => Point { x: x_of(dot), y: y_of(dot), on_curve: is_on_curve(dot) }))
+    contours.push(@contour(number).map(dot => point_of(dot)))
   }
 
   contours

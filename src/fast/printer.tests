@@ -5,7 +5,7 @@ import ./fonts
 
 fn compare_with_plain(letters: [Letter]) {
   var text = List<u8>()
-  print(fonts.unpacked(letters), piece => text.extend(piece))
+  _ = print(fonts.unpacked(letters), piece => text.extend(piece))
   expect text == letters.map(outline_text.format).join("").bytes
 }
 
