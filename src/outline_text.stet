@@ -8,7 +8,7 @@
 must only panic explicitly
 
 import ./outline { Contour, Letter, Name, Point }
-import ./text_model { letter_text, point_text, spaced_text }
+import ./text_model { letter_text, parsed_point, parsed_points, point_text, spaced_text }
 
 pub table Problem | message: LogLine {
   not_utf8        | "the line isn't UTF-8"
@@ -49,12 +49,23 @@ pub fn parse_line(bytes: [u8], edit letters: List<Letter>, edit names: Set<Text>
 }
 
 fn parse_contour(line: Str) -> Contour? {
+  claim if result is some(points) { parsed_points(line.word_list()) == points }
+
   var points = List<Point>()
-  for word in line.words() { points.push(try parse_point(word)) }
+  spec words = line.word_list()
+  for word in line.words() {
+    invariant points.size <= words.size and _rest.remaining() == words[points.size..]
+    invariant parsed_points(words[..points.size]) == points
+
+    points.push(try parse_point(word))
+  }
+
   Contour.of(points)
 }
 
 fn parse_point(word: Str) -> Point? {
+  claim result == parsed_point(word.bytes)
+
   on_curve = not word.starts_with("(")
   pair = if on_curve { word } else { try word.trim_prefix("(").strip_suffix(")") }
   (x, some(y)) = pair.cut(',') else return none

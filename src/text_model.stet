@@ -31,3 +31,78 @@ pub proof fn spaced_texts_join(first: [Point], second: [Point]) {
 
   if not second.is_empty() { spaced_texts_join(first, second[..second.size - 1]) }
 }
+
+// The point that a word stands for, however it's spelled.
+pub spec fn parsed_point(word: [u8]) -> Point? {
+  opaque
+
+  if word.first() != '(' { return parsed_pair(word, true) }
+  if word.size >= 2 and word.last() == ')' {
+    parsed_pair(word[1..word.size - 1], false)
+  } else {
+    none
+  }
+}
+
+pub spec fn parsed_pair(pair: [u8], on_curve: Bool) -> Point? {
+  comma = try pair.find(',')
+  (x, y) = (try parsed_int(pair[..comma]), try parsed_int(pair[comma + 1..]))
+  if fits(x) and fits(y) { Point { x, y, on_curve } } else { none }
+}
+
+spec fn fits(number: Int) -> Bool { Int.min_value() <= number <= Int.max_value() }
+
+pub spec fn parsed_points(words: [List<u8>]) -> List<Point>? {
+  claim if result is some(points) { points.size == words.size }
+
+  last = words.last() else return []
+  (try parsed_points(words[..words.size - 1])) + [try parsed_point(last)]
+}
+
+pub spec fn joined(x: [u8], y: [u8], on_curve: Bool) -> [u8] {
+  if on_curve { x + [','] + y } else { ['('] + x + [','] + y + [')'] }
+}
+
+pub spec fn is_numeric(text: [u8]) -> Bool {
+  every byte in text { '0' <= byte <= '9' or byte == '-' or byte == '+' }
+}
+
+pub proof fn numbers_make_a_point(x: [u8], y: [u8], point: Point) {
+  require parsed_int(x) == point.x, parsed_int(y) == point.y
+
+  claim is_numeric(x) and is_numeric(y) and x.size > 0
+  claim parsed_point(joined(x, y, point.on_curve)) == point
+
+  prove is_numeric(x) and is_numeric(y) and x.size > 0
+
+  pair = x + [','] + y
+  prove pair.find(',') == x.size
+  prove pair[..x.size] == x and pair[x.size + 1..] == y
+  prove parsed_pair(pair, point.on_curve) == point
+  word = joined(x, y, point.on_curve)
+  prove point.on_curve or word[1..word.size - 1] == pair
+}
+
+pub proof fn point_reads_back(point: Point) {
+  claim parsed_point(point_text(point)) == point
+
+  int_reads_back(point.x, 0)
+  int_reads_back(point.y, 0)
+  numbers_make_a_point(signed_decimal(point.x), signed_decimal(point.y), point)
+}
+
+pub spec fn is_word(text: [u8]) -> Bool {
+  text.size > 0 and every byte in text { not byte.is_space() }
+}
+
+pub proof fn word_is_appended(text: [u8], word: [u8]) {
+  require is_word(word), text.is_empty() or text[text.size - 1].is_space()
+
+  claim (text + word).word_list() == text.word_list() + [word]
+}
+
+pub proof fn space_is_ignored(text: [u8], space: u8) {
+  require space.is_space()
+
+  claim (text + [space]).word_list() == text.word_list()
+}
