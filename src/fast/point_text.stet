@@ -1,6 +1,8 @@
 // Reads a line of points in the usual spelling, which has up to four digits to a coordinate and one
 // space between points. Each point is read outward from its comma, in a vector lane of its own.
 
+part point_text_proofs
+
 import masks
 import ./flat { Dot, reach }
 
@@ -16,40 +18,98 @@ type Surroundings = [[u32; lanes]; 4]
 pub simd fn add_points(padded: [u8], end: Size, edit dots: List<Dot>) -> Bool {
   require margin <= end <= padded.size - margin
 
+  // The dots that it adds are the points that the line's words spell, all of them and in order.
+  claim (old dots).is_prefix_of(dots)
+  claim if result and padded[margin - 1].is_space() and padded[end].is_space() {
+    is_line_of(padded[margin..end], dots[old dots.size..])
+  }
+
+  spec var added: List<Size> = []
+  spec var waiting: List<Size> = []
   var words: Surroundings = [[0; lanes]; 4], count: masks.Lane16 = 0, size = 0
   for block in margin..end by 64 {
+    invariant (old dots).is_prefix_of(dots) and is_read(padded, added, dots[old dots.size..], size)
+    invariant waiting.size == count and are_in_lanes(padded, waiting, words)
+    invariant are_commas(padded, added + waiting, min(block, end))
+
     var commas = masks.bitmask_x64(lane => padded[block + lane] == ',')
     commas &= u64.max_value() >> max(block + 64 - end, 0)
+    prove every lane in 0..64 {
+      if has_bit(commas, lane) { block + lane < end and padded[block + lane] == ',' }
+    }
+
+    spec var next = block
     while commas != 0 {
+      invariant (old dots).is_prefix_of(dots)
+        and is_read(padded, added, dots[old dots.size..], size)
+      invariant waiting.size == count and are_in_lanes(padded, waiting, words)
+      invariant are_commas(padded, added + waiting, next) and block <= next <= min(block + 64, end)
+      invariant every lane in 0..64 {
+        if has_bit(commas, lane) { next <= block + lane < end and padded[block + lane] == ',' }
+      }
+
       comma = block + masks.first_set_bit(commas)
       commas = masks.clear_first_set_bit(commas)
       text = padded[comma - 8..comma + 9]
       (words[0][count], words[1][count]) = (text.load_le32(0), text.load_le32(4))
       (words[2][count], words[3][count]) = (text.load_le32(9), text.load_le32(13))
       count = (count + 1) % lanes
-      if count == 0 { size += add_row(words, lanes, edit dots) else return false }
+      spec next = comma + 1
+      spec waiting += [comma]
+      if count == 0 {
+        spec earlier = dots[old dots.size..]
+        row_size = add_row(words, lanes, edit dots) else return false
+        proof row_is_read(
+          padded,
+          added,
+          waiting,
+          words,
+          earlier,
+          dots[old dots.size..],
+          size,
+          row_size,
+        )
+        size += row_size
+        spec added += waiting
+        spec waiting = []
+      }
     }
   }
 
-  size += add_row(words, count, edit dots) else return false
+  spec earlier = dots[old dots.size..]
+  row_size = add_row(words, count, edit dots) else return false
+  proof row_is_read(padded, added, waiting, words, earlier, dots[old dots.size..], size, row_size)
 
   // Each point ends in white space, so they can't overlap. If their sizes add up, they're all there
   // is.
-  size == end - margin + 1
+  proof if padded[margin - 1].is_space()
+      and padded[end].is_space()
+      and size + row_size == end - margin + 1 {
+    points_fill_the_line(padded, added + waiting, dots[old dots.size..], end)
+  }
+
+  size + row_size == end - margin + 1
 }
 
 // Adds the first `count` points, and returns their size with a space after each.
 inline fn add_row(words: Surroundings, count: Size, edit dots: List<Dot>) -> Int? {
   require count <= lanes
 
+  claim (old dots).is_prefix_of(dots)
+  claim if result is some(total) { is_row(words, count, dots[old dots.size..], total) }
+
   var row = [u32(0); lanes], sizes = [u32(0); lanes], size: u32 = 0
   for lane in 0..lanes {
+    invariant every at in 0..lane { (row[at], sizes[at]) == read_lane(words, at) }
+
     (row[lane], sizes[lane]) =
       read_point(words[0][lane], words[1][lane], words[2][lane], words[3][lane])
   }
 
   if masks.bitmask_x16(lane => sizes[lane] == 0).trailing_zeros() < count { return none }
   for lane in 0..lanes {
+    invariant size == row_total(words, min(lane, count))
+
     size += if u32(lane) < u32(count) { sizes[lane] % 16 } else { 0 }
   }
 
@@ -60,49 +120,88 @@ inline fn add_row(words: Surroundings, count: Size, edit dots: List<Dot>) -> Int
 
 // Returns the point and its size with a space after it, which is 0 if it isn't one.
 inline fn read_point(far_before: u32, before: u32, after: u32, far_after: u32) -> (Dot, u32) {
-  x_stops = non_digits(before ^ zeros)
-  x_spare: Spare = if x_stops >= 1 << 23 {
+  claim result.1 < 16
+
+  (x, y) = (read_x(far_before, before), read_y(after, far_after))
+  size =
+    10 - (x.spare + y.spare) / 8 + u32(x.is_negative) + u32(y.is_negative) + 2 * u32(x.is_bracketed)
+  is_point = x.is_valid & y.is_valid & (x.is_bracketed == y.is_bracketed)
+  (
+    (x.from_reach() << 16) | (y.from_reach() << 1) | u32(not x.is_bracketed),
+    if is_point { size } else { 0 },
+  )
+}
+
+// What's on one side of a comma. `size` is the number without its sign.
+data Side { size: u32, spare: Spare, is_negative: Bool, is_bracketed: Bool, is_valid: Bool }
+
+inline fn Side.from_reach(self) -> u32 {
+  if @is_negative { reach - @size % reach } else { reach + @size % reach }
+}
+
+inline fn read_x(far_before: u32, before: u32) -> Side {
+  claim if result.is_valid { result.is_before(far_before, before) }
+
+  stops = non_digits(before ^ zeros)
+  spare: Spare = if stops >= 1 << 23 {
     24
-  } else if x_stops >= 1 << 15 {
+  } else if stops >= 1 << 15 {
     16
-  } else if x_stops > 0 {
+  } else if stops > 0 {
     8
   } else {
     0
   }
 
-  x_size = value_of(((before ^ zeros) >> x_spare) <<% x_spare)
-  leading = ((before <<% 8) <<% (24 - x_spare)) | (far_before >> x_spare)
-  is_west = leading >> 24 == '-'
-  is_opened = (if is_west { (leading >> 16) % 256 } else { leading >> 24 }) == '('
+  size = value_of(((before ^ zeros) >> spare) <<% spare)
+  leading = ((before <<% 8) <<% (24 - spare)) | (far_before >> spare)
+  is_negative = leading >> 24 == '-'
+  is_bracketed = (if is_negative { (leading >> 16) % 256 } else { leading >> 24 }) == '('
+  Side { size, spare, is_negative, is_bracketed, is_valid: (stops < 1 << 31) & (size < reach) }
+}
 
-  is_south = after % 256 == '-'
-  y_text = if is_south { (after >> 8) | (far_after <<% 24) } else { after }
-  beyond = if is_south { far_after >> 8 } else { far_after }
-  y_stops = non_digits(y_text ^ zeros)
-  y_spare: Spare = if y_stops % (1 << 16) > 0 {
+inline fn read_y(after: u32, far_after: u32) -> Side {
+  claim if result.is_valid { result.is_after(after, far_after) }
+
+  is_negative = after % 256 == '-'
+  text = if is_negative { (after >> 8) | (far_after <<% 24) } else { after }
+  beyond = if is_negative { far_after >> 8 } else { far_after }
+  stops = non_digits(text ^ zeros)
+  spare: Spare = if stops % (1 << 16) > 0 {
     24
-  } else if y_stops % (1 << 24) > 0 {
+  } else if stops % (1 << 24) > 0 {
     16
-  } else if y_stops > 0 {
+  } else if stops > 0 {
     8
   } else {
     0
   }
 
-  y_size = value_of((y_text ^ zeros) <<% y_spare)
-  trailing = ((y_text >> 8) >> (24 - y_spare)) | (beyond <<% y_spare)
-  is_closed = trailing % 256 == ')'
-  last = (if is_closed { trailing >> 8 } else { trailing }) % 256
+  size = value_of((text ^ zeros) <<% spare)
+  prove every at in 0..7 {
+    byte_at(text, beyond, at) == byte_at(after, far_after, at + Int(is_negative))
+  } by {
+    cases at
+  }
 
-  has_digits = (x_stops < 1 << 31) & (y_stops % 256 == 0)
-  is_in_reach = (x_size < reach) & (y_size < reach)
+  spec digits = Side { size, spare, is_negative, is_bracketed: false, is_valid: true }
+  prove if stops % 256 == 0 and size < reach {
+    digits.has_digits(text, beyond, digits.digit_count())
+  } by {
+    cases spare
+  }
+
+  trailing = ((text >> 8) >> (24 - spare)) | (beyond <<% spare)
+  is_bracketed = trailing % 256 == ')'
+  last = (if is_bracketed { trailing >> 8 } else { trailing }) % 256
   is_ended = (last == ' ') | (last == '\n') | (last == '\r')
-  x = if is_west { reach - x_size % reach } else { reach + x_size % reach }
-  y = if is_south { reach - y_size % reach } else { reach + y_size % reach }
-  size = 10 - (x_spare + y_spare) / 8 + u32(is_west) + u32(is_south) + 2 * u32(is_opened)
-  is_point = has_digits & is_in_reach & is_ended & (is_opened == is_closed)
-  ((x << 16) | (y << 1) | u32(not is_opened), if is_point { size } else { 0 })
+  Side {
+    size,
+    spare,
+    is_negative,
+    is_bracketed,
+    is_valid: (stops % 256 == 0) & (size < reach) & is_ended,
+  }
 }
 
 // How many bits of a word aren't a number's digits.
@@ -117,6 +216,12 @@ inline fn non_digits(bytes: u32) -> u32 {
 
 // Returns the number that has these four digits, with the first in the lowest byte.
 inline fn value_of(digits: u32) -> u32 {
+  claim result
+    == 1000 * (digits % 16)
+      + 100 * ((digits >> 8) % 16)
+      + 10 * ((digits >> 16) % 16)
+      + (digits >> 24) % 16
+
   pairs = (digits & 0x000f_000f) * 10 + ((digits >> 8) & 0x000f_000f)
   pairs % 256 * 100 + (pairs >> 16)
 }
