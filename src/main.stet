@@ -51,7 +51,7 @@ data OutputIsInput {}
 fn pack(input: Path?, options: PackOptions) {
   refuse_to_overwrite(input, options.out.path())
   var text = io.reader_or_stdin(input)
-  file = match parser.parse(() => text.next()) {
+  file = match parser.parse(() => text.next()).0 {
     :flat(font) => flat_packer.pack(font, options.max_needs) catch Unusual(_) {
       packer.pack(font.plain_letters(), options.max_needs)
     }

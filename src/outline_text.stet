@@ -8,7 +8,9 @@
 must only panic explicitly
 
 import ./outline { Contour, Letter, Name, Point }
-import ./text_model { letter_text, parsed_point, parsed_points, point_text, spaced_text }
+import ./text_model {
+  after_line, entries_of, letter_text, parsed_point, parsed_points, point_text, spaced_text,
+}
 
 pub table Problem | message: LogLine {
   not_utf8        | "the line isn't UTF-8"
@@ -33,6 +35,10 @@ pub fn parse(text: [u8]) -> List<Letter> {
 }
 
 pub fn parse_line(bytes: [u8], edit letters: List<Letter>, edit names: Set<Text>) {
+  claim if succeeds {
+    after_line(entries_of(old letters), bytes) == entries_of(letters)
+  }
+
   line = bytes.trim().utf8() else fail Problem.not_utf8
   if line.is_empty() or line.starts_with("#") { return }
 
@@ -40,11 +46,16 @@ pub fn parse_line(bytes: [u8], edit letters: List<Letter>, edit names: Set<Text>
     name = Name.of(line.trim_prefix("letter").trim()) else fail Problem.bad_name
     if names.has(name) { fail Problem.repeated_name }
     names.add(name)
+    prove line.starts_with("letter") and name.bytes == line.bytes[6..].trim()
+    spec entry = text_model.Entry { name: name.bytes, contours: [] }
     letters.push(Letter { name, contours: [] })
+    prove entries_of(letters) == entries_of(old letters) + [entry]
   } else {
     if letters.is_empty() { fail Problem.no_letter }
     contour = parse_contour(line) else fail Problem.bad_point
+    spec points = contour
     letters[letters.size - 1].contours.push(contour)
+    proof text_model.contour_is_pushed(old letters, letters, points)
   }
 }
 

@@ -1,6 +1,6 @@
 // The text of ./outline_text, for proofs.
 
-import ./outline { Point }
+import ./outline { Contour, Letter, Point }
 
 pub spec fn point_text(point: Point) -> [u8] {
   pair = signed_decimal(point.x) + [','] + signed_decimal(point.y)
@@ -105,4 +105,54 @@ pub proof fn space_is_ignored(text: [u8], space: u8) {
   require space.is_space()
 
   claim (text + [space]).word_list() == text.word_list()
+}
+
+pub spec data Entry { name: List<u8>, contours: List<List<Point>> }
+
+pub spec fn entry_of(letter: Letter) -> Entry {
+  Entry { name: letter.name.bytes, contours: letter.contours.map(contour => contour[..]) }
+}
+
+pub spec fn entries_of(letters: [Letter]) -> [Entry] { letters.map(letter => entry_of(letter)) }
+
+// The letters that a text stands for. It says nothing of bad or repeated names, which are refused.
+pub spec fn parsed_text(text: [u8]) -> List<Entry>? { parsed_lines(text.parts('\n')) }
+
+pub spec fn parsed_lines(lines: [List<u8>]) -> List<Entry>? {
+  last = lines.last() else return []
+  after_line(
+    try parsed_lines(lines[..lines.size - 1]),
+    if lines.size == 1 { unmarked(last) } else { last },
+  )
+}
+
+pub spec fn unmarked(line: [u8]) -> [u8] {
+  if line.starts_with("\u{feff}") { line[3..] } else { line }
+}
+
+pub spec fn after_line(entries: [Entry], bytes: [u8]) -> List<Entry>? {
+  line = bytes.trim()
+  if line.is_empty() or line[0] == '#' { return entries }
+  if line.word_list().first() == "letter".bytes and line.size >= 6 {
+    return entries + [Entry { name: line[6..].trim(), contours: [] }]
+  }
+
+  if entries.is_empty() { none } else { with_contour(entries, try parsed_points(line.word_list())) }
+}
+
+pub spec fn with_contour(entries: [Entry], points: [Point]) -> [Entry] {
+  last = entries.last() else return []
+  entries[..entries.size - 1] + [Entry { name: last.name, contours: last.contours + [points] }]
+}
+
+pub proof fn contour_is_pushed(before: [Letter], after: [Letter], contour: Contour) {
+  spec last = before.size - 1
+
+  require before.size > 0, after.size == before.size, after[..last] == before[..last]
+  require after[last].name == before[last].name,
+    after[last].contours == before[last].contours + [contour]
+
+  claim entries_of(after) == with_contour(entries_of(before), contour)
+
+  prove entry_of(after[last]).contours == entry_of(before[last]).contours + [contour[..]]
 }

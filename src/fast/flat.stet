@@ -3,7 +3,10 @@
 // The modules in this folder are a fast path for fonts whose coordinates fit such a word. They give
 // just the answers that the plain modules above them give, and leave all else to those.
 
+part flat_proofs
+
 import ../outline { Contour, Letter, Name, Point }
+import ../text_model { Entry, entries_of, entry_of }
 
 // The fast path can't do this job. The plain code will do it, or say what's wrong with the input.
 pub data Unusual {}
@@ -20,6 +23,8 @@ pub const spare_bits: u32 = 0xc000_8000
 pub const origin: Dot = u32((reach << 16) + 2 * reach + 1)
 
 pub inline fn dot_at(x: Int, y: Int, on_curve: Bool) -> Dot {
+  claim if succeeds { point_of(result) == Point { x, y, on_curve } }
+
   if not (-reach <= x < reach and -reach <= y < reach) { fail Unusual {} }
   u32(((x + reach) << 16) + 2 * (y + reach) + Int(on_curve))
 }
@@ -89,13 +94,31 @@ pub inline fn Outlines.extend_last_letter(edit self) {
 }
 
 pub fn Outlines.add_contour(edit self, points: Contour) {
-  for point in points { @dots.push(dot_at(point.x, point.y, point.on_curve)) }
+  claim (old @dots).is_prefix_of(@dots) and @letter_starts == old @letter_starts
+  claim if fails { @contour_starts == old @contour_starts }
+  claim if succeeds {
+    points_of(@dots[old @dots.size..]) == points and @has_one_more_start(old self)
+  }
+
+  for count, point in points {
+    invariant (old @dots).is_prefix_of(@dots) and @dots.size == old @dots.size + count
+    invariant every at in 0..count { point_of(@dots[old @dots.size + at]) == points[at] }
+
+    @dots.push(dot_at(point.x, point.y, point.on_curve))
+  }
+
   @end_contour()
 }
 
 pub fn Outlines.plain_contours(self, letter: Int) -> List<Contour> {
+  claim result.size == max(@letter_starts[letter + 1] - @letter_starts[letter], 0)
+  claim every at, contour in result { @has_contour(@letter_starts[letter] + at, contour) }
+
   var contours = List<Contour>()
   for number in @letter_starts[letter]..@letter_starts[letter + 1] {
+    invariant contours.size == number - @letter_starts[letter]
+    invariant every at, contour in contours { @has_contour(@letter_starts[letter] + at, contour) }
+
     contours.push(@contour(number).map(dot => point_of(dot)))
   }
 
@@ -147,13 +170,37 @@ fn spans(starts: [u32], count: Int) -> Bool {
 }
 
 pub fn FlatFont.add_letter(edit self, take name: Name) {
+  claim every entries: List<Entry> {
+    if (old self).holds(entries) {
+      @holds(entries + [Entry { name: (old name).bytes, contours: [] }])
+    }
+  }
+
   @names.push(name)
   @outlines.end_letter()
 }
 
 pub fn FlatFont.plain_letters(self) -> List<Letter> {
-  List.filled_by(@names.size, index => Letter {
-    name: @names[index],
-    contours: @outlines.plain_contours(index),
-  })
+  claim every entries: List<Entry> {
+    if @holds(entries) { entries_of(result) == entries }
+  }
+
+  var letters = List<Letter>()
+  for index, name in @names {
+    invariant letters.size == index
+    invariant every entries: List<Entry> {
+      if @holds(entries) {
+        every at in 0..index { entry_of(letters[at]) == entries[at] }
+      }
+    }
+
+    letter = Letter { name, contours: @outlines.plain_contours(index) }
+    prove every entries: List<Entry> {
+      if @holds(entries) { entry_of(letter).contours == entries[index].contours }
+    }
+
+    letters.push(letter)
+  }
+
+  letters
 }

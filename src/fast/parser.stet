@@ -1,37 +1,40 @@
 // Reads the text that ../outline_text describes, a piece at a time. Lines in the usual spelling are
 // read here, and any other is handed to the plain parser, which also words every mistake.
 
+part parser_proofs
+
 import ../outline { Letter, Name }
 import ../outline_text { Mistake }
-import ./flat { FlatFont, Unusual }
+import ../text_model { Entry, after_line, entries_of, parsed_lines, parsed_text }
+import ./flat { FlatFont, Unusual, points_of }
 import ./point_text { add_points, margin }
 
 pub type Parsed = flat(FlatFont) | plain(List<Letter>)
 
-// `next_piece` returns none at the end of the text.
-pub fn parse<E>(next_piece: fn() -> List<u8>? fails E) -> Parsed {
+// `next_piece` returns none at the end of the text. For proofs, it also returns all the pieces.
+pub fn parse<E>(next_piece: fn() -> List<u8>? fails E) -> (Parsed, ProofOnly<List<u8>>) {
+  // However the text is cut up, it gives just the letters that the text stands for.
+  claim if succeeds {
+    parsed_text(result.1) is some(entries) and result.0.holds(entries)
+  }
+
   var parser = Parser {}, unfinished = List<u8>()
+  spec var text: List<u8> = []
   while next_piece() is some(piece) {
-    var start: Size = 0
-    while piece[start..].find('\n') is some(size) {
-      if start == 0 {
-        unfinished.extend(piece[..size])
-        parser.add_padded(unfinished)
-        unfinished.clear()
-      } else if start < margin or start + size + margin > piece.size {
-        parser.add_padded(piece[start..start + size])
-      } else {
-        parser.add_line(piece[start - margin..start + size + margin])
-      }
+    invariant parser.is_right() and text.parts('\n') == parser.lines + [unfinished]
 
-      start += size + 1
-    }
-
-    unfinished.extend(piece[start..])
+    parser.add_piece(piece, edit unfinished, proof_only(text))
+    spec text += piece
   }
 
   parser.add_padded(unfinished)
-  if take parser.letters is some(letters) { :plain(letters) } else { :flat(parser.font) }
+  parsed: Parsed = if take parser.letters is some(letters) {
+    :plain(letters)
+  } else {
+    :flat(parser.font)
+  }
+
+  (parsed, proof_only(text))
 }
 
 type Parser {
@@ -39,28 +42,88 @@ type Parser {
   letters: List<Letter>? = none,  // These take the font's place once a point is out of reach.
   names: Set<Text> = Set(),
   line_number: Int = 0,
+  lines: ProofOnly<List<List<u8>>> = proof_only([]),
+}
+
+// `unfinished` is the last line so far.
+fn Parser.add_piece(
+  edit self,
+  piece: [u8],
+  edit unfinished: List<u8>,
+  earlier: ProofOnly<List<u8>>,
+) {
+  proved require @is_right() and earlier.parts('\n') == @lines + [unfinished]
+  claim if succeeds {
+    @is_right() and (earlier + piece).parts('\n') == @lines + [unfinished]
+  }
+
+  var start: Size = 0
+  while piece[start..].find('\n') is some(size) {
+    invariant @is_right() and (earlier + piece[..start]).parts('\n') == @lines + [unfinished]
+    invariant start == 0 or (piece[start - 1] == '\n' and unfinished.is_empty() and @lines.size > 0)
+
+    proof line_is_ended(earlier + piece[..start], @lines, unfinished, piece[start..start + size])
+    prove earlier + piece[..start + size + 1]
+      == earlier + piece[..start] + piece[start..start + size] + ['\n']
+    if start == 0 {
+      unfinished.extend(piece[..size])
+      @add_padded(unfinished)
+      unfinished.clear()
+    } else if start < margin or start + size + margin > piece.size {
+      @add_padded(piece[start..start + size])
+    } else {
+      @add_line(
+        piece[start - margin..start + size + margin],
+        proof_only(piece[start..start + size]),
+      )
+    }
+
+    start += size + 1
+  }
+
+  proof line_goes_on(earlier + piece[..start], @lines, unfinished, piece[start..])
+  prove earlier + piece == earlier + piece[..start] + piece[start..]
+  unfinished.extend(piece[start..])
 }
 
 fn Parser.add_padded(edit self, line: [u8]) {
+  proved require @is_right()
+  claim if succeeds { @is_right() and @lines == old @lines + [line] }
+
   unmarked = if @line_number == 0 { line.strip_prefix("\u{feff}") else line } else { line }
   padding = [u8('\n'); margin]
-  @add_line(concat([padding, unmarked, padding]))
+  @add_line(concat([padding, unmarked, padding]), proof_only(line))
 }
 
-fn Parser.add_line(edit self, padded: [u8]) {
+fn Parser.add_line(edit self, padded: [u8], line: ProofOnly<List<u8>>) {
+  proved require @is_right() and is_padded(padded)
+  proved require inside(padded) == if @lines.is_empty() { text_model.unmarked(line) } else { line }
+  claim if succeeds { @is_right() and @lines == old @lines + [line] }
+
+  spec entries = parsed_lines(@lines) else []
   @line_number += 1
-  if @letters is none and @add_usual_line(padded) { return }
-  @add_any_line(padded[margin..padded.size - margin]) catch problem {
+  @lines = proof_only(@lines + [line])
+  prove parsed_lines(@lines) == after_line(entries, inside(padded))
+  if @letters is none and @add_usual_line(padded, proof_only(entries)) { return }
+  @add_any_line(padded[margin..padded.size - margin], proof_only(entries)) catch problem {
     fail Mistake { line_number: @line_number, problem }
   }
 }
 
 // Returns false, and adds nothing, if the line isn't in the usual spelling.
-fn Parser.add_usual_line(edit self, padded: [u8]) -> Bool {
+fn Parser.add_usual_line(edit self, padded: [u8], entries: ProofOnly<List<Entry>>) -> Bool {
+  proved require @letters is none and @holds(entries) and is_padded(padded)
+  claim if result {
+    after_line(entries, inside(padded)) is some(now) and @holds(now)
+  } else {
+    @holds(entries)
+  }
+
   line = padded[margin..padded.size - margin].trim_end()
   if line.strip_prefix("letter ") is some(rest) {
     name = Name.of(rest.utf8() else return false) else return false
     if not @names.add(name) { return false }
+    proof line_names_a_letter(entries, inside(padded), line, rest)
     @font.add_letter(name)
     return true
   }
@@ -69,31 +132,46 @@ fn Parser.add_usual_line(edit self, padded: [u8]) -> Bool {
   if @font.names.is_empty() or dot_count + line.size >= flat.max_dots { return false }
   if not add_points(padded, margin + line.size, edit @font.outlines.dots) {
     @font.outlines.dots.truncate(dot_count)
+    prove @font.outlines.dots == (old @font).outlines.dots
     return false
   }
 
+  prove padded[margin..margin + line.size] == line and padded[margin + line.size].is_space()
+  spec points = points_of(@font.outlines.dots[dot_count..])
+  proof line_is_a_contour(entries, inside(padded), line, points)
   @font.outlines.end_contour() catch Unusual(_) { panic("a line has fewer points than bytes") }
   @font.outlines.extend_last_letter()
+  proof flat.contour_is_added(old @font, @font, entries, points)
   true
 }
 
-fn Parser.add_any_line(edit self, line: [u8]) {
+fn Parser.add_any_line(edit self, line: [u8], entries: ProofOnly<List<Entry>>) {
+  proved require @holds(entries)
+  claim if succeeds { after_line(entries, line) is some(now) and @holds(now) }
+
   if edit @letters is some(letters) {
     return outline_text.parse_line(line, edit letters, edit @names)
   }
 
+  // The plain parser gets an empty copy of the last letter, if there is one.
   var latest = @font.names.last_items(1).map(name => Letter { name, contours: [] })
+  spec stand_in = entries_of(latest)
+  known_count = latest.size
   outline_text.parse_line(line, edit latest, edit @names)
-  letter = latest.pop() else return
-  if @names.size > @font.names.size { @font.add_letter(letter.name) }
-  for contour in letter.contours {
-    @font.outlines.add_contour(contour) catch Unusual(_) {
-      var letters = replace(edit @font, FlatFont {}).plain_letters()
-      letters[letters.size - 1].contours.push(contour)
-      @letters = letters
-      return
-    }
-
-    @font.outlines.extend_last_letter()
+  proof stand_in_shows_the_change(entries, stand_in, entries_of(latest), line)
+  letter = latest.last() else return
+  if latest.size > known_count { return @font.add_letter(letter.name) }
+  contour = letter.contours.first() else return
+  @font.outlines.add_contour(contour) catch Unusual(_) {
+    proof flat.loose_dots_are_ignored(old @font, @font, entries)
+    var letters = replace(edit @font, FlatFont {}).plain_letters()
+    spec earlier = letters
+    letters[letters.size - 1].contours.push(contour)
+    proof text_model.contour_is_pushed(earlier, letters, contour)
+    @letters = letters
+    return
   }
+
+  @font.outlines.extend_last_letter()
+  proof flat.contour_is_added(old @font, @font, entries, contour)
 }

@@ -8,7 +8,7 @@ fn parse_in_pieces(text: [u8], piece_size: Size) -> Parsed {
     piece = text[at..].first_items(piece_size)
     at += piece.size
     copy piece
-  })
+  }).0
 }
 
 fn compare_with_plain(text: [u8], piece_size: Size) {

@@ -1,0 +1,125 @@
+// Lemmas for the proof that the parser gives the letters that its text stands for.
+
+part of parser
+
+import ../outline { Point }
+import ../text_model { parsed_point, parsed_points, with_contour }
+
+pub spec fn Parsed.holds(self, entries: [Entry]) -> Bool {
+  match self {
+    :flat(font) => font.holds(entries)
+    :plain(letters) => entries_of(letters) == entries
+  }
+}
+
+spec fn Parser.holds(self, entries: [Entry]) -> Bool {
+  if @letters is some(letters) {
+    entries_of(letters) == entries
+  } else {
+    @font.holds(entries) and @font.outlines.has_no_loose_dots()
+  }
+}
+
+spec fn Parser.is_right(self) -> Bool {
+  @line_number == @lines.size and parsed_lines(@lines) is some(entries) and @holds(entries)
+}
+
+spec fn is_padded(padded: [u8]) -> Bool {
+  padded.size >= 2 * margin and padded[margin - 1] == '\n' and padded[padded.size - margin] == '\n'
+}
+
+spec fn inside(padded: [u8]) -> [u8] { padded.slice(margin, padded.size - margin) else [] }
+
+proof fn line_goes_on(text: [u8], lines: [List<u8>], last: [u8], more: [u8]) {
+  require text.parts('\n') == lines + [last], not more.has('\n')
+
+  claim (text + more).parts('\n') == lines + [last + more]
+
+  end = text.find_or_end('\n')
+  if end < text.size {
+    prove (text + more).find_or_end('\n') == end
+      and (text + more)[end + 1..] == text[end + 1..] + more
+    line_goes_on(text[end + 1..], lines[1..], last, more)
+  }
+}
+
+proof fn line_is_ended(text: [u8], lines: [List<u8>], last: [u8], more: [u8]) {
+  require text.parts('\n') == lines + [last], not more.has('\n')
+
+  claim (text + more + ['\n']).parts('\n') == lines + [last + more] + [[]]
+
+  line_goes_on(text, lines, last, more)
+  line_feed_adds_a_line(text + more)
+}
+
+proof fn line_feed_adds_a_line(text: [u8]) {
+  claim (text + ['\n']).parts('\n') == text.parts('\n') + [[]]
+
+  end = text.find_or_end('\n')
+  prove (text + ['\n']).find_or_end('\n') == end
+  if end < text.size {
+    prove (text + ['\n'])[end + 1..] == text[end + 1..] + ['\n']
+    line_feed_adds_a_line(text[end + 1..])
+  }
+}
+
+proof fn line_names_a_letter(entries: [Entry], bytes: [u8], line: [u8], name: [u8]) {
+  require line == bytes.trim_end(), line == "letter ".bytes + name, text_model.is_word(name)
+
+  claim after_line(entries, bytes) == entries + [Entry { name, contours: [] }]
+
+  prove bytes.trim() == line
+  prove line.word_start(0) == 0 and line.word_end(1) == 6
+  prove line.word_list().first() == "letter".bytes
+  prove line[6..].trim() == name
+}
+
+proof fn line_is_a_contour(entries: [Entry], bytes: [u8], line: [u8], points: [Point]) {
+  require not entries.is_empty(),
+    line == bytes.trim_end(),
+    not points.is_empty(),
+    parsed_points(line.word_list()) == points
+
+  claim after_line(entries, bytes) == with_contour(entries, points)
+
+  words = line.word_list()
+  start = line.word_start(0)
+  prove bytes.trim() == line[start..]
+  prove line[start..].word_end(1) == line.word_end(start + 1) - start
+  prove line[start..].word_list() == words
+  first_word_is_a_point(words)
+  prove words[0][0] == line[start]
+  prove words[0][0] != '#' and words[0][0] != 'l' by { unfold parsed_point(words[0]) }
+}
+
+proof fn first_word_is_a_point(words: [List<u8>]) {
+  require not words.is_empty(), parsed_points(words) is not none
+
+  claim parsed_point(words[0]) is not none
+
+  if words.size > 1 { first_word_is_a_point(words[..words.size - 1]) }
+}
+
+proof fn stand_in_shows_the_change(
+  entries: [Entry],
+  stand_in: [Entry],
+  changed: [Entry],
+  line: [u8],
+) {
+  require stand_in.size == min(entries.size, 1),
+    every entry in stand_in { entry.contours.is_empty() }
+  require after_line(stand_in, line) == changed
+
+  claim after_line(entries, line)
+    == if changed.last() is some(last) {
+      if changed.size > stand_in.size {
+        entries + [Entry { name: last.name, contours: [] }]
+      } else if last.contours.first() is some(points) {
+        with_contour(entries, points)
+      } else {
+        entries
+      }
+    } else {
+      entries
+    }
+}
