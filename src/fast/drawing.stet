@@ -1,6 +1,7 @@
 // Unpacked letters. Each has its own lists, so it's the same value whatever is unpacked with it.
 
 import ../outline { Name, Point }
+import ../text_model { Entry }
 import ./flat { Dot, FlatFont, Outlines, points_of }
 
 // One letter's dots. `starts` has where each contour starts among them, and where the last ends.
@@ -14,12 +15,25 @@ pub inline fn Drawing.contour(self, number: Int) -> [Dot] {
 
 // The points of the first `count` contours.
 pub spec fn Drawing.contours(self, count: Int) -> [List<Point>] {
+  claim if 0 <= count < @starts.size {
+    result.size == count and every number, points in result {
+      points == points_of(@dots.slice(@starts[number], @starts[number + 1]) else [])
+    }
+  }
+
   (some(start), some(end)) = (@starts.get(count - 1), @starts.get(count)) else return []
   @contours(count - 1) + [points_of(@dots.slice(start, end) else [])]
 }
 
 // Whether it has just the contours of that letter.
 fn Drawing.is_letter_of(self, outlines: Outlines, letter: Size) -> Bool {
+  claim if result {
+    @contour_count() == outlines.letter_starts[letter + 1] - outlines.letter_starts[letter]
+      and every number in 0..@contour_count() {
+        @has_contour_of(number, outlines, outlines.letter_starts[letter] + number)
+      }
+  }
+
   first = outlines.letter_starts[letter]
   @contour_count() == outlines.letter_starts[letter + 1] - first
     and every number in 0..@contour_count() { @contour(number) == outlines.contour(first + number) }
@@ -28,6 +42,11 @@ fn Drawing.is_letter_of(self, outlines: Outlines, letter: Size) -> Bool {
 pub data Unpacked { names: List<Name> = [], drawings: List<Drawing> = [] }
 
 pub fn Unpacked.is_same_as(self, font: FlatFont) -> Bool {
+  // What passes has the very letters that were parsed, in the terms that the printer is proved in.
+  claim every entries: List<Entry> {
+    if result and font.holds(entries) { @are(entries) }
+  }
+
   @names == font.names
     and @drawings.size == font.outlines.letter_count()
     and every letter, drawing in @drawings { drawing.is_letter_of(font.outlines, letter) }
@@ -40,4 +59,18 @@ pub spec fn Unpacked.is_part_of(self, whole: Unpacked) -> Bool {
       known == name and whole.drawings.get(letter) == @drawings[at]
     }
   }
+}
+
+pub spec fn Unpacked.are(self, entries: [Entry]) -> Bool {
+  @names.size == entries.size
+    and @drawings.size == entries.size
+    and every letter, entry in entries {
+      @names[letter].bytes == entry.name
+        and @drawings[letter].contours(@drawings[letter].contour_count()) == entry.contours
+    }
+}
+
+spec fn Drawing.has_contour_of(self, number: Int, outlines: Outlines, other: Int) -> Bool {
+  (some(start), some(end)) = (@starts.get(number), @starts.get(number + 1)) else return false
+  outlines.has_contour(other, points_of(@dots.slice(start, end) else []))
 }

@@ -78,3 +78,16 @@ test "a record costs more without any run or source, and takes the bytes that it
     }
   }
 }
+
+test "the check before writing notices another name, kind of point, contour or letter" {
+  file = pack(fonts.flat_font(outline_text.parse("letter a\n1,2 3,4\n5,6\nletter b")), 2)
+  other = each(
+    "letter c\n1,2 3,4\n5,6\nletter b",
+    "letter a\n1,2 (3,4)\n5,6\nletter b",
+    "letter a\n3,4 1,2\n5,6\nletter b",
+    "letter a\n1,2\n3,4 5,6\nletter b",
+    "letter a\n1,2 3,4\nletter b\n5,6",
+    "letter a\n1,2 3,4\n5,6",
+  )
+  expect not unpacks_to(file, fonts.flat_font(outline_text.parse(other)), 2)
+}
