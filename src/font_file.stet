@@ -189,6 +189,7 @@ spec fn Font.is_whole(self, letters: [Letter]) -> Bool {
     and every at in 0..letters.size { @next_letter(letters[..at]) == letters[at] }
 }
 
+// To a proof, this is also none if the code wouldn't return.
 fn Font.next_letter(self, earlier: [Letter]) -> Letter? {
   @unpack_after(earlier) catch _ { none }
 }

@@ -36,7 +36,7 @@ pub fn pack(font: FlatFont, max_needs: MaxNeeds) -> List<u8> {
   file
 }
 
-// Returns the file that shares nothing.
+// The file that shares nothing, for claims. To a proof, it's none if the code wouldn't return.
 fn unshared_file(font: FlatFont, max_needs: MaxNeeds) -> List<u8>? {
   spelled = Spelled { font, max_needs, spellings: spellings_of(font.outlines) }
   spelled.unshared_file(spelled.unshared_model())

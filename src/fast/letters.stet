@@ -51,6 +51,7 @@ pub spec fn Directory.is_whole(self, records: [u8], drawings: [Drawing]) -> Bool
     and every at in 0..drawings.size { @next_letter(records, drawings[..at]) == drawings[at] }
 }
 
+// To a proof, this is also none if the code wouldn't return.
 fn Directory.next_letter(self, records: [u8], earlier: [Drawing]) -> Drawing? {
   (start, end) = @place_of(earlier.size)
   (sources, rest) = read_sources(

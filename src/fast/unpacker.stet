@@ -116,6 +116,7 @@ pub proof fn changed_byte_is_refused(
   font_file.changed_byte_is_noticed(file, at, byte)
 }
 
+// Whether these are the whole font, or else the named letters as the whole font has them.
 spec fn is_from(unpacked: Unpacked, file: [u8], names: [Text], max_size: Size) -> Bool {
   if file.size < checksum_size { return false }
   whole = known_font(file[..file.size - checksum_size], max_size)
