@@ -13,6 +13,14 @@ round_trip() {
   awk -v limit="$1" 'NF > 4 + limit { print "too many needs: " $0; exit 1 }' listing
 }
 
+# letters_alone STEP unpacks every STEPth letter of `font`, one to a run and then all in one run.
+letters_alone() {
+  awk -v step="$1" '$1 == "letter" { is_wanted = ++count % step == 0 } is_wanted' outlines > wanted
+  names=$(sed -n 's/^letter //p' wanted)
+  for name in $names; do "$PROGRAM" unpack font "$name"; done | cmp - wanted
+  "$PROGRAM" unpack font $names | cmp - wanted
+}
+
 # 52 letters with a dozen alternates each. Sharing should save over three quarters.
 python3 "$here/script_font.py" 52 > outlines
 round_trip 0 4251639736
@@ -25,10 +33,12 @@ python3 "$here/script_font.py" 500 > outlines
 round_trip 255 1275389595
 "$PROGRAM" unpack font letter499.swash12 > last
 tail -n 2 outlines | cmp - last
+letters_alone 41
 
 python3 "$here/text_font.py" 6000 > outlines
 round_trip 3 659213255
 round_trip 8 3277328392
+letters_alone 37
 
 python3 - > outlines <<'PYTHON'
 import random
@@ -43,6 +53,7 @@ for number, points in enumerate([scribble, nudged, zigzag, zigzag, extremes, ext
     print(" ".join(f"{x},{y}" for x, y in points))
 PYTHON
 round_trip 8 3504035213
+letters_alone 1
 
 # The scribbles and zigzags again, within a real font's coordinates.
 head -n 4 outlines > small
@@ -53,3 +64,4 @@ for name in "ab":
 PYTHON
 mv small outlines
 round_trip 8 3457012769
+letters_alone 1

@@ -2,6 +2,7 @@ import ../fields { Context, put_number }
 import ../model { Model, Tally }
 import ../range_coder { Decoder }
 import ../symbols
+import ./writer { Writer }
 
 fn is_same_model(fast: [Starts], plain: Model) -> Bool {
   for context, starts in fast {
@@ -75,4 +76,23 @@ test "guessing numbers doesn't change what's read" (repeats: List<(u16, u8)>) {
   for number in numbers {
     expect reader.likely_number(even_starts, edit guess) == number
   }
+}
+
+// The round trip's proof supposes that the reader has the writer's odds. A real head gives it
+// those.
+test "two messages read back at the odds in a head" (items: List<Item>) {
+  var tally = Tally.new()
+  for item in items {
+    if item is :symbol(context, symbol) { tally.add(context, symbol, 1000) }
+  }
+
+  plain = tally.model()
+  head = symbols.encode(plain, (edit writer) => plain.write(edit writer.encoder))
+  (model, _) = read_model(head)
+  expect is_same_model(model, plain)
+
+  var output = Writer.new(plain)
+  output.bits(0xffff, 16)
+  output.end_message()
+  expect items_read_back(output, model, items)
 }
