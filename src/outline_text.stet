@@ -87,9 +87,7 @@ pub fn format(letter: Letter) -> Text {
   claim result.bytes == letter_text(letter.name.bytes, letter.contours)
 
   var text = "letter {letter.name}\n"
-  for number, contour in letter.contours {
-    invariant text.bytes == letter_text(letter.name.bytes, letter.contours[..number])
-
+  for contour in letter.contours {
     spec earlier = text.bytes
     for index, point in contour {
       invariant text.bytes + (if index > 0 { " " } else { "" }).bytes

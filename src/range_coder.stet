@@ -104,9 +104,6 @@ pub fn carry(edit bytes: [u8], start: ProofOnly<Size>) {
   }
 
   for index in reverse 0..bytes.size {
-    invariant bytes[..index] == (old bytes)[..index]
-    invariant every at in index..bytes.size { (old bytes)[at] == 255 and bytes[at] == 0 }
-
     bytes[index] = bytes[index] +% 1
     if bytes[index] != 0 {
       proof if start <= index {
@@ -135,7 +132,6 @@ spec fn Decoder.is_at(self, span: Span) -> Bool {
 pub fn Decoder.new(bytes: [u8]) -> Decoder {
   claim result.bytes == bytes and result.is_at(span_of([]))
 
-  proof range_model.leading_window(bytes, 0)
   offset = (Int(padded_word(bytes, 0)) << 24) + (padded_word(bytes, 4) >> 8)
   Decoder { bytes, position: window_bytes, offset, range: window }
 }

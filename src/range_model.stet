@@ -91,9 +91,6 @@ pub proof fn leading_window(bytes: [u8], at: Int) {
 
   claim leading(bytes, at + window_bytes)
     == leading(bytes, at) * window + (word_at(bytes, at) << 24) + (word_at(bytes, at + 4) >> 8)
-
-  leading_word(bytes, at)
-  leading_word(bytes, at + 4)
 }
 
 pub proof fn same_leading(one: [u8], other: [u8], count: Int) {
@@ -140,11 +137,7 @@ pub proof fn one_is_carried(before: [u8], after: [u8], index: Int, count: Int) {
 
   claim leading(after, count) == leading(before, count) + 1
 
-  if count == index + 1 {
-    same_leading(before, after, index)
-  } else {
-    one_is_carried(before, after, index, count - 1)
-  }
+  if count > index + 1 { one_is_carried(before, after, index, count - 1) }
 }
 
 pub proof fn word_is_added(before: [u8], after: [u8], word: Int) {
@@ -153,9 +146,6 @@ pub proof fn word_is_added(before: [u8], after: [u8], word: Int) {
     word_at(after, before.size) == word
 
   claim leading(after, after.size) == (leading(before, before.size) << 32) + word
-
-  same_leading(before, after, before.size)
-  leading_word(after, before.size)
 }
 
 // The bytes that are left off the end of a message are zeros.
@@ -167,7 +157,4 @@ pub proof fn ending_is_added(before: [u8], after: [u8], low: Int, size: Int) {
 
   same_leading(before, after, before.size)
   leading_window(after, before.size)
-  prove (word_at(after, before.size) << 24) + (word_at(after, before.size + 4) >> 8) == low by {
-    cases size
-  }
 }

@@ -62,9 +62,7 @@ fn Prices.unprofitable_source(self, plan: Plan, sources: [Size]) -> Size? {
   }
 
   cost = @net_cost(plan)
-  for count, source in sources {
-    invariant every at in 0..count { @source_pays(plan, sources[at], cost) }
-
+  for source in sources {
     if @net_cost(without_source(plan, source)) <= cost { return source }
   }
 

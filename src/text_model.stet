@@ -72,22 +72,11 @@ pub proof fn numbers_make_a_point(x: [u8], y: [u8], point: Point) {
 
   claim is_numeric(x) and is_numeric(y) and x.size > 0
   claim parsed_point(joined(x, y, point.on_curve)) == point
-
-  prove is_numeric(x) and is_numeric(y) and x.size > 0
-
-  pair = x + [','] + y
-  prove pair.find(',') == x.size
-  prove pair[..x.size] == x and pair[x.size + 1..] == y
-  prove parsed_pair(pair, point.on_curve) == point
-  word = joined(x, y, point.on_curve)
-  prove point.on_curve or word[1..word.size - 1] == pair
 }
 
 pub proof fn point_reads_back(point: Point) {
   claim parsed_point(point_text(point)) == point
 
-  int_reads_back(point.x, 0)
-  int_reads_back(point.y, 0)
   numbers_make_a_point(signed_decimal(point.x), signed_decimal(point.y), point)
 }
 
@@ -153,6 +142,4 @@ pub proof fn contour_is_pushed(before: [Letter], after: [Letter], contour: Conto
     after[last].contours == before[last].contours + [contour]
 
   claim entries_of(after) == with_contour(entries_of(before), contour)
-
-  prove entry_of(after[last]).contours == entry_of(before[last]).contours + [contour[..]]
 }

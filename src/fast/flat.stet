@@ -100,13 +100,7 @@ pub fn Outlines.add_contour(edit self, points: Contour) {
     points_of(@dots[old @dots.size..]) == points and @has_one_more_start(old self)
   }
 
-  for count, point in points {
-    invariant (old @dots).is_prefix_of(@dots) and @dots.size == old @dots.size + count
-    invariant every at in 0..count { point_of(@dots[old @dots.size + at]) == points[at] }
-
-    @dots.push(dot_at(point.x, point.y, point.on_curve))
-  }
-
+  for point in points { @dots.push(dot_at(point.x, point.y, point.on_curve)) }
   @end_contour()
 }
 
@@ -116,9 +110,6 @@ pub fn Outlines.plain_contours(self, letter: Int) -> List<Contour> {
 
   var contours = List<Contour>()
   for number in @letter_starts[letter]..@letter_starts[letter + 1] {
-    invariant contours.size == number - @letter_starts[letter]
-    invariant every at, contour in contours { @has_contour(@letter_starts[letter] + at, contour) }
-
     contours.push(@contour(number).map(dot => point_of(dot)))
   }
 
@@ -142,10 +133,6 @@ pub fn FlatFont.is_well_formed(self) -> Bool {
   }
 
   for number in 1..contour_starts.size {
-    invariant every later in 0..number {
-      every earlier in 0..later { contour_starts[earlier] < contour_starts[later] }
-    }
-
     if contour_starts[number] <= contour_starts[number - 1] { return false }
   }
 
@@ -195,10 +182,6 @@ pub fn FlatFont.plain_letters(self) -> List<Letter> {
     }
 
     letter = Letter { name, contours: @outlines.plain_contours(index) }
-    prove every entries: List<Entry> {
-      if @holds(entries) { entry_of(letter).contours == entries[index].contours }
-    }
-
     letters.push(letter)
   }
 

@@ -70,8 +70,6 @@ fn Spelled.share(self, take seeds: Seeds, take model: Model) -> (Model, FontPlan
   var finder = Finder.new(@font.outlines, seeds)
   var plan = FontPlan.nothing_shared(@font.outlines.letter_count())
   for round in 0..packer.rounds {
-    invariant plan.pays(model, @font.outlines, @spellings)
-
     if round > 0 { model = @learn(plan) }
     plan_font(@font.outlines, @spellings, edit finder, model, @max_needs, edit plan)
   }
@@ -104,8 +102,6 @@ fn Spelled.file(self, model: Model, plan: FontPlan) -> List<u8> {
 
   var output = Writer.new(model), sizes = List<Size>(), sources = List<u32>()
   for letter in 0..@font.outlines.letter_count() {
-    invariant identical(output.model, model)
-
     list_sources(plan.runs_of(letter), edit sources)
     sizes.push(@write_record(edit output, letter, plan.runs_of(letter), sources))
   }

@@ -35,16 +35,6 @@ pub spec fn Outlines.has_one_more_start(self, was: Outlines) -> Bool {
     and @has_no_loose_dots()
 }
 
-pub proof fn loose_dots_are_ignored(was: FlatFont, now: FlatFont, entries: [Entry]) {
-  require was.holds(entries),
-    now.names == was.names,
-    was.outlines.dots.is_prefix_of(now.outlines.dots)
-  require now.outlines.contour_starts == was.outlines.contour_starts,
-    now.outlines.letter_starts == was.outlines.letter_starts
-
-  claim now.holds(entries)
-}
-
 pub proof fn contour_is_added(was: FlatFont, now: FlatFont, entries: [Entry], points: [Point]) {
   require was.holds(entries),
     was.outlines.has_no_loose_dots(),
@@ -58,11 +48,4 @@ pub proof fn contour_is_added(was: FlatFont, now: FlatFont, entries: [Entry], po
   require now.outlines.letter_starts[entries.size] == now.outlines.contour_starts.size - 1
 
   claim now.holds(with_contour(entries, points))
-
-  prove now.outlines.has_contour(was.outlines.contour_starts.size - 1, points)
-  prove every letter, entry in entries {
-    every at, kept in entry.contours {
-      now.outlines.has_contour(was.outlines.letter_starts[letter] + at, kept)
-    }
-  }
 }

@@ -92,9 +92,8 @@ pub fn Directory.one_letter(self, letter: u32, fetched: [Record]) -> Drawing {
 
   var drawings = List<Drawing>(), size = 0
   for count, record in fetched {
-    invariant size == drawings.sum(drawing => drawing.dots.size) and size <= @max_size
-    invariant drawings.size == count
-    invariant every records: List<u8> {
+    // Each drawing so far is the whole font's, so the next record gets the same sources.
+    invariant drawings.size == count and every records: List<u8> {
       if @are_records(fetched, records) and @all_letters(records) returns whole {
         every at in 0..count { drawings[at] == whole[fetched[at].letter] }
       }

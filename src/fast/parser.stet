@@ -21,8 +21,6 @@ pub fn parse<E>(next_piece: fn() -> List<u8>? fails E) -> (Parsed, ProofOnly<Lis
   var parser = Parser {}, unfinished = List<u8>()
   spec var text: List<u8> = []
   while next_piece() is some(piece) {
-    invariant parser.is_right() and text.parts('\n') == parser.lines + [unfinished]
-
     parser.add_piece(piece, edit unfinished, proof_only(text))
     spec text += piece
   }
@@ -59,12 +57,11 @@ fn Parser.add_piece(
 
   var start: Size = 0
   while piece[start..].find('\n') is some(size) {
+    // The lines so far, and the unfinished one, are those of the text up to `start`.
     invariant @is_right() and (earlier + piece[..start]).parts('\n') == @lines + [unfinished]
     invariant start == 0 or (piece[start - 1] == '\n' and unfinished.is_empty() and @lines.size > 0)
 
     proof line_is_ended(earlier + piece[..start], @lines, unfinished, piece[start..start + size])
-    prove earlier + piece[..start + size + 1]
-      == earlier + piece[..start] + piece[start..start + size] + ['\n']
     if start == 0 {
       unfinished.extend(piece[..size])
       @add_padded(unfinished)
@@ -82,7 +79,6 @@ fn Parser.add_piece(
   }
 
   proof line_goes_on(earlier + piece[..start], @lines, unfinished, piece[start..])
-  prove earlier + piece == earlier + piece[..start] + piece[start..]
   unfinished.extend(piece[start..])
 }
 
@@ -103,7 +99,6 @@ fn Parser.add_line(edit self, padded: [u8], line: ProofOnly<List<u8>>) {
   spec entries = parsed_lines(@lines) else []
   @line_number += 1
   @lines = proof_only(@lines + [line])
-  prove parsed_lines(@lines) == after_line(entries, inside(padded))
   if @letters is none and @add_usual_line(padded, proof_only(entries)) { return }
   @add_any_line(padded[margin..padded.size - margin], proof_only(entries)) catch problem {
     fail Mistake { line_number: @line_number, problem }
@@ -132,11 +127,9 @@ fn Parser.add_usual_line(edit self, padded: [u8], entries: ProofOnly<List<Entry>
   if @font.names.is_empty() or dot_count + line.size >= flat.max_dots { return false }
   if not add_points(padded, margin + line.size, edit @font.outlines.dots) {
     @font.outlines.dots.truncate(dot_count)
-    prove @font.outlines.dots == (old @font).outlines.dots
     return false
   }
 
-  prove padded[margin..margin + line.size] == line and padded[margin + line.size].is_space()
   spec points = points_of(@font.outlines.dots[dot_count..])
   proof line_is_a_contour(entries, inside(padded), line, points)
   @font.outlines.end_contour() catch Unusual(_) { panic("a line has fewer points than bytes") }
@@ -163,7 +156,6 @@ fn Parser.add_any_line(edit self, line: [u8], entries: ProofOnly<List<Entry>>) {
   if latest.size > known_count { return @font.add_letter(letter.name) }
   contour = letter.contours.first() else return
   @font.outlines.add_contour(contour) catch Unusual(_) {
-    proof flat.loose_dots_are_ignored(old @font, @font, entries)
     var letters = replace(edit @font, FlatFont {}).plain_letters()
     spec earlier = letters
     letters[letters.size - 1].contours.push(contour)

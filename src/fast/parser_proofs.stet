@@ -49,18 +49,6 @@ proof fn line_is_ended(text: [u8], lines: [List<u8>], last: [u8], more: [u8]) {
   claim (text + more + ['\n']).parts('\n') == lines + [last + more] + [[]]
 
   line_goes_on(text, lines, last, more)
-  line_feed_adds_a_line(text + more)
-}
-
-proof fn line_feed_adds_a_line(text: [u8]) {
-  claim (text + ['\n']).parts('\n') == text.parts('\n') + [[]]
-
-  end = text.find_or_end('\n')
-  prove (text + ['\n']).find_or_end('\n') == end
-  if end < text.size {
-    prove (text + ['\n'])[end + 1..] == text[end + 1..] + ['\n']
-    line_feed_adds_a_line(text[end + 1..])
-  }
 }
 
 proof fn line_names_a_letter(entries: [Entry], bytes: [u8], line: [u8], name: [u8]) {
@@ -69,9 +57,7 @@ proof fn line_names_a_letter(entries: [Entry], bytes: [u8], line: [u8], name: [u
   claim after_line(entries, bytes) == entries + [Entry { name, contours: [] }]
 
   prove bytes.trim() == line
-  prove line.word_start(0) == 0 and line.word_end(1) == 6
   prove line.word_list().first() == "letter".bytes
-  prove line[6..].trim() == name
 }
 
 proof fn line_is_a_contour(entries: [Entry], bytes: [u8], line: [u8], points: [Point]) {
@@ -85,11 +71,9 @@ proof fn line_is_a_contour(entries: [Entry], bytes: [u8], line: [u8], points: [P
   words = line.word_list()
   start = line.word_start(0)
   prove bytes.trim() == line[start..]
-  prove line[start..].word_end(1) == line.word_end(start + 1) - start
   prove line[start..].word_list() == words
   first_word_is_a_point(words)
-  prove words[0][0] == line[start]
-  prove words[0][0] != '#' and words[0][0] != 'l' by { unfold parsed_point(words[0]) }
+  prove words[0][0] != '#' and words[0][0] != 'l'
 }
 
 proof fn first_word_is_a_point(words: [List<u8>]) {

@@ -28,15 +28,8 @@ pub simd fn add_points(padded: [u8], end: Size, edit dots: List<Dot>) -> Bool {
   spec var waiting: List<Size> = []
   var words: Surroundings = [[0; lanes]; 4], count: masks.Lane16 = 0, size = 0
   for block in margin..end by 64 {
-    invariant (old dots).is_prefix_of(dots) and is_read(padded, added, dots[old dots.size..], size)
-    invariant waiting.size == count and are_in_lanes(padded, waiting, words)
-    invariant are_commas(padded, added + waiting, min(block, end))
-
     var commas = masks.bitmask_x64(lane => padded[block + lane] == ',')
     commas &= u64.max_value() >> max(block + 64 - end, 0)
-    prove every lane in 0..64 {
-      if has_bit(commas, lane) { block + lane < end and padded[block + lane] == ',' }
-    }
 
     spec var next = block
     while commas != 0 {
@@ -180,15 +173,20 @@ inline fn read_y(after: u32, far_after: u32) -> Side {
   size = value_of((text ^ zeros) <<% spare)
   prove every at in 0..7 {
     byte_at(text, beyond, at) == byte_at(after, far_after, at + Int(is_negative))
-  } by {
-    cases at
   }
 
+  // The digits move to the top of the word, with zeros before them.
+  spec moved = (text ^ zeros) <<% spare
   spec digits = Side { size, spare, is_negative, is_bracketed: false, is_valid: true }
+  prove if stops % 256 == 0 {
+    every place in 0..4 {
+      digits.digit(text, beyond, digits.digit_count(), place) == (moved >> (24 - 8 * place)) % 16
+        and (moved >> (24 - 8 * place)) % 16 <= 9
+    }
+  }
+
   prove if stops % 256 == 0 and size < reach {
     digits.has_digits(text, beyond, digits.digit_count())
-  } by {
-    cases spare
   }
 
   trailing = ((text >> 8) >> (24 - spare)) | (beyond <<% spare)

@@ -62,18 +62,6 @@ spec fn has_bytes(text: [u8], low: u32, high: u32) -> Bool {
   text.size == 8 and every at in 0..8 { text[at] == byte_at(low, high, at) }
 }
 
-proof fn loads_have_bytes(text: [u8]) {
-  require text.size == 8
-
-  claim has_bytes(text, text.load_le32(0), text.load_le32(4))
-
-  prove every at in 0..8 {
-    text[at] == byte_at(text.load_le32(0), text.load_le32(4), at)
-  } by {
-    cases at
-  }
-}
-
 proof fn side_has_its_number(side: Side, text: [u8], low: u32, high: u32, end: Int) {
   spec start = end - side.digit_count() - Int(side.is_negative)
 
@@ -83,14 +71,7 @@ proof fn side_has_its_number(side: Side, text: [u8], low: u32, high: u32, end: I
   claim parsed_int(text[start..end]) == side.number()
 
   digits = text[end - side.digit_count()..end]
-  prove every at, byte in digits {
-    digit_of(byte) == side.digit(low, high, end, digits.size - 1 - at) and digit_of(byte) < 10
-  }
-
-  prove value_of_digits(digits, 10) == side.size by {
-    unfold value_of_digits(digits, 10) 5
-    cases side.digit_count()
-  }
+  prove value_of_digits(digits, 10) == side.size
 }
 
 // One point.
@@ -137,8 +118,6 @@ proof fn point_is_read(padded: [u8], comma: Int) {
 
   words = words_at(padded, comma)
   (before, after) = (padded[comma - 8..comma], padded[comma + 1..comma + 9])
-  loads_have_bytes(before)
-  loads_have_bytes(after)
   prove has_bytes(before, words.0, words.1) and has_bytes(after, words.2, words.3)
 
   (x, y) = (read_x(words.0, words.1), read_y(words.2, words.3))
@@ -149,13 +128,10 @@ proof fn point_is_read(padded: [u8], comma: Int) {
   sides_make_a_dot(x, y, dot)
 
   bracket = Int(x.is_bracketed)
-  side_has_its_number(x, before, words.0, words.1, 8)
   side_has_its_number(y, after, words.2, words.3, y.width() - bracket)
   (x_text, y_text) = (padded[start + bracket..comma], padded[comma + 1..end - bracket])
-  prove x_text == before[8 - x.width() + bracket..] and y_text == after[..y.width() - bracket]
   text_model.numbers_make_a_point(x_text, y_text, point_of(dot))
   prove not x.is_bracketed or (padded[start] == '(' and padded[end - 1] == ')')
-  prove padded[start..end] == joined(x_text, y_text, not x.is_bracketed)
 }
 
 proof fn sides_make_a_dot(x: Side, y: Side, dot: Dot) {
@@ -232,7 +208,6 @@ proof fn row_is_read(
       size,
       row_total(words, count),
     )
-    prove (added + waiting)[..added.size + count] == added + waiting[..count]
   }
 }
 
@@ -292,5 +267,4 @@ proof fn points_fill_the_line(padded: [u8], commas: [Size], dots: [Dot], end: In
 
   points_are_in_turn(padded, commas, dots, end - margin + 1, end)
   text_model.space_is_ignored(padded[margin..end], padded[end])
-  prove padded[margin..end + 1] == padded[margin..end] + [padded[end]]
 }

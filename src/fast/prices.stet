@@ -100,13 +100,7 @@ fn Prices.unprofitable_source(self, record: Record, runs: [Run], cost: Int) -> u
     every source in record.sources { @tariff.source_pays(record, @spellings, runs, source, cost) }
   }
 
-  for done, source in record.sources {
-    invariant if @is_added_up() {
-      every at in 0..done {
-        @tariff.source_pays(record, @spellings, runs, record.sources[at], cost)
-      }
-    }
-
+  for source in record.sources {
     var saving = 0
     for count, run in runs {
       invariant if @is_added_up() {

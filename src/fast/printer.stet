@@ -18,8 +18,6 @@ const numerals: Numerals = all_numerals()
 fn all_numerals() -> Numerals {
   var words = List<u64>()
   for index in 0..span {
-    invariant words.size == index and every at, word in words { is_numeral(word, at - reach) }
-
     text = "{index - reach},"
     word = text.bytes.load_le64_padded() | (u64(text.size - 1) << 56)
     if not (1 <= word >> 56 <= 5 and word.le_bytes()[..=Int(word >> 56)] == text.bytes) {
@@ -42,11 +40,7 @@ pub fn print<E>(font: Unpacked, add: fn([u8]) fails E) -> ProofOnly<List<u8>> {
   claim if succeeds { result == text_of(font, font.names.size) }
 
   var printer = Printer {}
-  for letter, name in font.names {
-    invariant printer.text() == text_of(font, letter)
-
-    printer.print(name, font.drawings[letter], add)
-  }
+  for letter, name in font.names { printer.print(name, font.drawings[letter], add) }
 
   printer.flush(add)
   printer.passed
@@ -90,7 +84,6 @@ fn Printer.print_contour<E>(edit self, contour: [Dot], add: fn([u8]) fails E) {
   var at: Size = 0
   while at < contour.size {
     invariant @text() == (old self).text() + spaced_text(points_of(contour[..at]))
-    invariant at == 0 or @size <= @buffer.size
 
     dots = contour[at..].first_items(points_at_once)
     if @size >= flush_size { @flush(add) }
@@ -134,11 +127,8 @@ fn put_points(edit text: [u8], dots: [Dot]) -> Size {
   claim result <= text.size and text[..result] == spaced_text(points_of(dots))
 
   var size: Size = 0
-  for count, dot in dots {
-    invariant size <= text.size and text[..size] == spaced_text(points_of(dots[..count]))
-
+  for dot in dots {
     size += put_point(edit text[size..size + point_room], dot, numerals)
-    prove points_of(dots[..count + 1]) == points_of(dots[..count]) + [point_of(dot)]
   }
 
   size
@@ -157,9 +147,7 @@ inline fn put_point(edit room: [u8], dot: Dot, table: Numerals) -> Size {
 
   room[0] = '('
   room.store_le64(x_at, x)
-  prove room[x_at..y_at] == signed_decimal(x_of(dot)) + [',']
   room.store_le64(y_at, y)
-  prove room[y_at..end] == signed_decimal(y_of(dot))
   room[end] = ')'
   room[end + x_at] = ' '
   end + x_at + 1

@@ -24,9 +24,7 @@ pub fn list_sources(runs: [Run], edit sources: List<u32>) {
   claim sources == sources_of(runs)
 
   sources.clear()
-  for count, run in runs {
-    invariant sources == sources_of(runs[..count])
-
+  for run in runs {
     later = sources.count(source => source > run.letter)
     if sources.get(later) != run.letter { sources.insert(later, run.letter) }
   }

@@ -39,10 +39,7 @@ pub fn items_read_back(take output: Writer, model: [Starts], items: [Item]) -> B
   var input = Reader.new(message)
   proof range_model.leading_window(message, 0)
   for count, item in items {
-    invariant input.bytes == message and input.is_at(span_of(shares[..count]))
-
     proof range_model.earlier_spans_have(shares, count + 1, message)
-    prove span_of(shares[..count + 1]) == span_of(shares[..count]).narrowed(shares[count])
     if not input.finds(
       item,
       model,
@@ -72,7 +69,6 @@ fn Reader.finds(
   match item {
     :symbol(context, symbol) => {
       prove model[context][symbol] <= @peek() < model[context][symbol + 1]
-      prove symbol_at(model[context], u16(@peek())) == symbol
       @symbol(model[context]) == symbol
     }
     :flag(context, is_set) => @flag(model[context]) == is_set

@@ -36,14 +36,6 @@ pub fn SealedFile.check<S: Source>(edit input: S, file_size: Size) -> SealedFile
 
     edit block = buffer[..min(block_size, size - at)]
     if input.read_at(at, edit block) != block.size { fail Unusual {} }
-    prove every contents: List<u8> {
-      if input.holds(contents) {
-        crc.crc32_of(sum, block) == crc.crc32_of(0, contents[..at + block.size])
-      }
-    } by {
-      crc.crc32_of_concatenation(0, contents[..at], block)
-    }
-
     sum = crc.crc32(sum, block)
     sums.push(sum)
     at += block.size

@@ -147,7 +147,6 @@ pub fn PartPrices.add_up(self, spellings: [Spelling], edit totals: [Cost]) {
   var total = 0
   for index, spelling in spellings {
     invariant total == @sum_of(spellings[..index])
-    invariant every at in 0..index { totals[at] == @sum_of(spellings[..=at]) }
 
     total += @cost(spelling)
     totals[index] = total
@@ -180,9 +179,6 @@ pub fn spellings_of(outlines: Outlines) -> List<Spelling> {
     marked.copy_items(block_size, 0, 3)
     marked[3..3 + size].copy_from(outlines.dots[first..first + size])
     mark_starts(edit marked[3..3 + size], outlines, first, edit contour)
-    prove if outlines.is_orderly() {
-      every index in 1..3 + size { is_marked(marked[index], outlines, first + index - 3) }
-    }
 
     spell_block(marked[..3 + size], edit spellings[first..first + size])
     prove if outlines.is_orderly() {

@@ -114,13 +114,7 @@ const tried: Tried = try_each_number()
 
 fn try_each_number() -> Tried {
   var count: i32 = 0
-  while count < 1 << 16 and symbol_by_float(count) == plain_symbol(u16(count)) {
-    invariant every number: i32 {
-      if 0 <= number < count { is_symbol_of(symbol_by_float(number), number) }
-    }
-
-    count += 1
-  }
+  while count < 1 << 16 and symbol_by_float(count) == plain_symbol(u16(count)) { count += 1 }
 
   Tried { count }
 }

@@ -73,12 +73,6 @@ pub fn unpack<S: Source>(
 
     index = all_names.find_where(known => known == name) else fail Unusual {}
     drawing = read_letter(edit input, file, layout.head_end, directory, index)
-    prove every contents: List<u8> {
-      if input.holds(contents) and known_font(contents[..file.size], max_size) is some(whole) {
-        whole.names.get(index) == name and whole.drawings.get(index) == drawing
-      }
-    }
-
     unpacked.names.push(all_names[index])
     unpacked.drawings.push(drawing)
   }
