@@ -65,27 +65,45 @@ always uses it.
 
 ## How sure it is
 
-**Proved**
-- Unpacking one letter decodes that letter and at most the set number of others, whatever the file
-  holds. If the fast path gives up, the plain code starts again, within the same limit.
+The proofs are of the code that the command calls, on the fast path and in the plain code, unless a
+line says otherwise. They don't show that a run never panics.
 
-**Proved of the plain code, and only tested for the fast path,** which nearly every font takes
-- A file is never larger than the one that sharing nothing would give.
-- A file with one byte changed is refused.
-- The prediction loses nothing: a step can be recovered exactly from how it differs from the prediction.
-- After the last pass over a letter's runs, each run saves more than its reference costs, and each
-  source letter more than it costs to name, by the packer's prices. That those prices are the
-  file's real costs, and that those runs are the ones written, is only tested.
+**Proved**
+- **Reading outlines.** Text that's accepted gives just the letters and points that it spells,
+  however it arrives in pieces. That good text is accepted, that a repeated name is refused, and the
+  wording of mistakes are only tested.
+- **Printing outlines.** The printers produce exactly their letters' names and points, in order.
+- **The prediction loses nothing.** A point can be recovered exactly from how it differs from the
+  prediction. That includes the vector code, which divides with floats.
+- **The range coder** reads back whatever symbols and bits it wrote, given the same odds. The fast
+  reader's shortcuts for the directory aren't part of that proof.
+- **Unpacking one letter** decodes that letter and at most the set number of others, whatever the
+  file holds. If the fast path gives up, the plain code starts again, within the same limit.
+- **A letter that's unpacked alone** is the one that the whole font has by that name, whatever the
+  file holds, if both are unpacked by the fast path or both by the plain code. The plain code's
+  lookup of the name is only tested, and so is that a good font's letters all do unpack alone.
+- **A run is only written if it pays,** at the odds that it's written with. Each run saves more than
+  its link costs, and each source letter more than it costs to name. Those prices are what the code
+  that writes a point or a link spends at those odds. That a record's price is the sum of those parts
+  and its list of sources, and that it takes that many bytes, give or take four, is only tested.
+- **Sharing never makes a file larger** than the one that the same packer writes with no runs.
+- **A file with one byte changed is refused,** as is any file without its checksum. A file that
+  another program rewrites while it's being read is only tested.
+- **The limit on size.** No file unpacks to more points, or bytes of names, than `--max-size`, as a
+  whole font, and no single letter has more points. That the run stops in time is only tested: the
+  two crafted fonts in samples/ are refused within 100 MB and 400 MB of memory. Many tiny letters
+  take far more for their size, about 100 bytes each, so lower the limit for a stranger's file.
 
 **Checked on every run**
-- Before `pack` writes a file, it unpacks it, compares every name and point in order, and checks each
-  letter's needs against the limit. It stops with a panic if they differ. The round trip isn't proved.
+- The round trip between the parser and the printer isn't proved: the records, the directory and
+  the stored odds. So before `pack` writes a file, it unpacks it, compares every name and point in
+  order, and checks each letter's needs against the limit. It stops with a panic if they differ.
 
 **Only tested**
-- The fast path agrees with the plain code, on generated fonts, mistyped text and forged files. The
-  plain search knows a pair of steps by a 64-bit hash, so a font that's crafted to make two hashes
-  collide could get other runs from it.
-- Reading and writing the text, the range coder, and finding the runs. The choice of runs is a
-  heuristic, and may not be the best.
-- A letter that's unpacked alone is right, even with all that it doesn't need erased.
+- The fast path agrees with the plain code, on generated fonts, mistyped text and forged files. That
+  the two packers write the same file is a `tested claim`, and no proof rests on it. It can't be
+  proved as it stands, because the plain search knows a pair of steps by a 64-bit hash, and a font
+  that's crafted to make two hashes collide could get other runs from it.
+- Finding the runs. Their choice is a heuristic, and may not be the best.
 - Other damage is refused, and nonsense with a forged checksum doesn't cause a panic.
+- The command line, `list`, and that an output file is replaced whole or not at all.
