@@ -27,4 +27,5 @@
 - A run's saving and cost are counted in fractions of a bit, at the odds stored in the file. Each
   letter is then rounded to whole bytes.
 - One checksum covers the file. It's checked even for one letter, so damage anywhere refuses them all.
-- An output file is replaced whole or not at all, and can't be the file that's named as the input.
+- An output file is replaced whole or not at all. It can't be the input, whether that's named or
+  comes by `< FILE`. A file that another program pipes in can't be recognized.

@@ -149,9 +149,14 @@ fn list(input: Path?, max_size: Size) {
 fn read_all(input: Path?) -> List<u8> { io.reader_or_stdin(input).read_all() }
 
 fn refuse_to_overwrite(input: Path?, output: Path?) {
-  if input is some(from) and output is some(to) and io.is_same_file(from, to) {
-    fail OutputIsInput {}
-  }
+  if output is some(path) and is_input(path, input) { fail OutputIsInput {} }
+}
+
+// Standard input is a file too, after `< FILE`.
+fn is_input(path: Path, input: Path?) -> Bool {
+  if input is some(named) { return io.is_same_file(named, path) }
+  :ok(redirected) = Stdin.stat_file() else return false
+  io.stat(path) is some(stat) and stat.is_same_file(redirected)
 }
 
 fn run(command: Command) {
