@@ -57,6 +57,14 @@ test "each failure has its message and exit code, and leaves the font alone" wit
   })
 }
 
+test "lines that end in CR alone are refused, and don't run together" with scenarios {
+  (text, line_number) = each(("# My font\rletter a\r1,2\r", 1), ("letter a\n1,2 3,4\r5,6\n", 2))
+  with_tool(() => {
+    expect run_command("pack - -o font", input: text)
+      == refusal(1, "line {line_number}: expected lines to end in LF or CR LF, not in CR alone")
+  })
+}
+
 test "whatever fails while packing, the font is the old one or the new one" with scenarios {
   with_tool(() => {
     expect run_command("pack other -o font") == CommandResult {}
