@@ -121,6 +121,7 @@ pub spec fn unmarked(line: [u8]) -> [u8] {
 
 pub spec fn after_line(entries: [Entry], bytes: [u8]) -> List<Entry>? {
   line = bytes.trim()
+  if line.has('\r') { return none }  // An editor shows that as several lines.
   if line.is_empty() or line[0] == '#' { return entries }
   if line.word_list().first() == "letter".bytes and line.size >= 6 {
     return entries + [Entry { name: line[6..].trim(), contours: [] }]

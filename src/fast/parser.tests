@@ -49,6 +49,26 @@ test "mistyped text gives the plain parser's letters or its mistake" (seed: u64)
   }
 }
 
+test "whatever ends each line, text gives the letters that an editor shows or is refused" (
+  seed: u64,
+) {
+  var rng = random.new(seed), text = "", has_lone_return = false
+  letters = fonts.any_font(seed, 2)
+  for line in letters.map(letter => "# Next\n" + outline_text.format(letter)).join("").lines() {
+    ending = if rng.chance(0.1) { "\r" } else if rng.chance(0.5) { "\r\n" } else { "\n" }
+    text.add("{line}{ending}")
+    has_lone_return = has_lone_return or ending == "\r"
+  }
+
+  compare_with_plain(text, rng.between(1, 999))
+  found = outline_text.parse(text) catch _ {
+    expect has_lone_return
+    return
+  }
+
+  expect found == letters
+}
+
 test "odd lines are read as the plain parser reads them" {
   line = each(
     "8191,-8192",
