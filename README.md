@@ -42,6 +42,7 @@ or written.
 
 Each line below a letter is one closed contour, from its starting point. Control points are in
 parentheses, and the curves may be cubic or quadratic. Coordinates are signed 64-bit whole numbers.
+Lines end in LF or CR LF.
 The packed format is described in src/font_file.stet and src/record.stet.
 
 ## Size and speed

@@ -14,6 +14,7 @@ import ./text_model {
 
 pub table Problem | message: LogLine {
   not_utf8        | "the line isn't UTF-8"
+  lone_return     | "expected lines to end in LF or CR LF, not in CR alone"
   bad_name        | "expected one name after `letter`, with no control characters"
   repeated_name   | "an earlier letter has the same name"
   no_letter       | "expected `letter NAME` before the first contour"
@@ -40,6 +41,7 @@ pub fn parse_line(bytes: [u8], edit letters: List<Letter>, edit names: Set<Text>
   }
 
   line = bytes.trim().utf8() else fail Problem.not_utf8
+  if line.has('\r') { fail Problem.lone_return }
   if line.is_empty() or line.starts_with("#") { return }
 
   if line.words().first() == "letter" {

@@ -115,6 +115,7 @@ fn Parser.add_usual_line(edit self, padded: [u8], entries: ProofOnly<List<Entry>
   }
 
   line = padded[margin..padded.size - margin].trim_end()
+  if line.has('\r') { return false }
   if line.strip_prefix("letter ") is some(rest) {
     name = Name.of(rest.utf8() else return false) else return false
     if not @names.add(name) { return false }

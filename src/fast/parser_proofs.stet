@@ -63,6 +63,7 @@ proof fn line_names_a_letter(entries: [Entry], bytes: [u8], line: [u8], name: [u
 proof fn line_is_a_contour(entries: [Entry], bytes: [u8], line: [u8], points: [Point]) {
   require not entries.is_empty(),
     line == bytes.trim_end(),
+    not line.has('\r'),
     not points.is_empty(),
     parsed_points(line.word_list()) == points
 
