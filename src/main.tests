@@ -133,6 +133,17 @@ test "--max-size counts the points of a letter and those it needs, on either pat
   })
 }
 
+test "--max-size counts all the letters that are asked for, on either path" with scenarios {
+  x = each(0, 70_000)
+  (first, second) = ("letter a\n{x},0 1,2 3,4\n", "letter b\n{x},5 6,7\n")
+  with_tool(() => {
+    expect run_command("pack - -o font", input: first + second) == CommandResult {}
+    expect run_command("unpack font b a --max-size 5") == CommandResult { stdout: second + first }
+    expect run_command("unpack font b a --max-size 4") == refusal(1, too_large)
+    expect run_command("unpack font a a --max-size 5") == refusal(1, too_large)
+  })
+}
+
 test "--max-size counts the bytes of names too, on either path" with scenarios {
   stem = "n".repeat(each(20, 300))
   text = "letter {stem}.a\nletter {stem}.b\n"
