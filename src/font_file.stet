@@ -24,6 +24,7 @@ pub const magic = "COP1"
 pub const checksum_size = 4
 
 pub data NotAFont {}
+pub data NoSuchLetter { name: Text }
 
 // The records are coded at the odds in `record_model`.
 pub fn write(
@@ -160,6 +161,18 @@ pub fn Font.letter(self, index: Size) -> Letter {
 
   @add(index, edit unpacked)
   unpacked.letters.swap_remove(index) else panic("it was just added")
+}
+
+pub fn Font.letters_named(self, names: [Text]) -> List<Letter> {
+  claim if succeeds { result.sum(letter => letter.point_count()) <= @max_size }
+
+  var letters = List<Letter>()
+  for name in names {
+    index = @names.find_where(known => known == name) else fail NoSuchLetter { name }
+    letters.push(@letter(index))
+  }
+
+  letters
 }
 
 pub fn Font.letters(self) -> List<Letter> {

@@ -12,7 +12,7 @@ import ./fast/parser
 import ./fast/printer
 import ./fast/source { Source, is_read }
 import ./fast/unpacker
-import ./font_file { Font, NotAFont }
+import ./font_file { Font, NoSuchLetter, NotAFont }
 import ./needs { MaxNeeds }
 import ./outline_text { Mistake }
 import ./packer
@@ -45,7 +45,6 @@ PackOptions is cli.Cli { out as "-o --out FILE" }
 UnpackOptions is cli.Cli { out as "-o --out FILE" }
 ListOptions is cli.Cli
 
-data NoSuchLetter { name: Text }
 data OutputIsInput {}
 
 fn pack(input: Path?, options: PackOptions) {
@@ -114,19 +113,10 @@ fn print(font: Unpacked, output: Path?) {
 
 fn unpack_plainly(file: [u8], names: [Text], max_size: Size, output: Path?) {
   font = Font.open(file, max_size)
-  letters = if names.is_empty() {
-    font.letters()
-  } else {
-    names.map(name => font.letter(find_letter(font, name)))
-  }
-
+  letters = if names.is_empty() { font.letters() } else { font.letters_named(names) }
   io.save_or_print(output, add => {
     for letter in letters { add(outline_text.format(letter)) }
   })
-}
-
-fn find_letter(font: Font, name: Str) -> Size {
-  font.names.find_where(known => known == name) else fail NoSuchLetter { name }
 }
 
 fn list(input: Path?, max_size: Size) {

@@ -30,10 +30,11 @@ pub fn unpack<S: Source>(
     if succeeds and input.holds(contents) { is_from(result, contents, names, max_size) }
   }
 
-  claim if succeeds and names.is_empty() {
+  claim if succeeds {
     result.drawings.sum(drawing => drawing.dots.size) <= max_size
-      and result.names.sum(name => name.size) <= max_size
   }
+
+  claim if succeeds and names.is_empty() { result.names.sum(name => name.size) <= max_size }
 
   file = SealedFile.check(edit input, file_size)
   if names.is_empty() {
