@@ -24,9 +24,9 @@ unpacked without unpacking the rest.
 `pack --max-needs N` sets the most that any letter may need, from 0 to 255. It's 8 by default, and 0
 shares nothing.
 
-A file of under 1 KB can stand for more points than any machine holds. So `unpack` refuses a font of
-over 20 million points, or a letter that has that many together with those it needs. It and `list`
-also refuse to hold over 20 million bytes of names. `--max-size N` sets another limit for both.
+A file of under 1 KB can stand for more points than any machine holds. So `unpack` refuses to give
+over 20 million points in all, or a letter that has that many together with those it needs. It and
+`list` also refuse to hold over 20 million bytes of names. `--max-size N` sets another limit for both.
 
 `-` stands for standard input or output. The exit code is 1 for a mistake in the outlines, a damaged
 or too large font or an unknown letter, and 2 for a wrong command line or a file that can't be read
@@ -90,8 +90,8 @@ line says otherwise. They don't show that a run never panics.
 - **Sharing never makes a file larger** than the one that the same packer writes with no runs.
 - **A file with one byte changed is refused,** as is any file without its checksum. A file that
   another program rewrites while it's being read is only tested.
-- **The limit on size.** No file unpacks to more points, or bytes of names, than `--max-size`, as a
-  whole font, and no single letter has more points. That the run stops in time is only tested: the
+- **The limit on size.** No file unpacks to more points than `--max-size`, whichever letters are
+  asked for, and no whole font to more bytes of names. That the run stops in time is only tested: the
   two crafted fonts in samples/ are refused within 100 MB and 400 MB of memory. Many tiny letters
   take far more for their size, about 100 bytes each, so lower the limit for a stranger's file.
 

@@ -166,10 +166,16 @@ pub fn Font.letter(self, index: Size) -> Letter {
 pub fn Font.letters_named(self, names: [Text]) -> List<Letter> {
   claim if succeeds { result.sum(letter => letter.point_count()) <= @max_size }
 
-  var letters = List<Letter>()
+  var letters = List<Letter>(), point_count = 0
   for name in names {
+    invariant point_count == letters.sum(letter => letter.point_count())
+      and point_count <= @max_size
+
     index = @names.find_where(known => known == name) else fail NoSuchLetter { name }
-    letters.push(@letter(index))
+    letter = @letter(index)
+    point_count += letter.point_count()
+    size_limit.check(point_count, @max_size)
+    letters.push(letter)
   }
 
   letters

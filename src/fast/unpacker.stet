@@ -59,10 +59,11 @@ pub fn unpack<S: Source>(
 
   (found, all_names) = head.read_with_names(head_bytes, layout.records_size, max_size)
   directory = Directory { head: found, max_needs: layout.max_needs, max_size }
-  var unpacked = Unpacked {}
+  var unpacked = Unpacked {}, size = 0
   spec checked = input
   for count, name in names {
     invariant unpacked.names == names[..count] and unpacked.drawings.size == count
+    invariant size == unpacked.drawings.sum(drawing => drawing.dots.size) and size <= max_size
     invariant every contents: List<u8> {
       if input.holds(contents) {
         checked.holds(contents)
@@ -74,6 +75,8 @@ pub fn unpack<S: Source>(
 
     index = all_names.find_where(known => known == name) else fail Unusual {}
     drawing = read_letter(edit input, file, layout.head_end, directory, index)
+    size += drawing.dots.size
+    size_limit.check(size, max_size)
     unpacked.names.push(all_names[index])
     unpacked.drawings.push(drawing)
   }
