@@ -81,8 +81,8 @@ line says otherwise. They don't show that a run never panics.
 - **Unpacking one letter** decodes that letter and at most the set number of others, whatever the
   file holds. If the fast path gives up, the plain code starts again, within the same limit.
 - **A letter that's unpacked alone** is the one that the whole font has by that name, whatever the
-  file holds, if both are unpacked by the fast path or both by the plain code. The plain code's
-  lookup of the name is only tested, and so is that a good font's letters all do unpack alone.
+  file holds, if both are unpacked by the fast path or both by the plain code. That a good font's
+  letters all do unpack alone is only tested.
 - **A run is only written if it pays,** at the odds that it's written with. Each run saves more than
   its link costs, and each source letter more than it costs to name. Those prices are what the code
   that writes a point or a link spends at those odds. That a record's price is the sum of those parts

@@ -166,10 +166,20 @@ pub fn Font.letter(self, index: Size) -> Letter {
 pub fn Font.letters_named(self, names: [Text]) -> List<Letter> {
   claim if succeeds { result.sum(letter => letter.point_count()) <= @max_size }
 
+  // They're the letters that the whole font has by those names.
+  claim if succeeds and @letters() returns whole {
+    result.size == names.size
+      and every at, letter in result { letter.name == names[at] and whole.has(letter) }
+  }
+
   var letters = List<Letter>(), point_count = 0
-  for name in names {
+  for count, name in names {
     invariant point_count == letters.sum(letter => letter.point_count())
       and point_count <= @max_size
+    invariant letters.size == count
+      and if @letters() returns whole {
+        every at, letter in letters { letter.name == names[at] and whole.has(letter) }
+      }
 
     index = @names.find_where(known => known == name) else fail NoSuchLetter { name }
     letter = @letter(index)
