@@ -65,3 +65,12 @@ PYTHON
 mv small outlines
 round_trip 8 3457012769
 letters_alone 1
+
+# A zigzag that's traced backward takes a second or so, and is still shared.
+python3 - > outlines <<'PYTHON'
+zigzag = [f"{5 * index},{9 * (index % 2)}" for index in range(200_000)]
+print("letter a", " ".join(zigzag), "letter b", " ".join(reversed(zigzag)), sep="\n")
+PYTHON
+timeout 30 "$PROGRAM" pack outlines -o font
+"$PROGRAM" unpack font | cmp - outlines
+"$PROGRAM" list font | tr -d , | awk 'NR == 1 { first = $2 } NR == 2 { exit !($2 * 20 < first) }'
