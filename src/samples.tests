@@ -20,6 +20,25 @@ pub fn shifted(points: [Point], dx: Int, dy: Int) -> List<Point> {
   points.map(point => Point { ..point, x: point.x + dx, y: point.y + dy })
 }
 
+// Returns two letters that have one short pattern over and over, as a scalloped border does. Each
+// may be drawn either way round, and may start in the middle of its border.
+pub fn borders(seed: u64, size: Size) -> List<Letter> {
+  var rng = random.new(seed)
+  pattern = List.filled_by(rng.between(1, 4), _ => rng.below(9))
+  border = List.filled_by(size, index => Point {
+    x: index,
+    y: pattern[index % pattern.size],
+    on_curve: true,
+  })
+
+  named(List.filled_by(2, _ => {
+    var points = border + stroke(edit rng, rng.below(5))
+    if rng.chance(0.5) { points.reverse() }
+    start = if rng.chance(0.5) { rng.below(12) } else { 0 }
+    [points[start..] + points[..start]]
+  }))
+}
+
 // Returns letters that are put together from a few strokes, which are shifted, sometimes traced
 // backward and sometimes nudged. Many are so short that sharing them barely pays, if at all.
 pub fn collage(seed: u64, letter_count: Size) -> List<Letter> {

@@ -34,6 +34,16 @@ test "a long zigzag is one match" {
   expect found.any(run => run.size == 999) and found.size < 10
 }
 
+// Finding a match, and weighing it later, take time in proportion to its size.
+test "however a regular stroke recurs, it's found without going over it for each tooth" (
+  seed: u64,
+) {
+  size = 2000
+  sizes = matches_in(samples.borders(seed, size)).map(found => found.run.size)
+  expect sizes.sum() <= 150 * size
+  expect sizes.any(found => found >= size * 95 / 100)
+}
+
 test "every match has its source's points, all shifted alike" (seed: u64) {
   letters = samples.collage(seed, 8)
   for Match { contour, run } in matches_in(letters) {

@@ -1,10 +1,11 @@
 import ../model { Model }
+import ../outline { Letter }
 import ../planner
 import ../runs
+import ../samples
 import ./fonts
 
-test "the matches are the plain search's, in its order" (seed: u64) {
-  letters = fonts.any_font(seed, 20)
+fn compare_with_plain(letters: [Letter]) {
   unshared = letters.map(letter => runs.nothing_shared(letter.contours))
   outlines = fonts.flattened(letters)
   numbered = seeds.seeds_of(outlines)
@@ -23,4 +24,13 @@ test "the matches are the plain search's, in its order" (seed: u64) {
     finder.add(u32(letter), fonts.flat_runs(outlines, letter, plan))
     index.add(letters, letter, plan)
   }
+}
+
+test "the matches are the plain search's, in its order" (seed: u64) {
+  compare_with_plain(fonts.any_font(seed, 20))
+}
+
+test "so are those of long, regular strokes" (seed: u64) {
+  letters = samples.borders(seed, 400)
+  compare_with_plain(letters + letters)
 }
