@@ -12,6 +12,11 @@ pub const seed_steps = 2
 // A seed as common as a serif's corner is only looked for in its latest places.
 pub const max_places_tried = 8
 
+// Along a zigzag that's traced backward, each tooth's match grows all the way back and hardly at
+// all ahead. So a match also skips a seed for each so many steps that it grew back, which keeps the
+// work in proportion to the contour. The next match usually grows back over what was skipped.
+pub const steps_per_skip = 64
+
 // A run that one of a letter's contours could share.
 pub data Match { contour: Size, run: Run }
 
@@ -70,7 +75,7 @@ pub fn Index.matches(self, letters: [Letter], letter: Size) -> List<Match> {
         edit end = matched_to.get_or_insert(Trace { ..trace, point: 0 }, 0)
         if at < end { return }
         run = grow(contour, at, letters[trace.letter].contours[trace.contour], trace)
-        end = run.end()
+        end = max(run.end(), at + (at - run.start) / steps_per_skip)
         if run.size >= seed_steps { found.push(Match { contour: number, run }) }
       })
     }

@@ -1,6 +1,6 @@
 // Finds the matches that ../search finds, in the same order.
 
-import ../search { max_places_tried, seed_steps }
+import ../search { max_places_tried, seed_steps, steps_per_skip }
 import ./flat { Outlines }
 import ./growth { Loop }
 import ./record_writer { Run }
@@ -24,7 +24,8 @@ data Place { contour: u32, dot: u32, earlier: u32 }
 // A seed's places. Two chains with the same `lineup` have the same contours all the way along.
 data Chain { latest: u32 = 0, lineup: u32 = 0 }
 
-// A contour, and how far the latest match around it reaches, forward and backward.
+// A contour, and how far seeds are skipped after the latest match around it, forward and backward.
+// These are never cleared, so they mustn't reach into the next contour.
 data Source { letter: u32, dots: Loop, forward_to: u32 = 0, backward_to: u32 = 0 }
 
 pub type Finder {
@@ -176,7 +177,7 @@ inline fn Finder.try_chain(
     edit matched_to = if is_backward { source.backward_to } else { source.forward_to }
     if at >= matched_to {
       (behind, ahead) = growth.grow(@outlines.dots, own, at, source.dots, place.dot, is_backward)
-      matched_to = u32(at + ahead)
+      matched_to = u32(min(at + max(ahead, behind / steps_per_skip), Int(own.first) + own.size))
       if behind + ahead >= seed_steps {
         anchor = if is_backward { Int(place.dot) + at } else { Int(place.dot) - at }
         found.push(Match {
