@@ -24,6 +24,16 @@ test "the sample packs as it always did, and a name may be very long" {
   expect pack(fonts.flat_font(letters), 255) == packer.pack(letters, 255)
 }
 
+test "the file is the plain packer's even if two seeds in a contour have the same hash" {
+  letters = outline_text.parse("""
+    letter a
+    -837,1154 0,0 3000,3320 792,-2792 0,0 3000,0
+    letter b
+    792,-2792 0,0 3000,0
+    """)
+  expect pack(fonts.flat_font(letters), 8) == packer.pack(letters, 8)
+}
+
 test "sharing never makes even a tiny font larger" (seed: u64, count: FewLetters) {
   font = fonts.flat_font(fonts.any_font(seed, count))
   expect pack(font, 8).size <= pack(font, 0).size
