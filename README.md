@@ -102,9 +102,7 @@ line says otherwise. They don't show that a run never panics.
 
 **Only tested**
 - The fast path agrees with the plain code, on generated fonts, mistyped text and forged files. That
-  the two packers write the same file is a `tested claim`, and no proof rests on it. It can't be
-  proved as it stands, because the plain search knows a pair of steps by a 64-bit hash, and a font
-  that's crafted to make two hashes collide could get other runs from it.
+  the two packers write the same file is a `tested claim`, and no proof rests on it.
 - Finding the runs. Their choice is a heuristic, and may not be the best.
 - Other damage is refused, and nonsense with a forged checksum doesn't cause a panic.
 - The command line, `list`, and that an output file is replaced whole or not at all.

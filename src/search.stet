@@ -1,10 +1,9 @@
 // Finds the stretches of a letter that recur in earlier letters, shifted or traced backward.
 //
-// Each pair of steps in an earlier letter is a seed, and is filed under its hash. A new letter
+// Each pair of steps in an earlier letter is a seed, and is filed in an index. A new letter
 // looks up its own seeds both ways round, and grows each hit in both directions.
 
-import splitmix
-import ./outline { Contour, Letter, Point }
+import ./outline { Contour, Letter, Point, Step }
 import ./runs { Plan, Run, Trace }
 
 pub const seed_steps = 2
@@ -20,10 +19,18 @@ pub const steps_per_skip = 64
 // A run that one of a letter's contours could share.
 pub data Match { contour: Size, run: Run }
 
-// The middle point of a seed, and the place that was filed before it under the same hash.
+// The steps from a point to its neighbors, and its kind. Theirs doesn't count.
+data Seed { back: (Int, Int), ahead: (Int, Int), on_curve: Bool }
+
+fn Seed.of(before: Point, middle: Point, after: Point) -> Seed {
+  (back, ahead) = (middle.step_to(before), middle.step_to(after))
+  Seed { back: (back.dx, back.dy), ahead: (ahead.dx, ahead.dy), on_curve: middle.on_curve }
+}
+
+// The middle point of a seed, and the place where that seed was filed before.
 data Place { letter: Size, contour: Size, point: Size, earlier: Size? }
 
-pub type Index { latest: Map<u64, Size>, places: List<Place> }
+pub type Index { latest: Map<Seed, Size>, places: List<Place> }
 
 pub fn Index.new() -> Index { Index { latest: Map(), places: [] } }
 
@@ -39,7 +46,7 @@ pub fn Index.add(edit self, letters: [Letter], letter: Size, plan: Plan) {
     for point in 0..contour.size {
       if is_shared[point] { continue }
       before = contour[(point - 1).floor_mod(contour.size)]
-      key = hash(before, contour[point], contour[(point + 1) % contour.size])
+      key = Seed.of(before, contour[point], contour[(point + 1) % contour.size])
       earlier = @latest.get(key)
 
       // A contour files each seed once. Otherwise a zigzag would crowd out every other place.
@@ -51,16 +58,6 @@ pub fn Index.add(edit self, letters: [Letter], letter: Size, plan: Plan) {
       @latest[key] = @places.size - 1
     }
   }
-}
-
-fn hash(first: Point, second: Point, third: Point) -> u64 {
-  var mixed = u64(second.on_curve)
-  for step in [first.step_to(second), second.step_to(third)] {
-    mixed =
-      splitmix.mix(mixed +% u64.wrap(step.dx) *% splitmix.increment +% (u64.wrap(step.dy) <<% 1))
-  }
-
-  mixed
 }
 
 // Returns matches that can't be grown any further. They may overlap.
@@ -84,13 +81,13 @@ pub fn Index.matches(self, letters: [Letter], letter: Size) -> List<Match> {
   found
 }
 
-// Visits the traces that probably pass through the seed, each from the seed's middle point.
+// Visits the traces that pass through the seed, each from the seed's middle point.
 fn Index.each_trace(self, seed: [Point], visit: fn(Trace)) {
   for is_backward in [false, true] {
     key = if is_backward {
-      hash(seed[2], seed[1], seed[0])
+      Seed.of(seed[2], seed[1], seed[0])
     } else {
-      hash(seed[0], seed[1], seed[2])
+      Seed.of(seed[0], seed[1], seed[2])
     }
 
     var next: Size? = @latest.get(key)

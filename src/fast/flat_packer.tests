@@ -24,7 +24,8 @@ test "the sample packs as it always did, and a name may be very long" {
   expect pack(fonts.flat_font(letters), 255) == packer.pack(letters, 255)
 }
 
-test "the file is the plain packer's even if two seeds in a contour have the same hash" {
+// The two halves of a were picked to collide under a 64-bit hash of their steps.
+test "the file is the plain packer's even if a hash can't tell two seeds apart" {
   letters = outline_text.parse("""
     letter a
     -837,1154 0,0 3000,3320 792,-2792 0,0 3000,0
