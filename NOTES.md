@@ -8,6 +8,13 @@
 - SPEC.md sets no limit on a font's size, but a tiny file can unpack to any size. So unpacking stops
   at 20 million points, or bytes of names, unless `--max-size` allows more. Is that the right default?
   `pack` has no limit, so it can write a font that takes the option to unpack.
+- Should there be a limit on the number of letters, such as OpenType's 65,535? Today only their names'
+  bytes count, so forged files of empty letters pass the default limit. One of 87 KB takes 2.4 GB to
+  unpack. Where each letter needs 255 others, one of 2 MB takes 2.2 GB, and ten times that size would
+  pass too. One of 24 KB takes a minute to list. Such a limit would bound the memory, but would refuse
+  larger fonts that unpack today.
+- Should unpacking refuse a forged file in which two letters have the same name? Today it prints both,
+  as text that `pack` refuses, and gives one of them by that name. Checking would slow every unpack.
 
 ## Rules that must always hold
 1. Every outline comes back with its exact points, its starting point and its direction.
@@ -24,8 +31,10 @@
 - Letters and contours keep their order. Comments, spacing and spellings such as +07 aren't kept.
 - A letter only takes runs from letters before it, so a plain form is best put before its alternates.
 - A run is two or more steps between points, repeated exactly. Mirrored, turned or scaled ones aren't shared.
+- Runs are found by a heuristic, which may miss some, such as the last 64th of a long, regular stroke.
 - A run's saving and cost are counted in fractions of a bit, at the odds stored in the file. Each
   letter is then rounded to whole bytes.
+- A letter that's asked for twice is printed twice, and counts twice against `--max-size`.
 - One checksum covers the file. It's checked even for one letter, so damage anywhere refuses them all.
 - An output file is replaced whole or not at all. It can't be the input, whether that's named or
   comes by `< FILE`. A file that another program pipes in can't be recognized.

@@ -28,6 +28,10 @@ A file of under 1 KB can stand for more points than any machine holds. So `unpac
 over 20 million points in all, or a letter that has that many together with those it needs. It and
 `list` also refuse to hold over 20 million bytes of names. `--max-size N` sets another limit for both.
 
+That isn't a limit on memory or time. A forged file of empty letters passes it, and each of those can
+take 1 KB to unpack and 3 ms to list. For a stranger's file, lower `--max-size`, which also limits the
+number of letters, and set a time limit of your own.
+
 `-` stands for standard input or output. The exit code is 1 for a mistake in the outlines, a damaged
 or too large font or an unknown letter, and 2 for a wrong command line or a file that can't be read
 or written.
@@ -77,23 +81,25 @@ line says otherwise. They don't show that a run never panics.
 - **The prediction loses nothing.** A point can be recovered exactly from how it differs from the
   prediction. That includes the vector code, which divides with floats.
 - **The range coder** reads back whatever symbols and bits it wrote, given the same odds. The fast
-  reader's shortcuts for the directory aren't part of that proof.
+  reader's shortcuts for the directory are only tested, and so is how the plain code turns symbols
+  and bits into the coder's shares of a range, and back.
 - **Unpacking one letter** decodes that letter and at most the set number of others, whatever the
   file holds. If the fast path gives up, the plain code starts again, within the same limit.
-- **A letter that's unpacked alone** is the one that the whole font has by that name, whatever the
-  file holds, if both are unpacked by the fast path or both by the plain code. That a good font's
-  letters all do unpack alone is only tested.
+- **A letter that's unpacked alone** is one that the whole font has by that name, whatever the file
+  holds, if both are unpacked by the fast path or both by the plain code. Only a forged file can have
+  two by one name. That a good font's letters all do unpack alone is only tested.
 - **A run is only written if it pays,** at the odds that it's written with. Each run saves more than
   its link costs, and each source letter more than it costs to name. Those prices are what the code
   that writes a point or a link spends at those odds. That a record's price is the sum of those parts
   and its list of sources, and that it takes that many bytes, give or take four, is only tested.
+  Of the plain code, it's only proved that every run passes that code's own comparison of prices.
+  That its prices and comparison are right is only tested.
 - **Sharing never makes a file larger** than the one that the same packer writes with no runs.
 - **A file with one byte changed is refused,** as is any file without its checksum. A file that
   another program rewrites while it's being read is only tested.
 - **The limit on size.** No file unpacks to more points than `--max-size`, whichever letters are
-  asked for, and no whole font to more bytes of names. That the run stops in time is only tested: the
-  two crafted fonts in samples/ are refused within 100 MB and 400 MB of memory. Many tiny letters
-  take far more for their size, about 100 bytes each, so lower the limit for a stranger's file.
+  asked for, and no whole font to more bytes of names. That the run stops in time is only tested:
+  the two crafted fonts in samples/ are refused within 100 MB and 400 MB of memory.
 
 **Checked on every run**
 - The round trip between the parser and the printer isn't proved: the records, the directory and
