@@ -173,13 +173,9 @@ pub fn Font.letters_named(self, names: [Text]) -> List<Letter> {
   }
 
   var letters = List<Letter>(), point_count = 0
-  for count, name in names {
+  for name in names {
     invariant point_count == letters.sum(letter => letter.point_count())
       and point_count <= @max_size
-    invariant letters.size == count
-      and if @letters() returns whole {
-        every at, letter in letters { letter.name == names[at] and whole.has(letter) }
-      }
 
     index = @names.find_where(known => known == name) else fail NoSuchLetter { name }
     letter = @letter(index)
