@@ -17,7 +17,7 @@ import ./outline { Letter, Name }
 import ./range_coder { Damaged, Decoder }
 import ./record
 import ./runs { Plan }
-import ./size_limit { default_max_size }
+import ./size_limit { Limits }
 import ./symbols { Reader }
 
 pub const magic = "COP1"
@@ -83,12 +83,14 @@ pub type Font {
   pub readonly records: List<[u8]>,
 } where names.size == records.size
 
-// The font will refuse to unpack more than `max_size` points, or bytes of names.
-pub fn Font.open(file: [u8], max_size: Size = default_max_size) -> Font {
+// The font will refuse to unpack more than the limits allow.
+pub fn Font.open(file: [u8], limits: Limits = Limits {}) -> Font {
   claim if succeeds { is_sealed(file) and result.max_needs == file[magic.size] }
   claim if succeeds {
-    result.max_size == max_size and result.names.sum(name => name.size) <= max_size
+    result.max_size == limits.max_size and result.names.sum(name => name.size) <= limits.max_size
   }
+
+  claim if succeeds { result.names.size <= limits.max_letters }
 
   var rest = cursor.new(checked_contents(file))
   max_needs = rest.u8() catch _ { fail Damaged {} }
@@ -96,14 +98,14 @@ pub fn Font.open(file: [u8], max_size: Size = default_max_size) -> Font {
   model = Model.read(edit decoder)
 
   var reader = Reader { model, decoder }, records = List<[u8]>()
-  names = read_names(edit reader, max_size)
+  names = read_names(edit reader, limits)
   for _ in names {
     size = reader.size(Field.record_size.context())
     records.push(rest.bytes(size) catch _ { fail Damaged {} })
   }
 
   if not rest.is_at_end() { fail Damaged {} }
-  Font { max_needs, max_size, model, names, records }
+  Font { max_needs, max_size: limits.max_size, model, names, records }
 }
 
 // Returns what's between the magic number and the checksum.

@@ -17,7 +17,7 @@ import ./needs { MaxNeeds }
 import ./outline_text { Mistake }
 import ./packer
 import ./range_coder { Damaged }
-import ./size_limit { TooLarge, default_max_size }
+import ./size_limit { Limits, TooLarge, default_max_letters, default_max_size }
 
 // Packs letter outlines into a small font file, without changing a point.
 type Command =
@@ -32,12 +32,14 @@ data PackOptions {
 }
 
 data UnpackOptions {
-  out: cli.FileOrDash?,               // write the outlines to this file
-  max_size: Size = default_max_size,  // the most points, or bytes of names, to unpack
+  out: cli.FileOrDash?,                     // write the outlines to this file
+  max_size: Size = default_max_size,        // the most points, or bytes of names, to unpack
+  max_letters: Size = default_max_letters,  // the most letters that the font may have
 }
 
 data ListOptions {
-  max_size: Size = default_max_size,  // the most bytes of names to unpack
+  max_size: Size = default_max_size,        // the most bytes of names to unpack
+  max_letters: Size = default_max_letters,  // the most letters that the font may have
 }
 
 Command is cli.Cli
@@ -60,29 +62,29 @@ fn pack(input: Path?, options: PackOptions) {
   io.save_or_print(options.out.path(), add => add(file))
 }
 
-fn unpack(input: Path?, names: [Text], max_size: Size, output: Path?) {
+fn unpack(input: Path?, names: [Text], limits: Limits, output: Path?) {
   refuse_to_overwrite(input, output)
   file = if input is some(path) {
     opened = io.open(path)
-    if unpack_in_place(opened, names, max_size) is some(font) { return print(font, output) }
+    if unpack_in_place(opened, names, limits) is some(font) { return print(font, output) }
     opened.into_reader().read_all()
   } else {
     read_all(none)
   }
 
-  font = unpacker.unpack_bytes(file, names, max_size) catch Unusual(_) {
-    return unpack_plainly(file, names, max_size, output)
+  font = unpacker.unpack_bytes(file, names, limits) catch Unusual(_) {
+    return unpack_plainly(file, names, limits, output)
   }
 
   print(font, output)
 }
 
 // Unpacks a regular file without holding all of it, or returns none.
-fn unpack_in_place(file: io.File, names: [Text], max_size: Size) -> Unpacked? {
+fn unpack_in_place(file: io.File, names: [Text], limits: Limits) -> Unpacked? {
   stat = file.stat()
   if stat.kind is not :file { return none }
   var input = OpenFile { file }
-  unpacker.unpack(edit input, stat.size, names, max_size) catch Unusual(_) { none }
+  unpacker.unpack(edit input, stat.size, names, limits) catch Unusual(_) { none }
 }
 
 // Proofs go by what each read returned, since another program could change the file.
@@ -111,17 +113,17 @@ fn print(font: Unpacked, output: Path?) {
   io.save_or_print(output, add => { _ = printer.print(font, add) })
 }
 
-fn unpack_plainly(file: [u8], names: [Text], max_size: Size, output: Path?) {
-  font = Font.open(file, max_size)
+fn unpack_plainly(file: [u8], names: [Text], limits: Limits, output: Path?) {
+  font = Font.open(file, limits)
   letters = if names.is_empty() { font.letters() } else { font.letters_named(names) }
   io.save_or_print(output, add => {
     for letter in letters { add(outline_text.format(letter)) }
   })
 }
 
-fn list(input: Path?, max_size: Size) {
+fn list(input: Path?, limits: Limits) {
   file = read_all(input)
-  font = Font.open(file, max_size)
+  font = Font.open(file, limits)
 
   // A damaged font prints nothing. The listing isn't held, since it can repeat a long name any
   // number of times.
@@ -152,9 +154,10 @@ fn is_input(path: Path, input: Path?) -> Bool {
 fn run(command: Command) {
   match command {
     :pack(outlines, options) => pack(outlines.path(), options)
-    :unpack(font, names, options) =>
-      unpack(font.path(), names, options.max_size, options.out?.path())
-    :list(font, options) => list(font.path(), options.max_size)
+    :unpack(font, names, UnpackOptions { out, max_size, max_letters }) =>
+      unpack(font.path(), names, Limits { max_size, max_letters }, out?.path())
+    :list(font, ListOptions { max_size, max_letters }) =>
+      list(font.path(), Limits { max_size, max_letters })
   }
 }
 

@@ -6,7 +6,7 @@
 import ./fields { Context, Field, Sink, put_size }
 import ./outline { Name }
 import ./range_coder { Damaged }
-import ./size_limit
+import ./size_limit { Limits }
 import ./symbols { Reader }
 
 pub fn put_names<S: Sink>(edit sink: S, names: [Name]) {
@@ -19,17 +19,18 @@ pub fn put_names<S: Sink>(edit sink: S, names: [Name]) {
   }
 }
 
-pub fn read_names(edit reader: Reader, max_size: Size) -> List<Name> {
-  claim if succeeds { result.sum(name => name.size) <= max_size }
+pub fn read_names(edit reader: Reader, limits: Limits) -> List<Name> {
+  claim if succeeds { result.sum(name => name.size) <= limits.max_size }
+  claim if succeeds { result.size <= limits.max_letters }
 
   var names = List<Name>(), size = 0, stems = Lexicon.new(0), suffixes = Lexicon.new(1)
   for _ in 0..reader.size(Field.letter_count.context()) {
-    invariant size == names.sum(name => name.size) and size <= max_size
+    invariant size == names.sum(name => name.size) and size <= limits.max_size
 
-    var bytes = stems.read(edit reader, max_size)
-    bytes.append(suffixes.read(edit reader, max_size))
+    var bytes = stems.read(edit reader, limits.max_size)
+    bytes.append(suffixes.read(edit reader, limits.max_size))
     size += bytes.size
-    size_limit.check(size, max_size)
+    size_limit.check(size, limits.max_size)
     text = bytes.into_text() else fail Damaged {}
     names.push(Name.of(text) else fail Damaged {})
   }

@@ -7,7 +7,7 @@ fn coded_size(names: [Name]) -> Size {
   model = tally.model()
   bytes = symbols.encode(model, (edit writer) => put_names(edit writer, names))
   var reader = Reader.new(model, bytes)
-  expect read_names(edit reader, size_limit.no_limit) == names
+  expect read_names(edit reader, size_limit.no_limits) == names
   bytes.size
 }
 

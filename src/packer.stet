@@ -8,7 +8,7 @@ import ./planner
 import ./record
 import ./runs { Plan }
 import ./savings { is_paying }
-import ./size_limit { no_limit }
+import ./size_limit { no_limits }
 
 // Which runs pay depends on the odds, and the odds depend on which runs are shared, so the two are
 // worked out in turn.
@@ -72,7 +72,7 @@ fn learn(letters: [Letter], plans: [Plan]) -> Model {
 }
 
 pub fn unpacks_to(file: [u8], letters: [Letter], max_needs: MaxNeeds) -> Bool {
-  font = Font.open(file, no_limit) catch _ { return false }
+  font = Font.open(file, no_limits) catch _ { return false }
   unpacked = font.letters() catch _ { return false }
   font.max_needs == max_needs and unpacked == letters
 }

@@ -42,14 +42,15 @@ fn swelling_font(x: Int) -> List<u8> {
 
 test "a small file that swells without end is refused, but its first letters unpack" {
   file = swelling_font(0)
-  font = Font.open(file, 2000)
+  font = Font.open(file, Limits { max_size: 2000 })
   expect font.letter(3).point_count() == 1111
   expect font.letter(12) fails TooLarge {}
   expect font.letters() fails TooLarge {}
 
-  expect unpacker.unpack_bytes(file, ["a.3"], 2000).drawings[0].dots.size == 1111
+  expect unpacker.unpack_bytes(file, ["a.3"], Limits { max_size: 2000 }).drawings[0].dots.size
+    == 1111
   names: List<Text> = each([], ["a.12"], ["a.0", "a.12"])
-  expect unpacker.unpack_bytes(file, names, 2000) fails TooLarge {}
+  expect unpacker.unpack_bytes(file, names, Limits { max_size: 2000 }) fails TooLarge {}
 }
 
 const swelling: [u8] = embed "../samples/swelling.cop"

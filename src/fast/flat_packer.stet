@@ -4,7 +4,7 @@ import ../font_file
 import ../model { Model, Tally }
 import ../needs { MaxNeeds }
 import ../packer
-import ../size_limit { no_limit }
+import ../size_limit { no_limits }
 import ./finder { Finder }
 import ./flat { FlatFont, Outlines }
 import ./font_plan { FontPlan, plan_font }
@@ -193,7 +193,7 @@ fn Spelled.write_record(
 }
 
 fn unpacks_to(file: [u8], font: FlatFont, max_needs: MaxNeeds) -> Bool {
-  unpacked = unpacker.unpack_bytes(file, [], no_limit) catch _ {
+  unpacked = unpacker.unpack_bytes(file, [], no_limits) catch _ {
     return packer.unpacks_to(file, font.plain_letters(), max_needs)
   }
 

@@ -6,7 +6,7 @@ part head_proofs
 import ../fields { Field }
 import ../odds { total }
 import ../outline { Name }
-import ../size_limit { default_max_size }
+import ../size_limit { Limits }
 import ./flat { Unusual }
 import ./reader { Guess, Reader, Starts, read_model }
 
@@ -17,9 +17,10 @@ pub data Head { model: List<Starts>, record_starts: List<u32> }
 pub simd fn read_with_names(
   bytes: [u8],
   records_size: u32,
-  max_size: Size = default_max_size,
+  limits: Limits = Limits {},
 ) -> (Head, List<Name>) {
-  claim if succeeds { result.1.sum(name => name.size) <= max_size }
+  claim if succeeds { result.1.sum(name => name.size) <= limits.max_size }
+  claim if succeeds { result.1.size <= limits.max_letters }
   claim if succeeds {
     contents_of(bytes, records_size) is some(contents)
       and contents.has_head(result.0)
@@ -38,7 +39,7 @@ pub simd fn read_with_names(
       and are_texts(stem_texts, done.stems.texts)
       and are_texts(suffix_texts, done.suffixes.texts)
       and are_texts(names, done.names)
-    invariant size == names.sum(name => name.size) and size <= max_size
+    invariant size == names.sum(name => name.size) and size <= limits.max_size
 
     if stems.read(edit input, model, 0) {
       stem_texts.push(stems.newest().utf8() else fail Unusual {})
@@ -51,7 +52,7 @@ pub simd fn read_with_names(
     if stems.is_at_empty() and suffixes.is_at_empty() { fail Unusual {} }
     name = stem_texts[stems.last_used] + suffix_texts[suffixes.last_used]
     size += name.size
-    size_limit.check(size, max_size)
+    size_limit.check(size, limits.max_size)
     names.push(name)
   }
 
@@ -64,11 +65,12 @@ pub simd fn find_name(
   bytes: [u8],
   records_size: u32,
   name: Str,
-  max_size: Size = default_max_size,
+  limits: Limits = Limits {},
 ) -> (Head, Size) {
   claim if succeeds {
     contents_of(bytes, records_size) is some(contents)
       and contents.has_head(result.0)
+      and contents.names.size <= limits.max_letters
       and contents.names.get(result.1) == name.bytes
   }
 
@@ -77,7 +79,7 @@ pub simd fn find_name(
   var input = copy rest, stems = Lexicon {}, suffixes = Lexicon {}, found: Size? = none
   var stem = Sought { part: name.bytes[..dot] }, suffix = Sought { part: name.bytes[dot..] }
   count = input.number(model[letter_count_context])
-  size_limit.check(count, max_size)  // Each name has a byte at least.
+  size_limit.check(count, limits.max_size)  // Each name has a byte at least.
   spec first = input
   prove opening(bytes) == (model, first, count)
   for index in 0..count {

@@ -12,7 +12,7 @@ test "records read back as the letters that the plain code packed" (seed: u64) {
     (sources, input) = read_sources(bytes, model, index, 4)
     var picked = List<read Drawing>()
     for source in sources { picked.push(drawings[source]) }
-    drawings.push(read_contours(input, model, picked, size_limit.no_limit))
+    drawings.push(read_contours(input, model, picked, size_limit.no_limits.max_size))
   }
 
   expect drawings == fonts.unpacked(letters).drawings

@@ -4,7 +4,7 @@ import leb128
 import ../font_file { checksum_size, is_sealed, magic }
 import ../needs { MaxNeeds }
 import ../outline { Name }
-import ../size_limit { default_max_size }
+import ../size_limit { Limits }
 import ./drawing { Drawing, Unpacked }
 import ./flat { Unusual }
 import ./head
@@ -18,7 +18,7 @@ pub fn unpack<S: Source>(
   edit input: S,
   file_size: Size,
   names: [Text],
-  max_size: Size,
+  limits: Limits,
 ) -> Unpacked {
   // Only a file that has its checksum gives any letters.
   claim every contents: List<u8> {
@@ -27,28 +27,35 @@ pub fn unpack<S: Source>(
 
   // Letters that are unpacked by name are the same as in the whole font.
   claim every contents: List<u8> {
-    if succeeds and input.holds(contents) { is_from(result, contents, names, max_size) }
+    if succeeds and input.holds(contents) { is_from(result, contents, names, limits) }
   }
 
   claim if succeeds {
-    result.drawings.sum(drawing => drawing.dots.size) <= max_size
+    result.drawings.sum(drawing => drawing.dots.size) <= limits.max_size
   }
 
-  claim if succeeds and names.is_empty() { result.names.sum(name => name.size) <= max_size }
+  claim if succeeds and names.is_empty() { result.names.sum(name => name.size) <= limits.max_size }
+
+  // A font of too many letters gives none, however few are asked for.
+  claim every contents: List<u8> {
+    if succeeds and input.holds(contents) {
+      names_in(contents) is some(all) and all.size <= limits.max_letters
+    }
+  }
 
   file = SealedFile.check(edit input, file_size)
   if names.is_empty() {
-    return whole_font(file.read(edit input, 0, file.size), max_size)
+    return whole_font(file.read(edit input, 0, file.size), limits)
   }
 
   layout = Layout.of(file.read(edit input, 0, min(Int(file.size), front_size)), file.size)
   head_bytes = file.read(edit input, layout.head_start, layout.head_end)
   if names is [name] {
-    (found, index) = head.find_name(head_bytes, layout.records_size, name, max_size)
-    directory = Directory { head: found, max_needs: layout.max_needs, max_size }
+    (found, index) = head.find_name(head_bytes, layout.records_size, name, limits)
+    directory = Directory { head: found, max_needs: layout.max_needs, max_size: limits.max_size }
     drawing = read_letter(edit input, file, layout.head_end, directory, index)
     prove every contents: List<u8> {
-      if input.holds(contents) and known_font(contents[..file.size], max_size) is some(whole) {
+      if input.holds(contents) and known_font(contents[..file.size], limits) is some(whole) {
         whole.names.get(index) == name and whole.drawings.get(index) == drawing
       }
     }
@@ -57,17 +64,18 @@ pub fn unpack<S: Source>(
     return Unpacked { names: [known], drawings: [drawing] }
   }
 
-  (found, all_names) = head.read_with_names(head_bytes, layout.records_size, max_size)
-  directory = Directory { head: found, max_needs: layout.max_needs, max_size }
+  (found, all_names) = head.read_with_names(head_bytes, layout.records_size, limits)
+  directory = Directory { head: found, max_needs: layout.max_needs, max_size: limits.max_size }
   var unpacked = Unpacked {}, size = 0
   spec checked = input
   for count, name in names {
     invariant unpacked.names == names[..count] and unpacked.drawings.size == count
-    invariant size == unpacked.drawings.sum(drawing => drawing.dots.size) and size <= max_size
+    invariant size == unpacked.drawings.sum(drawing => drawing.dots.size)
+      and size <= limits.max_size
     invariant every contents: List<u8> {
       if input.holds(contents) {
         checked.holds(contents)
-          and if known_font(contents[..file.size], max_size) is some(whole) {
+          and if known_font(contents[..file.size], limits) is some(whole) {
             unpacked.is_part_of(whole)
           }
       }
@@ -76,7 +84,7 @@ pub fn unpack<S: Source>(
     index = all_names.find_where(known => known == name) else fail Unusual {}
     drawing = read_letter(edit input, file, layout.head_end, directory, index)
     size += drawing.dots.size
-    size_limit.check(size, max_size)
+    size_limit.check(size, limits.max_size)
     unpacked.names.push(all_names[index])
     unpacked.drawings.push(drawing)
   }
@@ -84,18 +92,18 @@ pub fn unpack<S: Source>(
   unpacked
 }
 
-pub fn unpack_bytes(file: [u8], names: [Text], max_size: Size = default_max_size) -> Unpacked {
-  claim if succeeds { is_sealed(file) and is_from(result, file, names, max_size) }
+pub fn unpack_bytes(file: [u8], names: [Text], limits: Limits = Limits {}) -> Unpacked {
+  claim if succeeds { is_sealed(file) and is_from(result, file, names, limits) }
 
   var input = InMemory { file }
-  unpack(edit input, file.size, names, max_size)
+  unpack(edit input, file.size, names, limits)
 }
 
-pub proof fn letters_alone_are_the_same(file: [u8], names: [Text], max_size: Size) {
+pub proof fn letters_alone_are_the_same(file: [u8], names: [Text], limits: Limits) {
   require not names.is_empty()
 
-  claim if unpack_bytes(file, [], max_size) returns whole
-      and unpack_bytes(file, names, max_size) returns some_letters {
+  claim if unpack_bytes(file, [], limits) returns whole
+      and unpack_bytes(file, names, limits) returns some_letters {
     some_letters.names == names and some_letters.is_part_of(whole)
   }
 }
@@ -105,33 +113,45 @@ pub proof fn changed_byte_is_refused(
   at: Size,
   byte: u8,
   names: [Text],
-  max_size: Size,
+  limits: Limits,
 ) {
   require is_sealed(file), at < file.size, byte != file[at]
 
-  claim not (unpack_bytes(file.with_item_at(at, byte), names, max_size) returns _)
+  claim not (unpack_bytes(file.with_item_at(at, byte), names, limits) returns _)
 
   font_file.changed_byte_is_noticed(file, at, byte)
 }
 
 // Whether these are the whole font, or else the named letters as the whole font has them.
-spec fn is_from(unpacked: Unpacked, file: [u8], names: [Text], max_size: Size) -> Bool {
+spec fn is_from(unpacked: Unpacked, file: [u8], names: [Text], limits: Limits) -> Bool {
   if file.size < checksum_size { return false }
-  whole = known_font(file[..file.size - checksum_size], max_size)
+  whole = known_font(file[..file.size - checksum_size], limits)
   if names.is_empty() { return whole == unpacked }
   unpacked.names == names and if whole is some(font) { unpacked.is_part_of(font) }
 }
 
-fn known_font(file: [u8], max_size: Size) -> Unpacked? {
-  whole_font(file, max_size) catch _ { none }
+// The names of all the letters in a file.
+spec fn names_in(file: [u8]) -> [List<u8>]? {
+  body = try file.slice(0, file.size - checksum_size)
+  layout = try known_layout(body)
+  head_bytes = try body.slice(layout.head_start, layout.head_end)
+  (try head.contents_of(head_bytes, layout.records_size)).names
+}
+
+fn known_layout(file: [u8]) -> Layout? {
+  Layout.of(file.first_items(front_size), file.size) catch _ { none }
+}
+
+fn known_font(file: [u8], limits: Limits) -> Unpacked? {
+  whole_font(file, limits) catch _ { none }
 }
 
 // `file` leaves out the checksum.
-fn whole_font(file: [u8], max_size: Size) -> Unpacked {
+fn whole_font(file: [u8], limits: Limits) -> Unpacked {
   layout = Layout.of(file.first_items(front_size), file.size)
   (found, names) =
-    head.read_with_names(file[layout.head_start..layout.head_end], layout.records_size, max_size)
-  directory = Directory { head: found, max_needs: layout.max_needs, max_size }
+    head.read_with_names(file[layout.head_start..layout.head_end], layout.records_size, limits)
+  directory = Directory { head: found, max_needs: layout.max_needs, max_size: limits.max_size }
   Unpacked { names, drawings: directory.all_letters(file[layout.head_end..]) }
 }
 
