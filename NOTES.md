@@ -1,18 +1,6 @@
 # Notes
 
 ## Open questions
-- SPEC.md names no input format. The command reads the plain text that README.md describes, and not
-  TrueType or OpenType. Advance widths, kerning and hints aren't outlines, so they aren't stored.
-- SPEC.md doesn't say what the "set number" of other letters is. It's chosen when packing, by
-  `--max-needs`, and is 8 by default.
-- SPEC.md sets no limit on a font's size, but a tiny file can unpack to any size. So unpacking stops
-  at 20 million points, or bytes of names, unless `--max-size` allows more. Is that the right default?
-  `pack` has no limit, so it can write a font that takes the option to unpack.
-- Should there be a limit on the number of letters, such as OpenType's 65,535? Today only their names'
-  bytes count, so forged files of empty letters pass the default limit. One of 87 KB takes 2.4 GB to
-  unpack. Where each letter needs 255 others, one of 2 MB takes 2.2 GB, and ten times that size would
-  pass too. One of 24 KB takes a minute to list. Such a limit would bound the memory, but would refuse
-  larger fonts that unpack today.
 - Should unpacking refuse a forged file in which two letters have the same name? Today it prints both,
   as text that `pack` refuses, and gives one of them by that name. Checking would slow every unpack.
 
@@ -25,6 +13,8 @@
 5. A letter that's unpacked alone is the same as when the whole font is unpacked.
 6. A mistake in my outlines, or a damaged font file, is reported and never turns into wrong letters.
 7. No font file, however it was made, unpacks to more than `--max-size` allows.
+8. No font file, however it was made, unpacks or lists if it has more letters than `--max-letters`
+   allows.
 
 ## Other rules
 - A name is one word of UTF-8 with no ASCII control characters, and no two letters have the same one.
@@ -35,6 +25,8 @@
 - A run's saving and cost are counted in fractions of a bit, at the odds stored in the file. Each
   letter is then rounded to whole bytes.
 - A letter that's asked for twice is printed twice, and counts twice against `--max-size`.
+- A bad checksum is reported first, and then too many letters, ahead of `--max-size` and of an unknown
+  letter.
 - One checksum covers the file. It's checked even for one letter, so damage anywhere refuses them all.
 - An output file is replaced whole or not at all. It can't be the input, whether that's named or
   comes by `< FILE`. A file that another program pipes in can't be recognized.

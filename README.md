@@ -28,9 +28,8 @@ A file of under 1 KB can stand for more points than any machine holds. So `unpac
 over 20 million points in all, or a letter that has that many together with those it needs. It and
 `list` also refuse to hold over 20 million bytes of names. `--max-size N` sets another limit for both.
 
-That isn't a limit on memory or time. A forged file of empty letters passes it, and each of those can
-take 1 KB to unpack and 3 ms to list. For a stranger's file, lower `--max-size`, which also limits the
-number of letters, and set a time limit of your own.
+Both also refuse a font of over 65,535 letters, even if only one is asked for. `--max-letters N` sets
+another limit. `pack` has neither limit, so it may write a font that takes an option to unpack.
 
 `-` stands for standard input or output. The exit code is 1 for a mistake in the outlines, a damaged
 or too large font or an unknown letter, and 2 for a wrong command line or a file that can't be read
@@ -100,6 +99,9 @@ line says otherwise. They don't show that a run never panics.
 - **The limit on size.** No file unpacks to more points than `--max-size`, whichever letters are
   asked for, and no whole font to more bytes of names. That the run stops in time is only tested:
   the two crafted fonts in samples/ are refused within 100 MB and 400 MB of memory.
+- **The limit on letters.** No font with more letters than `--max-letters` is opened, for any of its
+  letters or for a listing. That a font of just that many passes, and that the refusal comes before
+  the names are read, is only tested.
 
 **Checked on every run**
 - The round trip between the parser and the printer isn't proved: the records, the directory and

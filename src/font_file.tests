@@ -3,7 +3,7 @@ import ./outline_text
 import ./packer
 import ./runs { Run, Trace }
 import ./samples
-import ./size_limit { TooLarge }
+import ./size_limit { TooLarge, TooManyLetters }
 
 // b traces a backward past its starting point, c repeats b with one point redrawn, and d stands
 // alone.
@@ -83,7 +83,7 @@ test "nonsense with a correct checksum doesn't panic or hang" (changes: List<(u1
     file.put_le32(crc.crc32(0, file))
   }
 
-  font = Font.open(file) catch Damaged(_) | TooLarge(_) { return }
+  font = Font.open(file) catch Damaged(_) | TooLarge(_) | TooManyLetters(_) { return }
   for index in 0..font.names.size {
     _ = font.letter(index) catch Damaged(_) | TooLarge(_) { continue }
   }

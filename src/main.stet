@@ -17,7 +17,7 @@ import ./needs { MaxNeeds }
 import ./outline_text { Mistake }
 import ./packer
 import ./range_coder { Damaged }
-import ./size_limit { Limits, TooLarge, default_max_letters, default_max_size }
+import ./size_limit { Limits, TooLarge, TooManyLetters, default_max_letters, default_max_size }
 
 // Packs letter outlines into a small font file, without changing a point.
 type Command =
@@ -171,6 +171,8 @@ fn main() -> u8 {
       Damaged(_) => io.report(1, "outlinepack: the font file is damaged")
       TooLarge(_) =>
         io.report(1, "outlinepack: the font is too large to unpack without a higher --max-size")
+      TooManyLetters(_) =>
+        io.report(1, "outlinepack: the font has more letters than --max-letters allows")
       NoSuchLetter(letter) => io.report(1, "outlinepack: the font has no letter {letter.name}")
       OutputIsInput(_) => io.report(2, "outlinepack: the output would overwrite the input")
       io.Error(reason) => io.report(2, "outlinepack: {reason}")

@@ -157,6 +157,41 @@ test "--max-size counts the bytes of names too, on either path" with scenarios {
   })
 }
 
+const too_many = "the font has more letters than --max-letters allows"
+
+test "--max-letters counts the font's letters and not those asked for" with scenarios {
+  a = "letter a\n0,0 (40,0) (80,30) 80,90 10,70\n"
+  text = a + "letter space\nletter a.swash\n5,5 60,5 (70,40) 5,80\n"
+  with_tool(() => {
+    expect run_command("pack - -o font", input: text) == CommandResult {}
+    expect run_command("unpack font --max-letters 3") == CommandResult { stdout: text }
+    expect run_command("unpack font a a space a --max-letters 3")
+      == CommandResult { stdout: a + a + "letter space\n" + a }
+    expect run_command("list font --max-letters 3")
+      == CommandResult { stdout: "a: 12 bytes\nspace: 0 bytes\na.swash: 11 bytes\n" }
+    expect run_command("unpack font --max-letters 2") == refusal(1, too_many)
+    expect run_command("unpack font a --max-letters 2") == refusal(1, too_many)
+    expect run_command("unpack font z --max-letters 2 --max-size 1") == refusal(1, too_many)
+    expect run_command("list font --max-letters 2") == refusal(1, too_many)
+    expect run_command("pack in -o font --max-letters 3").exit_code == 2
+  })
+}
+
+test "too many letters is reported after a bad checksum, and before all else" with scenarios {
+  command = each("list font", "unpack font -o other", "unpack font a", "unpack font z a")
+  options = "--max-letters 1 --max-size {each(0, 1000)}"
+  with_tool(() => {
+    expect run_command("pack in -o font") == CommandResult {}
+    expect run_command("{command} {options}") == refusal(1, too_many)
+    expect read_file("other") == letter_b
+
+    var file = read_file_bytes("font") else panic("it was just written")
+    file[file.size - 1] ^= 1
+    write_file("font", file)
+    expect run_command("{command} {options}") == refusal(1, "the font file is damaged")
+  })
+}
+
 test "a file with a changed byte gives no letters, wherever that byte is" with scenarios {
   command = each("unpack font", "unpack font l", "unpack font c l", "list font")
   with_tool(() => {

@@ -23,8 +23,10 @@ pub fn read_names(edit reader: Reader, limits: Limits) -> List<Name> {
   claim if succeeds { result.sum(name => name.size) <= limits.max_size }
   claim if succeeds { result.size <= limits.max_letters }
 
+  count = reader.size(Field.letter_count.context())
+  limits.check_letters(count)
   var names = List<Name>(), size = 0, stems = Lexicon.new(0), suffixes = Lexicon.new(1)
-  for _ in 0..reader.size(Field.letter_count.context()) {
+  for _ in 0..count {
     invariant size == names.sum(name => name.size) and size <= limits.max_size
 
     var bytes = stems.read(edit reader, limits.max_size)

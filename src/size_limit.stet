@@ -13,10 +13,18 @@ pub data Limits { max_size: Size = default_max_size, max_letters: Size = default
 pub const no_limits = Limits { max_size: 1 << 56, max_letters: 1 << 56 }
 
 pub data TooLarge {}
+pub data TooManyLetters {}
 
 // Call this before making room for that many points, or bytes of names.
 pub inline fn check(size: Int, max_size: Size) {
   claim fails == (size > max_size)
 
   if size > max_size { fail TooLarge {} }
+}
+
+// Call this before reading any of a font's names.
+pub inline fn Limits.check_letters(self, count: Size) {
+  claim fails == (count > @max_letters)
+
+  if count > @max_letters { fail TooManyLetters {} }
 }

@@ -22,7 +22,7 @@ def text_of(letters):
     return "".join(f"letter {name}\n" for name in letters)
 
 
-too_many = "outlinepack: the font has too many letters to read without a higher --max-letters\n"
+too_many = "outlinepack: the font has more letters than --max-letters allows\n"
 empty = tuple(sources(0, []) + no_contours)
 
 Path("font").write_bytes(font(names(numbered(65_535)), [empty] * 65_535))

@@ -31,6 +31,7 @@ pub simd fn read_with_names(
   var input = copy rest, stems = Lexicon {}, suffixes = Lexicon {}
   var stem_texts = List<Text>(), suffix_texts = List<Text>(), names = List<Name>(), size = 0
   count = input.number(model[letter_count_context])
+  limits.check_letters(count)
   spec first = input
   prove opening(bytes) == (model, first, count)
   for index in 0..count {
@@ -79,6 +80,7 @@ pub simd fn find_name(
   var input = copy rest, stems = Lexicon {}, suffixes = Lexicon {}, found: Size? = none
   var stem = Sought { part: name.bytes[..dot] }, suffix = Sought { part: name.bytes[dot..] }
   count = input.number(model[letter_count_context])
+  limits.check_letters(count)
   size_limit.check(count, limits.max_size)  // Each name has a byte at least.
   spec first = input
   prove opening(bytes) == (model, first, count)

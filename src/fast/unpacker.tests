@@ -4,7 +4,7 @@ import ../font_file { Font, checksum_size }
 import ../outline { Letter, Point }
 import ../packer
 import ../samples
-import ../size_limit { TooLarge }
+import ../size_limit { TooLarge, TooManyLetters }
 import ./fonts
 
 test "letters unpack together, alone or a few at a time" (seed: u64) {
@@ -29,6 +29,7 @@ fn unpack_plainly(file: [u8], names: [Text]) -> List<Letter> {
 fn compare_with_plain(file: [u8], names: [Text]) {
   unpacked = unpack_bytes(file, names) catch e {
     if e is TooLarge(_) { expect unpack_plainly(file, names) fails _ }
+    if e is TooManyLetters(_) { expect Font.open(file) fails TooManyLetters {} }
     return
   }
 
