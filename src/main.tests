@@ -1,5 +1,6 @@
 // These tests run the real main on a simulated machine.
 
+import codec
 import server/scenarios {
   CommandResult, check_all_or_nothing, check_concurrent, read_file, read_file_bytes, run_command,
   write_file,
@@ -201,5 +202,19 @@ test "a file with a changed byte gives no letters, wherever that byte is" with s
       write_file("font", changed)
       expect run_command(command) == refusal(1, "the font file is damaged")
     }
+  })
+}
+
+// A forged font of the letters a, b and a.
+const twins_hex = "434f5031083221780b0b800049e500000000000000000000000000000000"
+  + "00000000000000000000000000000000000000606416a54e953400400088"
+  + "8000400094600040009a381a704bc2"
+
+test "a font with two letters of one name is damaged, but gives its others" with scenarios {
+  command = each("unpack font", "list font", "unpack font a", "unpack font b a", "unpack font z a")
+  with_tool(() => {
+    write_file("font", codec.from_hex(twins_hex) else panic("it's hex"))
+    expect run_command(command) == refusal(1, "the font file is damaged")
+    expect run_command("unpack font b") == CommandResult { stdout: "letter b\n3,4\n" }
   })
 }
