@@ -13,7 +13,7 @@ import ./fields { Field, Sink, put_size }
 import ./model { Model, Tally }
 import ./names { put_names, read_names }
 import ./needs { MaxNeeds }
-import ./outline { Letter, Name }
+import ./outline { Letter, Name, is_repeated }
 import ./range_coder { Damaged, Decoder }
 import ./record
 import ./runs { Plan }
@@ -167,6 +167,9 @@ pub fn Font.letter(self, index: Size) -> Letter {
 
 pub fn Font.letters_named(self, names: [Text]) -> List<Letter> {
   claim if succeeds { result.sum(letter => letter.point_count()) <= @max_size }
+  claim if succeeds {
+    every name in names { not is_repeated(@names, name) }
+  }
 
   // They're the letters that the whole font has by those names.
   claim if succeeds and @letters() returns whole {
@@ -192,6 +195,7 @@ pub fn Font.letters_named(self, names: [Text]) -> List<Letter> {
 pub fn Font.letters(self) -> List<Letter> {
   claim if succeeds { result.sum(letter => letter.point_count()) <= @max_size }
   claim if succeeds { @is_whole(result) }
+  claim if succeeds { result.all_distinct(letter => letter.name) }
 
   var letters = List<Letter>(), point_count = 0
   for index in 0..@names.size {

@@ -122,6 +122,12 @@ fn unpack_plainly(file: [u8], names: [Text], limits: Limits, output: Path?) {
 }
 
 fn list(input: Path?, limits: Limits) {
+  claim before io.with_stdout(_) {
+    any Font.open(_, _) returned listed {
+      listed.names.size <= limits.max_letters and listed.names.all_distinct(name => name)
+    }
+  }
+
   file = read_all(input)
   font = Font.open(file, limits)
 

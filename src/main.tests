@@ -1,10 +1,12 @@
 // These tests run the real main on a simulated machine.
 
 import codec
+import random
 import server/scenarios {
   CommandResult, check_all_or_nothing, check_concurrent, read_file, read_file_bytes, run_command,
   write_file,
 }
+import ./forgeries
 
 const letter_a = "letter a\n0,0 (40,5) (80,30) 80,90\n5,5\n"
 const letter_b = "letter b.swash\n(1,-2) 3,4\n"
@@ -216,5 +218,37 @@ test "a font with two letters of one name is damaged, but gives its others" with
     write_file("font", codec.from_hex(twins_hex) else panic("it's hex"))
     expect run_command(command) == refusal(1, "the font file is damaged")
     expect run_command("unpack font b") == CommandResult { stdout: "letter b\n3,4\n" }
+  })
+}
+
+test "however names are spelled, just those that one letter has are given" (seed: u64)
+    with scenarios {
+  var rng = random.new(seed)
+  choices = ["a", "aa", "a.", ".a", "a.a", "a.a.", "é", "é.è"]
+  names = List<Text>.filled_by(rng.between(2, 5), _ => choices[rng.below(choices.size)])
+  texts = List.filled_by(names.size, index => "letter {names[index]}\n{index},0\n")
+  is_repeated = names.map(name => names.count(other => other == name) > 1)
+  file = forgeries.font_named(edit rng, names)
+  damaged = refusal(1, "the font file is damaged")
+  with_tool(() => {
+    write_file("font", file)
+    if is_repeated.has(true) {
+      expect run_command("unpack font") == damaged and run_command("list font") == damaged
+    } else {
+      expect run_command("unpack font") == CommandResult { stdout: texts.join("") }
+      expect run_command("pack - -o other", input: texts.join("")) == CommandResult {}
+      expect run_command("list font").stdout.lines().size == names.size
+    }
+
+    for at, name in names {
+      expect run_command("unpack font {name}")
+        == if is_repeated[at] { damaged } else { CommandResult { stdout: texts[at] } }
+      expect run_command("unpack font {names[0]} {name}")
+        == if is_repeated[0] or is_repeated[at] {
+          damaged
+        } else {
+          CommandResult { stdout: texts[0] + texts[at] }
+        }
+    }
   })
 }

@@ -19,6 +19,13 @@ pub fn is_name(text: Str) -> Bool {
   not text.is_empty() and text.bytes.all(byte => byte > ' ' and byte != 0x7f)
 }
 
+// Whether two letters have that name.
+pub spec fn is_repeated<T: Exact>(names: [T], name: T) -> Bool {
+  any later in 0..names.size {
+    names[later] == name and any earlier in 0..later { names[earlier] == name }
+  }
+}
+
 // Steps wrap around, so that there's one between any two points, however far apart they are.
 pub fn Point.step_to(self, next: Point) -> Step {
   claim @after(result) == next

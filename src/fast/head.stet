@@ -5,7 +5,7 @@ part head_proofs
 
 import ../fields { Field }
 import ../odds { total }
-import ../outline { Name }
+import ../outline { Name, is_repeated }
 import ../size_limit { Limits }
 import ./flat { Unusual }
 import ./reader { Guess, Reader, Starts, read_model }
@@ -73,6 +73,7 @@ pub simd fn find_name(
       and contents.has_head(result.0)
       and contents.names.size <= limits.max_letters
       and contents.names.get(result.1) == name.bytes
+      and not is_repeated(contents.names, name.bytes)
   }
 
   (model, rest) = read_model(bytes)

@@ -3,7 +3,7 @@
 import leb128
 import ../font_file { checksum_size, is_sealed, magic }
 import ../needs { MaxNeeds }
-import ../outline { Name }
+import ../outline { Name, is_repeated }
 import ../size_limit { Limits }
 import ./drawing { Drawing, Unpacked }
 import ./flat { Unusual }
@@ -40,6 +40,14 @@ pub fn unpack<S: Source>(
   claim every contents: List<u8> {
     if succeeds and input.holds(contents) {
       names_in(contents) is some(all) and all.size <= limits.max_letters
+    }
+  }
+
+  // No letter is given under a name that another has too.
+  claim if succeeds and names.is_empty() { result.names.all_distinct(name => name) }
+  claim every contents: List<u8> {
+    if succeeds and input.holds(contents) {
+      names_in(contents) is some(all) and every name in names { not is_repeated(all, name.bytes) }
     }
   }
 
