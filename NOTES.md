@@ -1,8 +1,7 @@
 # Notes
 
 ## Open questions
-- Should unpacking refuse a forged file in which two letters have the same name? Today it prints both,
-  as text that `pack` refuses, and gives one of them by that name. Checking would slow every unpack.
+None.
 
 ## Rules that must always hold
 1. Every outline comes back with its exact points, its starting point and its direction.
@@ -15,6 +14,7 @@
 7. No font file, however it was made, unpacks to more than `--max-size` allows.
 8. No font file, however it was made, unpacks or lists if it has more letters than `--max-letters`
    allows.
+9. Whatever a whole font unpacks to is text that `pack` accepts.
 
 ## Other rules
 - A name is one word of UTF-8 with no ASCII control characters, and no two letters have the same one.

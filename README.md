@@ -31,6 +31,10 @@ over 20 million points in all, or a letter that has that many together with thos
 Both also refuse a font of over 65,535 letters, even if only one is asked for. `--max-letters N` sets
 another limit. `pack` has neither limit, so it may write a font that takes an option to unpack.
 
+A font in which two letters have one name is damaged. It can't be listed or unpacked whole, and a
+command that asks for that name gives nothing. Its other letters are still given if you ask for just
+those, which keeps one letter quick.
+
 `-` stands for standard input or output. The exit code is 1 for a mistake in the outlines, a damaged
 or too large font or an unknown letter, and 2 for a wrong command line or a file that can't be read
 or written.
@@ -85,8 +89,10 @@ line says otherwise. They don't show that a run never panics.
 - **Unpacking one letter** decodes that letter and at most the set number of others, whatever the
   file holds. If the fast path gives up, the plain code starts again, within the same limit.
 - **A letter that's unpacked alone** is one that the whole font has by that name, whatever the file
-  holds, if both are unpacked by the fast path or both by the plain code. Only a forged file can have
-  two by one name. That a good font's letters all do unpack alone is only tested.
+  holds, if both are unpacked by the fast path or both by the plain code. That a good font's letters all
+  do unpack alone is only tested.
+- **No letter is given or listed under a name that two have,** however the file spells them. That
+  such a font is reported as damaged, and that `pack` accepts a whole font's text, is only tested.
 - **A run is only written if it pays,** at the odds that it's written with. Each run saves more than
   its link costs, and each source letter more than it costs to name. Those prices are what the code
   that writes a point or a link spends at those odds. That a record's price is the sum of those parts

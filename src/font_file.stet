@@ -13,7 +13,7 @@ import ./fields { Field, Sink, put_size }
 import ./model { Model, Tally }
 import ./names { put_names, read_names }
 import ./needs { MaxNeeds }
-import ./outline { Letter, Name, is_repeated }
+import ./outline { Letter, Name, has_repeat, is_repeated }
 import ./range_coder { Damaged, Decoder }
 import ./record
 import ./runs { Plan }
@@ -168,7 +168,7 @@ pub fn Font.letter(self, index: Size) -> Letter {
 pub fn Font.letters_named(self, names: [Text]) -> List<Letter> {
   claim if succeeds { result.sum(letter => letter.point_count()) <= @max_size }
   claim if succeeds {
-    every name in names { not is_repeated(@names, name) }
+    every name in names { not is_repeated<Text>(@names, name) }
   }
 
   // They're the letters that the whole font has by those names.
@@ -177,6 +177,7 @@ pub fn Font.letters_named(self, names: [Text]) -> List<Letter> {
       and every at, letter in result { letter.name == names[at] and whole.has(letter) }
   }
 
+  if has_repeat(@names, names) { fail Damaged {} }
   var letters = List<Letter>(), point_count = 0
   for name in names {
     invariant point_count == letters.sum(letter => letter.point_count())
@@ -197,6 +198,7 @@ pub fn Font.letters(self) -> List<Letter> {
   claim if succeeds { @is_whole(result) }
   claim if succeeds { result.all_distinct(letter => letter.name) }
 
+  if has_repeat(@names, []) { fail Damaged {} }
   var letters = List<Letter>(), point_count = 0
   for index in 0..@names.size {
     invariant point_count == letters.sum(letter => letter.point_count())

@@ -14,6 +14,7 @@ import ./fast/source { Source, is_read }
 import ./fast/unpacker
 import ./font_file { Font, NoSuchLetter, NotAFont }
 import ./needs { MaxNeeds }
+import ./outline { has_repeat }
 import ./outline_text { Mistake }
 import ./packer
 import ./range_coder { Damaged }
@@ -133,6 +134,7 @@ fn list(input: Path?, limits: Limits) {
 
   // A damaged font prints nothing. The listing isn't held, since it can repeat a long name any
   // number of times.
+  if has_repeat(font.names, []) { fail Damaged {} }
   for index in 0..font.names.size { _ = font.needs_of(index) }
   io.with_stdout(add => {
     for index, name in font.names {

@@ -26,6 +26,33 @@ pub spec fn is_repeated<T: Exact>(names: [T], name: T) -> Bool {
   }
 }
 
+// Whether two letters have the same name. If any names are wanted, only those count.
+pub fn has_repeat(names: [Name], wanted: [Text]) -> Bool {
+  claim if wanted.is_empty() and not result { names.all_distinct(name => name) }
+  claim if not result {
+    every name in wanted { not is_repeated<Text>(names, name) }
+  }
+
+  var counted = Set<Str>(), seen = Set<Str>()
+  for name in wanted { counted.put(name) }
+  prove every name in wanted { counted.has(name) }
+  for at, name in names {
+    invariant every earlier in 0..at {
+      if wanted.is_empty() or wanted.has(names[earlier]) { seen.has(names[earlier]) }
+    }
+
+    invariant every later in 0..at {
+      if wanted.is_empty() or wanted.has(names[later]) {
+        every earlier in 0..later { names[earlier] != names[later] }
+      }
+    }
+
+    if (wanted.is_empty() or counted.has(name)) and not seen.put(name) { return true }
+  }
+
+  false
+}
+
 // Steps wrap around, so that there's one between any two points, however far apart they are.
 pub fn Point.step_to(self, next: Point) -> Step {
   claim @after(result) == next

@@ -61,7 +61,7 @@ pub simd fn read_with_names(
   (Head { model, record_starts }, names)
 }
 
-// Returns the head, and the position of the letter with this name.
+// Returns the head, and the position of the only letter with this name.
 pub simd fn find_name(
   bytes: [u8],
   records_size: u32,
@@ -92,13 +92,35 @@ pub simd fn find_name(
       and suffix.is_right(suffixes, done.suffixes.texts)
       and if found is some(at) { done.names.get(at) == name.bytes }
     invariant stem.part == name.bytes[..dot] and suffix.part == name.bytes[dot..]
+    invariant stems.last_used <= stems.count and suffixes.last_used <= suffixes.count
+    invariant stem.stops_at(stems) and suffix.stops_at(suffixes)
+    invariant progress(first, model, index) is some(done)
+      and (every text in done.stems.texts { is_stem(text) })
+      and (every text in done.suffixes.texts { is_suffix(text) })
+      and stem.misses_none(done.stems.texts)
+      and suffix.misses_none(done.suffixes.texts)
+      and every at, known in done.names {
+        if known == name.bytes { found == at }
+      }
 
-    if stems.read(edit input, model, 0) { stem.compare(stems) }
-    if suffixes.read(edit input, model, 1) { suffix.compare(suffixes) }
+    // If names could be cut anywhere but at their first dot, other parts could spell this one too.
+    if stems.read(edit input, model, 0) {
+      if stems.newest().has('.') { fail Unusual {} }
+      stem.compare(stems)
+    }
+
+    if suffixes.read(edit input, model, 1) {
+      if suffixes.size > 0 and suffixes.spelling[0] != '.' { fail Unusual {} }
+      suffix.compare(suffixes)
+    }
+
     if stems.is_at_empty() and suffixes.is_at_empty() { fail Unusual {} }
-    if stems.last_used == stem.position
-        and suffixes.last_used == suffix.position
-        and found is none {
+    proof if progress(first, model, index + 1) is some(next) {
+      cut_is_at_dot(next.stems.last_used(), next.suffixes.last_used(), name.bytes, dot)
+    }
+
+    if stems.last_used == stem.position and suffixes.last_used == suffix.position {
+      if found is not none { fail Unusual {} }
       found = index
     }
   }
@@ -171,11 +193,15 @@ inline fn Lexicon.read(edit self, edit input: Reader, model: [Starts], which: In
   claim if succeeds and result {
     @last_used == old @count
       and @count == old @count + 1
-      and @kept <= @size
+      and @kept <= min(@size, old @size)
       and @spelling[..@kept] == (old @spelling)[..@kept]
   }
 
-  claim if succeeds and not result { @count == old @count and @spelling == old @spelling }
+  claim if succeeds and not result {
+    @count == old @count and @spelling == old @spelling and @size == old @size
+  }
+
+  claim if succeeds and old @last_used <= old @count { @last_used < @count }
 
   claim if succeeds {
     next_part(old input, old self, model, which) == (input, self, result)
@@ -207,7 +233,9 @@ simd fn Lexicon.read_part(edit self, edit input: Reader, model: [Starts], which:
 
 inline fn Lexicon.read_spelling(edit self, edit input: Reader, model: [Starts]) {
   claim if succeeds {
-    @count == old @count and @kept <= @size and @spelling[..@kept] == (old @spelling)[..@kept]
+    @count == old @count
+      and @kept <= min(@size, old @size)
+      and @spelling[..@kept] == (old @spelling)[..@kept]
   }
 
   kept = input.likely_number(model[kept_context], edit @last_kept)
@@ -251,6 +279,14 @@ inline fn Sought.compare(edit self, lexicon: Lexicon) {
     @begins(lexicon.spelling)
       and (@position == old @position
         or (@position == lexicon.last_used and lexicon.newest() == @part))
+  }
+
+  claim if succeeds and (old self).agrees_on(lexicon) and (old self).stops_in_kept(lexicon) {
+    @stops_at(lexicon)
+      and (old @position == nowhere or @position == old @position)
+      and if lexicon.newest() == @part {
+        old @position == nowhere and @position == lexicon.last_used
+      }
   }
 
   if @matched < lexicon.kept { return }

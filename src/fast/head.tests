@@ -27,7 +27,7 @@ table Piece | text: Str {
   grave     | "è"
 }
 
-test "any names and sizes read back, and each name is found" (
+test "any names and sizes read back, and each name is found unless it's repeated" (
   entries: List<(Piece, List<Piece>, u16)>,
 ) {
   var names = List<Name>(), sizes = List<Size>(), starts: List<u32> = [0]
@@ -42,7 +42,12 @@ test "any names and sizes read back, and each name is found" (
   expect all_names == names and head.record_starts == starts
   for name in names {
     index = names.find(name) else panic("it's one of them")
-    expect find_name(bytes, size, name) == (head, index)
+    if names[index + 1..].has(name) {
+      expect find_name(bytes, size, name) fails Unusual {}
+    } else {
+      expect find_name(bytes, size, name) == (head, index)
+    }
+
     expect find_name(bytes, size + 1, name) fails Unusual {}
   }
 

@@ -100,3 +100,30 @@ spec fn Sought.agrees_on(self, lexicon: Lexicon) -> Bool {
   spec size = min(@matched, lexicon.kept)
   @matched <= @part.size and @part[..size] == lexicon.spelling[..size]
 }
+
+// Whether the newest spelling has no more of the part than `matched` says.
+spec fn Sought.stops_at(self, lexicon: Lexicon) -> Bool {
+  if @matched < min(@part.size, lexicon.size) { @part[@matched] != lexicon.spelling[@matched] }
+}
+
+spec fn Sought.stops_in_kept(self, lexicon: Lexicon) -> Bool {
+  lexicon.kept <= lexicon.size and if @matched < lexicon.kept { @stops_at(lexicon) }
+}
+
+spec fn Sought.misses_none(self, texts: [List<u8>]) -> Bool {
+  every at, text in texts {
+    if text == @part { @position == at }
+  }
+}
+
+spec fn is_stem(text: [u8]) -> Bool { not text.has('.') }
+spec fn is_suffix(text: [u8]) -> Bool { text.size == 0 or text[0] == '.' }
+
+// There's only one way to make a name from a stem and a suffix.
+proof fn cut_is_at_dot(stem: [u8], suffix: [u8], name: [u8], dot: Int) {
+  require 0 <= dot <= name.size, is_stem(name[..dot]), is_suffix(name[dot..])
+
+  claim if is_stem(stem) and is_suffix(suffix) and stem + suffix == name {
+    stem == name[..dot] and suffix == name[dot..]
+  }
+}

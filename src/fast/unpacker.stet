@@ -3,7 +3,7 @@
 import leb128
 import ../font_file { checksum_size, is_sealed, magic }
 import ../needs { MaxNeeds }
-import ../outline { Name, is_repeated }
+import ../outline { Name, has_repeat, is_repeated }
 import ../size_limit { Limits }
 import ./drawing { Drawing, Unpacked }
 import ./flat { Unusual }
@@ -73,6 +73,7 @@ pub fn unpack<S: Source>(
   }
 
   (found, all_names) = head.read_with_names(head_bytes, layout.records_size, limits)
+  if has_repeat(all_names, names) { fail Unusual {} }
   directory = Directory { head: found, max_needs: layout.max_needs, max_size: limits.max_size }
   var unpacked = Unpacked {}, size = 0
   spec checked = input
@@ -159,6 +160,7 @@ fn whole_font(file: [u8], limits: Limits) -> Unpacked {
   layout = Layout.of(file.first_items(front_size), file.size)
   (found, names) =
     head.read_with_names(file[layout.head_start..layout.head_end], layout.records_size, limits)
+  if has_repeat(names, []) { fail Unusual {} }
   directory = Directory { head: found, max_needs: layout.max_needs, max_size: limits.max_size }
   Unpacked { names, drawings: directory.all_letters(file[layout.head_end..]) }
 }
