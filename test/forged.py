@@ -3,10 +3,11 @@
 import os
 import subprocess
 import sys
+import time
 from pathlib import Path
 
 sys.dont_write_bytecode = True
-from forgery import font, names, no_contours, sources
+from forgery import font, names, no_contours, one_point, sources
 
 
 def run(*arguments):
@@ -42,3 +43,35 @@ for file in "font", "huge":
         assert run(*command) == (1, "", too_many), command
 
 assert run("unpack", "font", "--max-letters", "65536") == (0, text_of(numbered(65_536)), "")
+
+
+def timed(*arguments):
+    start = time.monotonic()
+    answer = run(*arguments)
+    return answer, time.monotonic() - start
+
+
+def needy_font(count, first_contours):
+    """Each letter has the first 255 as its sources. From 510 on, the records are all the same."""
+    records = [tuple(sources(index, range(min(index, 255))) + no_contours) for index in range(511)]
+    records[0] = tuple(sources(0, []) + first_contours)
+    return font(names(numbered(count)), records + records[-1:] * (count - 511))
+
+
+# The plain code lists every font, and unpacks one with a far point. Each takes up to about twice
+# as long as the fast path does. The bound leaves room for a busy machine.
+letters = numbered(20_000)
+Path("font").write_bytes(needy_font(len(letters), no_contours))
+Path("far").write_bytes(needy_font(len(letters), one_point(70_000, 0)))
+answer, fast_seconds = timed("unpack", "font")
+assert answer == (0, text_of(letters), "")
+
+answer, seconds = timed("unpack", "far")
+assert answer == (0, "letter n0\n70000,0\n" + text_of(letters[1:]), "")
+assert seconds < 5 * fast_seconds + 5, (seconds, fast_seconds)
+
+(code, listing, error), seconds = timed("list", "font")
+assert (code, error) == (0, "")
+needs = [line.partition(", needs ")[2] for line in listing.splitlines()]
+assert needs == [" ".join(letters[:min(index, 255)]) for index in range(len(letters))]
+assert seconds < 5 * fast_seconds + 5, (seconds, fast_seconds)
