@@ -198,6 +198,9 @@ pub fn Font.letters(self) -> List<Letter> {
   claim if succeeds { @is_whole(result) }
   claim if succeeds { result.all_distinct(letter => letter.name) }
 
+  // A record isn't read again for each letter that needs it.
+  claim record.read_sources.calls.size <= 2 * @names.size
+
   if has_repeat(@names, []) { fail Damaged {} }
   var letters = List<Letter>(), point_count = 0
   for index in 0..@names.size {

@@ -18,6 +18,7 @@ import ./outline { has_repeat }
 import ./outline_text { Mistake }
 import ./packer
 import ./range_coder { Damaged }
+import ./record
 import ./size_limit { Limits, TooLarge, TooManyLetters, default_max_letters, default_max_size }
 
 // Packs letter outlines into a small font file, without changing a point.
@@ -128,6 +129,9 @@ fn list(input: Path?, limits: Limits) {
       listed.names.size <= limits.max_letters and listed.names.all_distinct(name => name)
     }
   }
+
+  // A record isn't read again for each letter that needs it.
+  claim record.read_sources.calls.size <= limits.max_letters
 
   file = read_all(input)
   font = Font.open(file, limits)
