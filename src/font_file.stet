@@ -12,6 +12,7 @@ import cursor
 import ./fields { Field, Sink, put_size }
 import ./model { Model, Tally }
 import ./names { put_names, read_names }
+import ./need_lists { NeedLists }
 import ./needs { MaxNeeds }
 import ./outline { Letter, Name, has_repeat, is_repeated }
 import ./range_coder { Damaged, Decoder }
@@ -138,6 +139,22 @@ pub fn Font.needs_of(self, index: Size) -> List<Size> {
   (found else fail Damaged {}).sorted()
 }
 
+// Returns what every letter needs. That's far quicker than asking for each in turn.
+pub fn Font.all_needs(self) -> NeedLists {
+  claim record.read_sources.calls.size <= @names.size
+
+  var lists = NeedLists.new()
+  for index in 0..@names.size { @add_needs(index, edit lists) }
+  lists
+}
+
+// `lists` has the letters before this one. This fails if it couldn't be unpacked alone.
+fn Font.add_needs(self, index: Size, edit lists: NeedLists) {
+  for source in @open_record(index).0 { lists.add_source(u32(source)) }
+  if lists.count() > @max_needs { fail Damaged {} }
+  lists.end_letter()
+}
+
 // Returns a letter's sources, and a reader of the rest of its record.
 fn Font.open_record(self, index: Size) -> (List<Size>, Reader) {
   var reader = Reader.new(@model, @records[index])
@@ -202,14 +219,14 @@ pub fn Font.letters(self) -> List<Letter> {
   claim record.read_sources.calls.size <= 2 * @names.size
 
   if has_repeat(@names, []) { fail Damaged {} }
-  var letters = List<Letter>(), point_count = 0
+  var letters = List<Letter>(), point_count = 0, need_lists = NeedLists.new()
   for index in 0..@names.size {
     invariant point_count == letters.sum(letter => letter.point_count())
       and point_count <= @max_size
     invariant letters.size == index
       and every at in 0..index { @next_letter(letters[..at]) == letters[at] }
 
-    _ = @needs_of(index)  // This fails for a letter that couldn't be unpacked alone.
+    @add_needs(index, edit need_lists)
     letter = @unpack_after(letters)
     point_count += letter.point_count()
     size_limit.check(point_count, @max_size)

@@ -110,3 +110,21 @@ test "a letter unpacks with every record erased but its own and those it needs" 
     expect partial.letter(index) == letter
   }
 }
+
+test "a whole font's needs are each letter's own, and are refused if any letter's are" (
+  seed: u64,
+  max_needs: FewNeeds,
+) {
+  file = packer.pack(samples.collage(seed, 16), 4)
+  font = Font { ..Font.open(file), max_needs }
+  alone = List.filled_by(16, index => font.needs_of(index)) catch Damaged(_) {
+    expect font.all_needs() fails Damaged {}
+    expect font.letters() fails Damaged {}
+    return
+  }
+
+  lists = font.all_needs()
+  for index, needed in alone {
+    expect lists.of_letter(index).map(other => Int(other)) == needed
+  }
+}

@@ -139,11 +139,11 @@ fn list(input: Path?, limits: Limits) {
   // A damaged font prints nothing. The listing isn't held, since it can repeat a long name any
   // number of times.
   if has_repeat(font.names, []) { fail Damaged {} }
-  for index in 0..font.names.size { _ = font.needs_of(index) }
+  needs = font.all_needs()
   io.with_stdout(add => {
     for index, name in font.names {
       add("{name}: {font.records[index].size.with_noun("byte")}")
-      needed = font.needs_of(index).map(other => font.names[other])
+      needed = needs.of_letter(index).map(other => font.names[other])
       if not needed.is_empty() { add(", needs {needed.join(" ")}") }
       add("\n")
     }

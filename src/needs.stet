@@ -1,5 +1,5 @@
 // The other letters that have to be unpacked before a letter can be: its sources, their sources,
-// and so on. Packing and unpacking both count them here.
+// and so on. They're counted here for one letter, and in ./need_lists for a whole font.
 
 pub type MaxNeeds = u8
 

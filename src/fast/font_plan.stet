@@ -1,10 +1,10 @@
 // Makes the plans that ../planner makes.
 
 import ../model { Model }
+import ../need_lists { NeedLists }
 import ../needs { MaxNeeds }
 import ./finder { Finder, Match }
 import ./flat { Outlines }
-import ./need_lists { NeedLists }
 import ./prices { Prices, are_paying }
 import ./proposer { Proposer }
 import ./record_writer { Run }

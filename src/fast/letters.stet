@@ -1,11 +1,11 @@
 // Unpacks every letter of a font, or one letter from just the records that it needs.
 
+import ../need_lists { NeedLists }
 import ../needs { MaxNeeds }
 import ../size_limit
 import ./drawing { Drawing }
 import ./flat { Unusual }
 import ./head { Head }
-import ./need_lists { NeedLists }
 import ./record_reader { read_contours, read_sources }
 
 // All that it takes to read a font's records.

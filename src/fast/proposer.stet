@@ -1,12 +1,12 @@
 // Proposes the runs that ../planner proposes. That weighs every source again each time it chooses
 // one. This keeps a bound on what each could still gain, and only weighs those that could win.
 
+import ../need_lists { NeedLists }
 import ../needs { MaxNeeds }
 import ../planner { min_need_cost, typical_link_cost, typical_point_cost, typical_source_cost }
 import ./coverage { Coverage }
 import ./finder { Match }
 import ./flat { Outlines }
-import ./need_lists { NeedLists }
 import ./prices { Prices }
 import ./record_writer { Run }
 import ./spelling { Cost }

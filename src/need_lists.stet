@@ -1,11 +1,9 @@
-// What each letter of a font needs, as ../needs counts it. Letters are added in order, so a
+// What each letter of a font needs, as ./needs counts it. Letters are added in order, so a
 // source's needs are known already, and don't have to be followed again.
-
-import ./flat
 
 pub type NeedLists {
   lists: List<u32>,  // Each earlier letter's needs and then itself, and the current one's needs.
-  starts: List<u32>,
+  starts: List<Size>,
   last_needed_by: List<u32>,
 }
 
@@ -15,6 +13,11 @@ inline fn NeedLists.current(self) -> u32 { u32(@last_needed_by.size) }
 
 // Returns how many letters the current one needs so far.
 pub inline fn NeedLists.count(self) -> Int { @lists.size - @starts[@current()] }
+
+// Returns what an earlier letter needs, in the font's order.
+pub fn NeedLists.of_letter(self, letter: Size) -> List<u32> {
+  @lists[@starts[letter]..@starts[letter + 1] - 1].sorted()
+}
 
 // Returns how many it would need with one more source.
 pub inline fn NeedLists.count_with(self, source: u32) -> Int {
@@ -44,7 +47,7 @@ pub fn NeedLists.drop_sources(edit self) {
 
 pub fn NeedLists.end_letter(edit self) {
   @lists.push(@current())
-  @starts.push(u32.of(@lists.size) else fail flat.Unusual {})
+  @starts.push(@lists.size)
   @last_needed_by.push(@current())
 }
 
