@@ -4,6 +4,7 @@ import ./fields { put_signed, put_size }
 import ./font_file { Font }
 import ./model { Model }
 import ./outline { Name }
+import ./range_coder { Damaged }
 import ./symbols { Writer }
 
 // At even odds, the contexts make no difference.
@@ -51,6 +52,21 @@ test "a small file that swells without end is refused, but its first letters unp
     == 1111
   names: List<Text> = each([], ["a.12"], ["a.0", "a.12"])
   expect unpacker.unpack_bytes(file, names, Limits { max_size: 2000 }) fails TooLarge {}
+}
+
+test "a run of no steps is refused, since --max-size would allow any number of them" {
+  model = Model.even()
+  point = symbols.encode(model, (edit writer) => put_sizes(edit writer, [0, 1, 0, 0, 1, 0, 0]))
+  idle = symbols.encode(model, (edit writer) => {
+    put_sizes(edit writer, [1, 0, 0, 1])     // The letter before, and one contour.
+    put_sizes(edit writer, [1, 0, 0, 0, 0])  // A run from its only point to its last.
+    put_sizes(edit writer, [1, 0, 0, 0, 0])  // The start, and the end.
+  })
+
+  file = font_file.assemble(["a", "b"], [point.size, idle.size], point + idle, model, 1)
+  expect Font.open(file).letter(0).point_count() == 1
+  expect Font.open(file).letter(1) fails Damaged {}
+  expect unpacker.unpack_bytes(file, ["b"]) fails Unusual {}
 }
 
 const swelling: [u8] = embed "../samples/swelling.cop"
