@@ -92,6 +92,9 @@ pub fn Record.put_link<S: Sink>(self, edit sink: S, number: Size, previous: Run?
 pub fn read_contours(edit reader: Reader, sources: [read Letter], max_size: Size) -> List<Contour> {
   claim if succeeds { result.sum(contour => contour.size) <= max_size }
 
+  // The limit on points is a limit on work too.
+  claim read_link.calls.size <= max_size + 1
+
   var contours = List<Contour>(), room = max_size
   for _ in 0..reader.size(Field.contour_count.context()) {
     invariant room == max_size - contours.sum(contour => contour.size)
@@ -110,7 +113,8 @@ fn read_contour(
   earlier: [Contour],
   room: Size,
 ) -> Contour {
-  claim if succeeds { result.size <= room }
+  claim if succeeds { read_link.calls.size <= result.size <= room }
+  claim read_link.calls.size <= room + 1
 
   var link = read_link(edit reader, sources, earlier.size, none)
   var traced_start: Point? = none

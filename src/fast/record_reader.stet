@@ -43,6 +43,9 @@ pub simd fn read_contours(
 ) -> Drawing {
   claim if succeeds { result.dots.size <= max_size }
 
+  // The limit on points is a limit on work too.
+  claim read_run.calls.size <= max_size + 1
+
   var input = copy start, expected_start = flat.origin, dots = List<Dot>(), starts = List<u32>()
   dots.reserve(512)  // Shrinking once is quicker than growing several times.
   starts.reserve(4)
