@@ -21,6 +21,7 @@ None.
 - Letters and contours keep their order. Comments, spacing and spellings such as +07 aren't kept.
 - A letter only takes runs from letters before it, so a plain form is best put before its alternates.
 - A run is two or more steps between points, repeated exactly. Mirrored, turned or scaled ones aren't shared.
+- A font file that has a run of no steps is damaged. The packer never writes one.
 - Runs are found by a heuristic, which may miss some, such as the last 64th of a long, regular stroke.
 - A run's saving and cost are counted in fractions of a bit, at the odds stored in the file. Each
   letter is then rounded to whole bytes.

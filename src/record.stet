@@ -124,6 +124,9 @@ fn read_contour(
 
   var contour: List<Point> = [read_start(edit reader, earlier, traced_start)]
   loop {
+    invariant read_link.calls.size <= contour.size
+    invariant if link.next is some(next) { next.size > 0 }
+
     size_limit.check(contour.size + link.gap + (link.next?.size else 0), room)
     for _ in 0..link.gap { contour.push(read_point(edit reader, contour)) }
     run = link.next else return contour
@@ -181,9 +184,10 @@ fn read_run(
   contour = source.get(trace.contour) else fail Damaged {}
   (expected, context) = expected_point(contour, previous, start, trace)
   trace.point = (expected + reader.size(context)) % contour.size
-  size = reader.size(size_context(start, trace))
-  if size > contour.size { fail Damaged {} }
-  Run { start, size: if size == 0 { contour.size - 1 - trace.point } else { size }, trace }
+  code = reader.size(size_context(start, trace))
+  size = if code == 0 { contour.size - 1 - trace.point } else { code }
+  if not (0 < size <= contour.size) { fail Damaged {} }
+  Run { start, size, trace }
 }
 
 fn contour_context(number: Size) -> Context { Field.run_contour.context(min(number, 3)) }

@@ -51,9 +51,13 @@ pub simd fn read_contours(
   starts.reserve(4)
   starts.push(0)
   for number in 0..input.number(model[contexts.contour_count]) {
+    invariant read_run.calls.size <= dots.size <= max_size
+
     first = dots.size
     var previous: Run? = none
     loop {
+      invariant read_run.calls.size <= dots.size <= max_size
+
       is_first = Int(previous is none)
       slot = input.number(model[contexts.source_slot + is_first])
       gap = input.number(model[contexts.point_count + 2 * is_first + Int(slot == 0)])
@@ -138,18 +142,10 @@ inline fn read_run(
   }
 
   point = flat.wrapped(expected + input.number(model[contexts.run_point + context]), source_size)
-  size = input.number(model[contexts.run_size + Int(start + point == 0)])
-  if size > source_size { fail Unusual {} }
-  to_end = Int(source_size) - 1 - point
-  Run {
-    start,
-    size: if size == 0 { to_end } else { size },
-    slot,
-    source,
-    source_size,
-    point,
-    is_backward,
-  }
+  code = input.number(model[contexts.run_size + Int(start + point == 0)])
+  size = if code == 0 { Int(source_size) - 1 - point } else { code }
+  if not (0 < size <= source_size) { fail Unusual {} }
+  Run { start, size, slot, source, source_size, point, is_backward }
 }
 
 inline fn read_start(edit input: Reader, model: [Starts], expected: Dot, is_traced: Bool) -> Dot {
