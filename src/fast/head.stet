@@ -95,7 +95,7 @@ pub simd fn find_name(
     invariant stems.last_used <= stems.count and suffixes.last_used <= suffixes.count
     invariant stem.stops_at(stems) and suffix.stops_at(suffixes)
     invariant progress(first, model, index) is some(done)
-      and (every text in done.stems.texts { is_stem(text) })
+      and (every text in done.stems.texts { is_stem(text, dot) })
       and (every text in done.suffixes.texts { is_suffix(text) })
       and stem.misses_none(done.stems.texts)
       and suffix.misses_none(done.suffixes.texts)
@@ -103,9 +103,9 @@ pub simd fn find_name(
         if known == name.bytes { found == at }
       }
 
-    // If names could be cut anywhere but at their first dot, other parts could spell this one too.
+    // Other parts could spell this name too: a stem that takes in its dot, or a suffix without one.
     if stems.read(edit input, model, 0) {
-      if stems.newest().has('.') { fail Unusual {} }
+      if stems.newest().get(dot) == '.' { fail Unusual {} }
       stem.compare(stems)
     }
 

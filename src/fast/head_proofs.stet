@@ -116,14 +116,14 @@ spec fn Sought.misses_none(self, texts: [List<u8>]) -> Bool {
   }
 }
 
-spec fn is_stem(text: [u8]) -> Bool { not text.has('.') }
+spec fn is_stem(text: [u8], dot: Int) -> Bool { text.get(dot) != '.' }
 spec fn is_suffix(text: [u8]) -> Bool { text.size == 0 or text[0] == '.' }
 
 // There's only one way to make a name from a stem and a suffix.
 proof fn cut_is_at_dot(stem: [u8], suffix: [u8], name: [u8], dot: Int) {
-  require 0 <= dot <= name.size, is_stem(name[..dot]), is_suffix(name[dot..])
+  require 0 <= dot <= name.size, not name[..dot].has('.'), is_suffix(name[dot..])
 
-  claim if is_stem(stem) and is_suffix(suffix) and stem + suffix == name {
+  claim if is_stem(stem, dot) and is_suffix(suffix) and stem + suffix == name {
     stem == name[..dot] and suffix == name[dot..]
   }
 }
