@@ -1,7 +1,8 @@
 # Notes
 
 ## Open questions
-None.
+- Should the length of a listing be limited? Each line spells out the names that its letter needs, so
+  a forged file of 500 KB, within both limits, lists as 1.3 TB. Today it's all printed.
 
 ## Rules that must always hold
 1. Every outline comes back with its exact points, its starting point and its direction.

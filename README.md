@@ -71,6 +71,25 @@ letters, and takes over when the fast path can't do the job, chiefly for a coord
 to 8,191, a name of over 255 bytes or a damaged file. It takes two to five times as long. `list`
 always uses it.
 
+## A stranger's font
+
+The most that a forged file could be made to take, within the default limits, is 21 s and 3 GB to
+unpack whole, 4.4 GB to unpack two letters, and 11 minutes to list. `python3 bench/worst.py PROGRAM`
+makes these files, of about 65,535 letters and under 1 MB each. They're the worst known, and no bound.
+
+| The file has | Command | Time | Memory |
+|-|-|-:|-:|
+| Letters with 255 sources each, and three of 20 million one-point contours | `unpack`, whole | 21 s | 3.0 GB |
+| | `unpack`, one letter | 8 s | 2.9 GB |
+| | `unpack`, two letters | 14 s | 4.4 GB |
+| | `list` | 4 s | 76 MB |
+| Letters that all need the same 255, whose names add up to 20 MB | `list` | 11 min | 164 MB |
+
+Those runs of `unpack` end in a refusal. Their memory goes to points, so a lower `--max-size` cuts it
+in proportion. Each further letter that you name can add seconds, and a file may be held whole, so
+its own size adds to the memory. The slow listing prints 1.3 TB, and was timed with that thrown away.
+A listing can be up to `--max-size` times `--max-letters` bytes long, and a little more.
+
 ## How sure it is
 
 The proofs are of the code that the command calls, on the fast path and in the plain code, unless a
@@ -105,6 +124,9 @@ line says otherwise. They don't show that a run never panics.
 - **The limit on size.** No file unpacks to more points than `--max-size`, whichever letters are
   asked for, and no whole font to more bytes of names. That the run stops in time is only tested:
   the two crafted fonts in samples/ are refused within 100 MB and 400 MB of memory.
+- **The limit on work.** Unpacking a letter reads at most one run more than `--max-size` allows
+  points. The plain code reads a letter's list of sources at most twice for a whole font, and a
+  listing reads no more such lists than `--max-letters`. The time that takes is only tested.
 - **The limit on letters.** No font with more letters than `--max-letters` is opened, for any of its
   letters or for a listing. That a font of just that many passes, and that the refusal comes before
   the names are read, is only tested.
