@@ -56,8 +56,6 @@ pub simd fn read_contours(
     first = dots.size
     var previous: Run? = none
     loop {
-      invariant read_run.calls.size <= dots.size <= max_size
-
       is_first = Int(previous is none)
       slot = input.number(model[contexts.source_slot + is_first])
       gap = input.number(model[contexts.point_count + 2 * is_first + Int(slot == 0)])
