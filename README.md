@@ -124,9 +124,9 @@ line says otherwise. They don't show that a run never panics.
 - **The limit on size.** No file unpacks to more points than `--max-size`, whichever letters are
   asked for, and no whole font to more bytes of names. That the run stops in time is only tested:
   the two crafted fonts in samples/ are refused within 100 MB and 400 MB of memory.
-- **The limit on work.** Unpacking a letter reads at most one run more than `--max-size` allows
-  points. The plain code reads a letter's list of sources at most twice for a whole font, and a
-  listing reads no more such lists than `--max-letters`. The time that takes is only tested.
+- **The limit on work.** No more than `--max-size` runs, and one, are read from any one record. For a
+  whole font, the plain code reads at most twice as many lists of sources as there are letters, and
+  a listing reads at most `--max-letters` of them. The time that takes is only tested.
 - **The limit on letters.** No font with more letters than `--max-letters` is opened, for any of its
   letters or for a listing. That a font of just that many passes, and that the refusal comes before
   the names are read, is only tested.
