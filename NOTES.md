@@ -1,8 +1,7 @@
 # Notes
 
 ## Open questions
-- Should the length of a listing be limited? Each line spells out the names that its letter needs, so
-  a forged file of 500 KB, within both limits, lists as 1.3 TB. Today it's all printed.
+None.
 
 ## Rules that must always hold
 1. Every outline comes back with its exact points, its starting point and its direction.
@@ -16,19 +15,34 @@
 8. No font file, however it was made, unpacks or lists if it has more letters than `--max-letters`
    allows.
 9. Whatever a whole font unpacks to is text that `pack` accepts.
+10. Widths, characters and `quadratic` come back exactly. The rules above cover them, and `draw` too.
+11. A picture has each letter's exact points, in its own direction, and its edge never cuts off a
+    flourish.
+12. Drawing unpacks no outlines but those of the letters used and the ones they need.
 
 ## Other rules
 - A name is one word of UTF-8 with no ASCII control characters, and no two letters have the same one.
 - Letters and contours keep their order. Comments, spacing and spellings such as +07 aren't kept.
+- A width may be spelled as a coordinate may. A code begins with a capital `U+`, its digits may be in
+  either case, and it can't be a surrogate or be above U+10FFFF.
+- Outlines with no `quadratic`, `width` or `chars` line pack to the bytes that they always did. In a
+  real font, a width and a character add about 4 bytes a letter at most, and double no command's time.
+- Widths and characters don't count against `--max-size`, or toward the sizes that `list` shows.
+- A font in which two letters have the same characters is damaged, whatever is asked of it.
 - A letter only takes runs from letters before it, so a plain form is best put before its alternates.
 - A run is two or more steps between points, repeated exactly. Mirrored, turned or scaled ones aren't shared.
 - A font file that has a run of no steps is damaged. The packer never writes one.
 - Runs are found by a heuristic, which may miss some, such as the last 64th of a long, regular stroke.
 - A run's saving and cost are counted in fractions of a bit, at the odds stored in the file. Each
   letter is then rounded to whole bytes.
-- A letter that's asked for twice is printed twice, and counts twice against `--max-size`.
+- A letter that `unpack` is asked for twice is printed twice, and counts twice against `--max-size`.
 - A bad checksum is reported first, and then too many letters, ahead of `--max-size` and of an unknown
   letter.
+- A listing's length has no limit.
+- `draw` never goes back on a match, even if a shorter one would let the rest of the line be drawn.
+- In a line, a name ends at the first `}`, and any other `}` is a character. So `{NAME}` can't pick a
+  name that has a `}` or begins with `{`. A line that isn't UTF-8 gives exit code 1.
+- A letter that's only needed by those drawn doesn't have to have a width, or be drawable.
 - One checksum covers the file. It's checked even for one letter, so damage anywhere refuses them all.
 - An output file is replaced whole or not at all. It can't be the input, whether that's named or
   comes by `< FILE`. A file that another program pipes in can't be recognized.
