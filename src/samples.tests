@@ -1,6 +1,7 @@
 // Fonts for the other tests.
 
 import random { Rng }
+import ./metrics { Metrics, max_chars }
 import ./outline { Contour, Letter, Point }
 
 pub fn named(outlines: [List<Contour>]) -> List<Letter> {
@@ -60,4 +61,16 @@ fn collage_contour(edit rng: Rng, strokes: [List<Point>]) -> Contour {
 
   start = if rng.chance(0.3) { rng.below(points.size) } else { 0 }
   points[start..] + points[..start]
+}
+
+// Returns metrics that are often missing or extreme. Characters often begin alike, but never repeat.
+pub fn any_metrics(seed: u64, letter_count: Size) -> List<Metrics> {
+  var rng = random.new(seed), taken = Set<List<Char>>()
+  widths: List<u16?> = [none, 0, 1, 511, u16(rng.below(1 << 16)), 65_535]
+  alphabet = "\0fié\u{d7ff}\u{e000}\u{1f49e}\u{10ffff}".char_list()
+  List.filled_by(letter_count, _ => {
+    size = rng.below(if rng.chance(0.8) { 3 } else { max_chars + 1 })
+    chars = List.filled_by(size, _ => alphabet[rng.below(alphabet.size)])
+    Metrics { width: widths[rng.below(widths.size)], chars: if taken.add(chars) { chars } else { [] } }
+  })
 }
