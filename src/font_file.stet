@@ -1,15 +1,19 @@
 // The packed font file:
 //
-//   4 bytes    "COP1"
+//   4 bytes    "COP1", or "COP2" if it has a table of metrics
 //   1 byte     the most other letters that any letter may need
 //   a varint   the size of the head
+//   a varint   the size of the table, only in "COP2"
 //   the head   one range-coded message: the model, the letters' names, and their records' sizes
+//   the table  the letters' widths and characters, and whether the font is quadratic
 //   records    one range-coded message for each letter
 //   4 bytes    the CRC-32 of all that, lowest byte first
 
 import crc
 import cursor
+import leb128
 import ./fields { Field, Sink, put_size }
+import ./metrics_table { MetricsTable }
 import ./model { Model, Tally }
 import ./names { put_names, read_names }
 import ./need_lists { NeedLists }
@@ -22,6 +26,7 @@ import ./size_limit { Limits }
 import ./symbols { Reader }
 
 pub const magic = "COP1"
+pub const magic_with_table = "COP2"
 pub const checksum_size = 4
 
 pub data NotAFont {}
@@ -33,6 +38,7 @@ pub fn write(
   plans: [Plan],
   record_model: Model,
   max_needs: MaxNeeds,
+  is_quadratic: Bool = false,
 ) -> List<u8> {
   records = List.filled_by(letters.size, index => {
     symbols.encode(record_model, (edit writer) => {
@@ -41,7 +47,9 @@ pub fn write(
   })
 
   names = letters.map(letter => letter.name)
-  assemble(names, records.map(bytes => bytes.size), records.flatten(), record_model, max_needs)
+  sizes: List<Size> = records.map(bytes => bytes.size)
+  table = metrics_table.encode(letters.map(letter => letter.metrics), is_quadratic)
+  assemble(names, sizes, records.flatten(), record_model, max_needs, table)
 }
 
 // `records` has each letter's record in turn, and `sizes` says how long they are.
@@ -51,6 +59,7 @@ pub fn assemble(
   records: [u8],
   record_model: Model,
   max_needs: MaxNeeds,
+  table: [u8] = [],
 ) -> List<u8> {
   claim result.size > records.size
 
@@ -62,9 +71,12 @@ pub fn assemble(
     put_directory(edit writer, names, sizes)
   })
 
-  var file = copy magic.bytes
+  var file = copy (if table.is_empty() { magic } else { magic_with_table }).bytes
   file.push(max_needs)
-  cursor.put_length_prefixed(edit file, head)
+  leb128.put(edit file, u64(head.size))
+  if not table.is_empty() { leb128.put(edit file, u64(table.size)) }
+  file.extend(head)
+  file.extend(table)
   file.extend(records)
   file.put_le32(crc.crc32(0, file))
   file
@@ -81,6 +93,7 @@ pub type Font {
   pub readonly max_size: Size,
   model: Model,
   pub readonly names: List<Name>,
+  pub readonly table: MetricsTable,
   pub readonly records: List<[u8]>,
 } where names.size == records.size
 
@@ -95,7 +108,11 @@ pub fn Font.open(file: [u8], limits: Limits = Limits {}) -> Font {
 
   var rest = cursor.new(checked_contents(file))
   max_needs = rest.u8() catch _ { fail Damaged {} }
-  var decoder = Decoder.new(rest.length_prefixed() catch _ { fail Damaged {} })
+  (head, table_bytes) = read_parts(edit rest, file.starts_with(magic_with_table)) catch _ {
+    fail Damaged {}
+  }
+
+  var decoder = Decoder.new(head)
   model = Model.read(edit decoder)
 
   var reader = Reader { model, decoder }, records = List<[u8]>()
@@ -106,12 +123,20 @@ pub fn Font.open(file: [u8], limits: Limits = Limits {}) -> Font {
   }
 
   if not rest.is_at_end() { fail Damaged {} }
-  Font { max_needs, max_size: limits.max_size, model, names, records }
+  table = MetricsTable.read(table_bytes, names.size)
+  Font { max_needs, max_size: limits.max_size, model, names, table, records }
+}
+
+// Returns the head and the table.
+fn read_parts(edit rest: cursor.Cursor, has_table: Bool) -> ([u8], [u8]) {
+  head_size = rest.varint_size()
+  table_size = if has_table { rest.varint_size() } else { 0 }
+  (rest.bytes(head_size), rest.bytes(table_size))
 }
 
 // Returns what's between the magic number and the checksum.
 fn checked_contents(file: [u8]) -> [u8] {
-  if not file.starts_with(magic) { fail NotAFont {} }
+  if not (file.starts_with(magic) or file.starts_with(magic_with_table)) { fail NotAFont {} }
   if not is_sealed(file) { fail Damaged {} }
   file[magic.size..file.size - checksum_size]
 }
@@ -291,7 +316,8 @@ fn Font.add(self, index: Size, edit unpacked: Unpacked) {
 }
 
 fn Font.read_letter(self, index: Size, take reader: Reader, sources: [read Letter]) -> Letter {
-  Letter { name: @names[index], contours: record.read_contours(edit reader, sources, @max_size) }
+  contours = record.read_contours(edit reader, sources, @max_size)
+  Letter { name: @names[index], contours, metrics: @table.of_letter(index) }
 }
 
 fn pick(letters: [Letter], positions: [Size]) -> List<read Letter> {

@@ -128,3 +128,16 @@ test "a whole font's needs are each letter's own, and are refused if any letter'
     expect lists.of_letter(index).map(other => Int(other)) == needed
   }
 }
+
+test "metrics come back exactly, together or alone, and change no record" (
+  seed: u64,
+  is_quadratic: Bool,
+) {
+  bare = samples.collage(seed, 6)
+  letters = samples.with_metrics(bare, seed)
+  (file, bare_file) = (packer.pack(letters, 8, is_quadratic), packer.pack(bare, 8))
+  font = Font.open(file)
+  expect font.letters() == letters and font.table.is_quadratic == is_quadratic
+  for index, letter in letters { expect font.letter(index) == letter }
+  expect font.records == Font.open(bare_file).records
+}

@@ -1,5 +1,7 @@
 // Letters, their outlines, and the steps from one point of an outline to the next.
 
+import ./metrics { Metrics }
+
 // A point that isn't on the curve is a control point, of either a quadratic or a cubic segment.
 pub data Point { x: Int, y: Int, on_curve: Bool }
 
@@ -7,7 +9,7 @@ pub data Point { x: Int, y: Int, on_curve: Bool }
 pub type Contour = List<Point> where it.size > 0
 
 pub type Name = Text where is_name(it)
-pub data Letter { name: Name, contours: List<Contour> }
+pub data Letter { name: Name, contours: List<Contour>, metrics: Metrics = Metrics {} }
 
 pub fn Letter.point_count(self) -> Size { @contours.sum(contour => contour.size) }
 

@@ -21,24 +21,24 @@ spec fn Draft.pays(self, letters: [Letter]) -> Bool {
   every index, plan in @plans { is_paying(@model, letters, index, plan) }
 }
 
-fn Draft.file(self, letters: [Letter], max_needs: MaxNeeds) -> List<u8> {
+fn Draft.file(self, letters: [Letter], max_needs: MaxNeeds, is_quadratic: Bool) -> List<u8> {
   // A run is only written if it pays, at the odds that it's written with.
   proved require @pays(letters)
 
-  font_file.write(letters, @plans, @model, max_needs)
+  font_file.write(letters, @plans, @model, max_needs, is_quadratic)
 }
 
-pub fn pack(letters: [Letter], max_needs: MaxNeeds) -> List<u8> {
-  claim unpacks_to(result, letters, max_needs)
-  claim result.size <= unshared_draft(letters).file(letters, max_needs).size
+pub fn pack(letters: [Letter], max_needs: MaxNeeds, is_quadratic: Bool = false) -> List<u8> {
+  claim unpacks_to(result, letters, max_needs, is_quadratic)
+  claim result.size <= unshared_draft(letters).file(letters, max_needs, is_quadratic).size
 
   unshared = unshared_draft(letters)
-  unshared_file = unshared.file(letters, max_needs)
-  shared_file = shared_draft(letters, unshared, max_needs).file(letters, max_needs)
+  unshared_file = unshared.file(letters, max_needs, is_quadratic)
+  shared_file = shared_draft(letters, unshared, max_needs).file(letters, max_needs, is_quadratic)
 
   // In a tiny font, runs that each pay may not make up for the odds that they add to the model.
   file = if shared_file.size < unshared_file.size { shared_file } else { unshared_file }
-  if not unpacks_to(file, letters, max_needs) {
+  if not unpacks_to(file, letters, max_needs, is_quadratic) {
     panic("the packed font doesn't unpack to the same outlines")
   }
 
@@ -71,8 +71,13 @@ fn learn(letters: [Letter], plans: [Plan]) -> Model {
   tally.model()
 }
 
-pub fn unpacks_to(file: [u8], letters: [Letter], max_needs: MaxNeeds) -> Bool {
+pub fn unpacks_to(
+  file: [u8],
+  letters: [Letter],
+  max_needs: MaxNeeds,
+  is_quadratic: Bool = false,
+) -> Bool {
   font = Font.open(file, no_limits) catch _ { return false }
   unpacked = font.letters() catch _ { return false }
-  font.max_needs == max_needs and unpacked == letters
+  font.max_needs == max_needs and font.table.is_quadratic == is_quadratic and unpacked == letters
 }

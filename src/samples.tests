@@ -63,7 +63,8 @@ fn collage_contour(edit rng: Rng, strokes: [List<Point>]) -> Contour {
   points[start..] + points[..start]
 }
 
-// Returns metrics that are often missing or extreme. Characters often begin alike, but never repeat.
+// Returns metrics that are often missing or extreme. Characters often begin alike, but never
+// repeat.
 pub fn any_metrics(seed: u64, letter_count: Size) -> List<Metrics> {
   var rng = random.new(seed), taken = Set<List<Char>>()
   widths: List<u16?> = [none, 0, 1, 511, u16(rng.below(1 << 16)), 65_535]
@@ -71,6 +72,14 @@ pub fn any_metrics(seed: u64, letter_count: Size) -> List<Metrics> {
   List.filled_by(letter_count, _ => {
     size = rng.below(if rng.chance(0.8) { 3 } else { max_chars + 1 })
     chars = List.filled_by(size, _ => alphabet[rng.below(alphabet.size)])
-    Metrics { width: widths[rng.below(widths.size)], chars: if taken.add(chars) { chars } else { [] } }
+    Metrics {
+      width: widths[rng.below(widths.size)],
+      chars: if taken.add(chars) { chars } else { [] },
+    }
   })
+}
+
+pub fn with_metrics(take letters: List<Letter>, seed: u64) -> List<Letter> {
+  for index, drawn in any_metrics(seed, letters.size) { letters[index].metrics = drawn }
+  letters
 }

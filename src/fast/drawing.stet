@@ -1,5 +1,6 @@
 // Unpacked letters. Each has its own lists, so it's the same value whatever is unpacked with it.
 
+import ../metrics { Metrics }
 import ../outline { Name, Point }
 import ../text_model { Entry }
 import ./flat { Dot, FlatFont, Outlines, points_of }
@@ -39,7 +40,12 @@ fn Drawing.is_letter_of(self, outlines: Outlines, letter: Size) -> Bool {
     and every number in 0..@contour_count() { @contour(number) == outlines.contour(first + number) }
 }
 
-pub data Unpacked { names: List<Name> = [], drawings: List<Drawing> = [] }
+pub data Unpacked {
+  is_quadratic: Bool = false,
+  names: List<Name> = [],
+  metrics: List<Metrics> = [],
+  drawings: List<Drawing> = [],
+}
 
 pub fn Unpacked.is_same_as(self, font: FlatFont) -> Bool {
   // What passes has the very letters that were parsed, in the terms that the printer is proved in.
@@ -47,18 +53,26 @@ pub fn Unpacked.is_same_as(self, font: FlatFont) -> Bool {
     if result and font.holds(entries) { @are(entries) }
   }
 
-  @names == font.names
+  @is_quadratic == font.is_quadratic
+    and @names == font.names
+    and @metrics == font.metrics
     and @drawings.size == font.outlines.letter_count()
     and every letter, drawing in @drawings { drawing.is_letter_of(font.outlines, letter) }
 }
 
-// Whether each letter has the drawing that it has under that name in the whole font.
+// Whether each letter has the metrics and the drawing that it has under that name in the whole
+// font.
 pub spec fn Unpacked.is_part_of(self, whole: Unpacked) -> Bool {
-  @drawings.size == @names.size and every at, name in @names {
-    any letter, known in whole.names {
-      known == name and whole.drawings.get(letter) == @drawings[at]
+  @is_quadratic == whole.is_quadratic
+    and @metrics.size == @names.size
+    and @drawings.size == @names.size
+    and every at, name in @names {
+      any letter, known in whole.names {
+        known == name
+          and whole.metrics.get(letter) == @metrics[at]
+          and whole.drawings.get(letter) == @drawings[at]
+      }
     }
-  }
 }
 
 pub spec fn Unpacked.are(self, entries: [Entry]) -> Bool {

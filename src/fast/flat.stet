@@ -5,6 +5,7 @@
 
 part flat_proofs
 
+import ../metrics { Metrics }
 import ../outline { Contour, Letter, Name, Point }
 import ../text_model { Entry, entries_of, entry_of }
 
@@ -116,7 +117,12 @@ pub fn Outlines.plain_contours(self, letter: Int) -> List<Contour> {
   contours
 }
 
-pub data FlatFont { names: List<Name> = [], outlines: Outlines = Outlines {} }
+pub data FlatFont {
+  is_quadratic: Bool = false,
+  names: List<Name> = [],
+  metrics: List<Metrics> = [],
+  outlines: Outlines = Outlines {},
+}
 
 // Whether each name has a letter, and the letters and contours divide up dots that are in reach.
 pub fn FlatFont.is_well_formed(self) -> Bool {
@@ -137,6 +143,7 @@ pub fn FlatFont.is_well_formed(self) -> Bool {
   }
 
   all_bits & spare_bits == 0
+    and @metrics.size == @names.size
     and letter_starts.size == @names.size + 1
     and letter_starts.is_sorted()
     and spans(contour_starts, dots.size)
@@ -164,6 +171,7 @@ pub fn FlatFont.add_letter(edit self, take name: Name) {
   }
 
   @names.push(name)
+  @metrics.push(Metrics {})
   @outlines.end_letter()
 }
 
@@ -181,7 +189,7 @@ pub fn FlatFont.plain_letters(self) -> List<Letter> {
       }
     }
 
-    letter = Letter { name, contours: @outlines.plain_contours(index) }
+    letter = Letter { name, contours: @outlines.plain_contours(index), metrics: @metrics[index] }
     letters.push(letter)
   }
 

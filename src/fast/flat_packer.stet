@@ -1,6 +1,7 @@
 // Packs a flat font into the file that ../packer would write.
 
 import ../font_file
+import ../metrics_table
 import ../model { Model, Tally }
 import ../needs { MaxNeeds }
 import ../packer
@@ -26,7 +27,9 @@ pub fn pack(font: FlatFont, max_needs: MaxNeeds) -> List<u8> {
     result.size <= unshared.size
   }
 
-  tested claim if succeeds { result == packer.pack(font.plain_letters(), max_needs) }
+  tested claim if succeeds {
+    result == packer.pack(font.plain_letters(), max_needs, font.is_quadratic)
+  }
 
   file = smaller_file(font, max_needs)
   if not unpacks_to(file, font, max_needs) {
@@ -106,7 +109,12 @@ fn Spelled.file(self, model: Model, plan: FontPlan) -> List<u8> {
     sizes.push(@write_record(edit output, letter, plan.runs_of(letter), sources))
   }
 
-  font_file.assemble(@font.names, sizes, output.bytes, model, @max_needs)
+  @assemble(sizes, output.bytes, model)
+}
+
+fn Spelled.assemble(self, sizes: [Size], records: [u8], model: Model) -> List<u8> {
+  table = metrics_table.encode(@font.metrics, @font.is_quadratic)
+  font_file.assemble(@font.names, sizes, records, model, @max_needs, table)
 }
 
 fn Spelled.unshared_file(self, model: Model) -> List<u8> {
@@ -120,7 +128,7 @@ fn Spelled.unshared_file(self, model: Model) -> List<u8> {
     sizes.push(@write_record(edit output, letter, [], []))
   }
 
-  font_file.assemble(@font.names, sizes, output.bytes, model, @max_needs)
+  @assemble(sizes, output.bytes, model)
 }
 
 // Whether the unshared records alone take more than `size` bytes. It only writes enough to tell.
@@ -194,7 +202,7 @@ fn Spelled.write_record(
 
 fn unpacks_to(file: [u8], font: FlatFont, max_needs: MaxNeeds) -> Bool {
   unpacked = unpacker.unpack_bytes(file, [], no_limits) catch _ {
-    return packer.unpacks_to(file, font.plain_letters(), max_needs)
+    return packer.unpacks_to(file, font.plain_letters(), max_needs, font.is_quadratic)
   }
 
   file[font_file.magic.size] == max_needs and unpacked.is_same_as(font)

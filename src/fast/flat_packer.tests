@@ -102,3 +102,21 @@ test "the check before writing notices another name, kind of point, contour or l
   )
   expect not unpacks_to(file, fonts.flat_font(outline_text.parse(other)), 2)
 }
+
+test "a font with metrics gets the plain packer's file" (seed: u64, is_quadratic: Bool) {
+  letters = samples.with_metrics(fonts.any_font(seed, 5), seed)
+  expect pack(fonts.flat_font(letters, is_quadratic), 2) == packer.pack(letters, 2, is_quadratic)
+}
+
+test "the check before writing notices another width, character or kind of curve" {
+  var letters = samples.named([[]]), is_quadratic = false
+  file = pack(fonts.flat_font(letters), 2)
+  match each(0..3) {
+    0 => letters[0].metrics.width = 0
+    1 => letters[0].metrics.chars = ['a']
+    else => is_quadratic = true
+  }
+
+  expect not unpacks_to(file, fonts.flat_font(letters, is_quadratic), 2)
+  expect not packer.unpacks_to(file, letters, 2, is_quadratic)
+}

@@ -18,17 +18,27 @@ pub fn flattened(letters: [Letter]) -> Outlines {
   outlines
 }
 
-pub fn flat_font(letters: [Letter]) -> FlatFont {
-  FlatFont { names: letters.map(letter => letter.name), outlines: flattened(letters) }
+pub fn flat_font(letters: [Letter], is_quadratic: Bool = false) -> FlatFont {
+  FlatFont {
+    is_quadratic,
+    names: letters.map(letter => letter.name),
+    metrics: letters.map(letter => letter.metrics),
+    outlines: flattened(letters),
+  }
 }
 
-pub fn unpacked(letters: [Letter]) -> Unpacked {
+pub fn unpacked(letters: [Letter], is_quadratic: Bool = false) -> Unpacked {
   drawings = letters.map(letter => {
     outlines = flattened([letter])
     Drawing { dots: outlines.dots, starts: outlines.contour_starts }
   })
 
-  Unpacked { names: letters.map(letter => letter.name), drawings }
+  Unpacked {
+    is_quadratic,
+    names: letters.map(letter => letter.name),
+    metrics: letters.map(letter => letter.metrics),
+    drawings,
+  }
 }
 
 pub fn flat_runs(outlines: Outlines, letter: Size, plan: Plan) -> List<Run> {

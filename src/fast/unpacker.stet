@@ -1,9 +1,11 @@
 // Unpacks the file that ../font_file describes.
 
 import leb128
-import ../font_file { checksum_size, is_sealed, magic }
+import ../font_file { checksum_size, is_sealed, magic, magic_with_table }
+import ../metrics_table { MetricsTable }
 import ../needs { MaxNeeds }
 import ../outline { Name, has_repeat, is_repeated }
+import ../range_coder { Damaged }
 import ../size_limit { Limits }
 import ./drawing { Drawing, Unpacked }
 import ./flat { Unusual }
@@ -58,10 +60,12 @@ pub fn unpack<S: Source>(
 
   layout = Layout.of(file.read(edit input, 0, min(Int(file.size), front_size)), file.size)
   head_bytes = file.read(edit input, layout.head_start, layout.head_end)
+  table_bytes = file.read(edit input, layout.head_end, layout.table_end)
   if names is [name] {
     (found, index) = head.find_name(head_bytes, layout.records_size, name, limits)
     directory = Directory { head: found, max_needs: layout.max_needs, max_size: limits.max_size }
-    drawing = read_letter(edit input, file, layout.head_end, directory, index)
+    table = read_table(table_bytes, directory)
+    drawing = read_letter(edit input, file, layout.table_end, directory, index)
     prove every contents: List<u8> {
       if input.holds(contents) and known_font(contents[..file.size], limits) is some(whole) {
         whole.names.get(index) == name and whole.drawings.get(index) == drawing
@@ -69,13 +73,19 @@ pub fn unpack<S: Source>(
     }
 
     known = Name.of(name) else panic("the font has a letter by that name")
-    return Unpacked { names: [known], drawings: [drawing] }
+    return Unpacked {
+      is_quadratic: table.is_quadratic,
+      names: [known],
+      metrics: [table.of_letter(index)],
+      drawings: [drawing],
+    }
   }
 
   (found, all_names) = head.read_with_names(head_bytes, layout.records_size, limits)
   if has_repeat(all_names, names) { fail Unusual {} }
   directory = Directory { head: found, max_needs: layout.max_needs, max_size: limits.max_size }
-  var unpacked = Unpacked {}, size = 0
+  table = read_table(table_bytes, directory)
+  var unpacked = Unpacked { is_quadratic: table.is_quadratic }, size = 0
   spec checked = input
   for count, name in names {
     invariant unpacked.names == names[..count] and unpacked.drawings.size == count
@@ -91,10 +101,11 @@ pub fn unpack<S: Source>(
     }
 
     index = all_names.find_where(known => known == name) else fail Unusual {}
-    drawing = read_letter(edit input, file, layout.head_end, directory, index)
+    drawing = read_letter(edit input, file, layout.table_end, directory, index)
     size += drawing.dots.size
     size_limit.check(size, limits.max_size)
     unpacked.names.push(all_names[index])
+    unpacked.metrics.push(table.of_letter(index))
     unpacked.drawings.push(drawing)
   }
 
@@ -162,22 +173,39 @@ fn whole_font(file: [u8], limits: Limits) -> Unpacked {
     head.read_with_names(file[layout.head_start..layout.head_end], layout.records_size, limits)
   if has_repeat(names, []) { fail Unusual {} }
   directory = Directory { head: found, max_needs: layout.max_needs, max_size: limits.max_size }
-  Unpacked { names, drawings: directory.all_letters(file[layout.head_end..]) }
+  table = read_table(file[layout.head_end..layout.table_end], directory)
+  metrics = List.filled_by(names.size, letter => table.of_letter(letter))
+  drawings = directory.all_letters(file[layout.table_end..])
+  Unpacked { is_quadratic: table.is_quadratic, names, metrics, drawings }
+}
+
+fn read_table(bytes: [u8], directory: Directory) -> MetricsTable {
+  MetricsTable.read(bytes, directory.letter_count()) catch Damaged(_) { fail Unusual {} }
 }
 
 // What a file's first few bytes say.
-data Layout { max_needs: MaxNeeds, head_start: Size, head_end: Size, records_size: u32 }
+data Layout {
+  max_needs: MaxNeeds,
+  head_start: Size,
+  head_end: Size,
+  table_end: Size,
+  records_size: u32,
+}
 
-const front_size = magic.size + 1 + leb128.max_size
+const front_size = magic.size + 1 + 2 * leb128.max_size
 
 fn Layout.of(front: [u8], file_size: Size) -> Layout {
-  if not front.starts_with(magic) { fail Unusual {} }
+  has_table = front.starts_with(magic_with_table)
+  if not (has_table or front.starts_with(magic)) { fail Unusual {} }
   max_needs = front.get(magic.size) else fail Unusual {}
 
   var head_start: Int = magic.size + 1
   head_size = leb128.read(front, edit head_start) else fail Unusual {}
-  records_size = u32.of(i128(file_size) - head_start - head_size) else fail Unusual {}
-  Layout { max_needs, head_start, head_end: file_size - records_size, records_size }
+  table_size = (if has_table { leb128.read(front, edit head_start) } else { 0 })
+    else fail Unusual {}
+  records_size = u32.of(i128(file_size) - head_start - head_size - table_size) else fail Unusual {}
+  table_end = file_size - records_size
+  Layout { max_needs, head_start, head_end: table_end - Int(table_size), table_end, records_size }
 }
 
 // The records begin at `first` in the file.

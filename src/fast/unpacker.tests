@@ -18,6 +18,15 @@ test "letters unpack together, alone or a few at a time" (seed: u64) {
   }
 }
 
+test "metrics unpack with their letters" (seed: u64, is_quadratic: Bool) {
+  letters = samples.with_metrics(fonts.any_font(seed, 5), seed)
+  file = packer.pack(letters, 3, is_quadratic)
+  expect unpack_bytes(file, []) == fonts.unpacked(letters, is_quadratic)
+  expect unpack_bytes(file, ["a.3"]) == fonts.unpacked([letters[3]], is_quadratic)
+  expect unpack_bytes(file, ["a.4", "a.1"])
+    == fonts.unpacked([letters[4], letters[1]], is_quadratic)
+}
+
 fn unpack_plainly(file: [u8], names: [Text]) -> List<Letter> {
   font = Font.open(file)
   if names.is_empty() { return font.letters() }
@@ -33,12 +42,20 @@ fn compare_with_plain(file: [u8], names: [Text]) {
     return
   }
 
-  expect unpacked == fonts.unpacked(unpack_plainly(file, names))
+  expect unpacked == fonts.unpacked(unpack_plainly(file, names), Font.open(file).table.is_quadratic)
 }
 
 test "a forged file is only accepted if the plain code reads the same letters from it" (seed: u64) {
+  compare_forgeries(packer.pack(fonts.any_font(seed, 5), 2), seed)
+}
+
+test "so is one that has metrics" (seed: u64, is_quadratic: Bool) {
+  letters = samples.with_metrics(fonts.any_font(seed, 5), seed)
+  compare_forgeries(packer.pack(letters, 2, is_quadratic), seed)
+}
+
+fn compare_forgeries(file: [u8], seed: u64) {
   var rng = random.new(seed)
-  file = packer.pack(fonts.any_font(seed, 5), 2)
   for _ in 0..40 {
     var forged = copy file[..file.size - checksum_size]
     forged[rng.below(forged.size)] ^= u8(1) << rng.below(8)
