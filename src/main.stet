@@ -119,6 +119,7 @@ fn unpack_plainly(file: [u8], names: [Text], limits: Limits, output: Path?) {
   font = Font.open(file, limits)
   letters = if names.is_empty() { font.letters() } else { font.letters_named(names) }
   io.save_or_print(output, add => {
+    if font.table.is_quadratic { add(outline_text.quadratic_line) }
     for letter in letters { add(outline_text.format(letter)) }
   })
 }

@@ -7,9 +7,11 @@
 
 must only panic explicitly
 
+import ./metrics { Metrics }
 import ./outline { Contour, Letter, Name, Point }
 import ./text_model {
-  after_line, entries_of, letter_text, parsed_point, parsed_points, point_text, spaced_text,
+  after_line, codes_text, entries_of, hex_text, letter_text, metrics_text, parsed_point,
+  parsed_points, point_text, spaced_text,
 }
 
 pub table Problem | message: LogLine {
@@ -85,10 +87,14 @@ fn parse_point(word: Str) -> Point? {
   Point { x: try x.to_int(), y: try y.to_int(), on_curve }
 }
 
+// A quadratic font's text begins with this.
+pub const quadratic_line = "quadratic\n"
+
 pub fn format(letter: Letter) -> Text {
-  claim result.bytes == letter_text(letter.name.bytes, letter.contours)
+  claim result.bytes == letter_text(letter.name.bytes, letter.metrics, letter.contours)
 
   var text = "letter {letter.name}\n"
+  add_metrics(edit text, letter.metrics)
   for contour in letter.contours {
     spec earlier = text.bytes
     for index, point in contour {
@@ -110,4 +116,30 @@ pub fn format(letter: Letter) -> Text {
   }
 
   text
+}
+
+pub fn add_metrics(edit text: Text, metrics: Metrics) {
+  claim text.bytes == (old text).bytes + metrics_text(metrics)
+
+  if metrics.width is some(width) { text.add("width {width}\n") }
+  if metrics.chars.is_empty() { return }
+
+  text.add("chars")
+  spec before = text.bytes
+  for count, char in metrics.chars {
+    invariant text.bytes == before + codes_text(metrics.chars[..count])
+
+    text.add(" U+")
+    add_hex(edit text, Int(char), 4)
+  }
+
+  text.push('\n')
+}
+
+fn add_hex(edit text: Text, number: Size, size: Int) {
+  claim text.bytes == (old text).bytes + hex_text(number, size)
+
+  if number == 0 and size <= 0 { return }
+  add_hex(edit text, number / 16, size - 1)
+  text.push("0123456789ABCDEF"[number % 16])
 }

@@ -29,3 +29,9 @@ test "any other mistake is reported with its line" {
   expect parse("letter a\nletter a") fails Mistake { line_number: 2, problem: :repeated_name }
   expect parse([0xff]) fails Mistake { line_number: 1, problem: :not_utf8 }
 }
+
+test "a width is written before characters, whose codes are in capitals and padded to four digits" {
+  metrics = Metrics { width: 0, chars: ['\0', 'é', '\u{1f49e}', '\u{10ffff}'] }
+  expect format(Letter { name: "a", metrics, contours: [[Point { x: 1, y: 2, on_curve: true }]] })
+    == "letter a\nwidth 0\nchars U+0000 U+00E9 U+1F49E U+10FFFF\n1,2\n"
+}

@@ -1,5 +1,6 @@
 // The text of ./outline_text, for proofs.
 
+import ./metrics { Metrics }
 import ./outline { Contour, Letter, Point }
 
 pub spec fn point_text(point: Point) -> [u8] {
@@ -21,9 +22,34 @@ pub spec fn contour_text(points: [Point]) -> [u8] {
   spaced[..spaced.size - 1] + ['\n']
 }
 
-pub spec fn letter_text(name: [u8], contours: [List<Point>]) -> [u8] {
-  last = contours.last() else return "letter ".bytes + name + ['\n']
-  letter_text(name, contours[..contours.size - 1]) + contour_text(last)
+// At least `size` digits, in capitals.
+pub spec fn hex_text(number: Int, size: Int) -> [u8] {
+  decreases max(number, 0) + max(size, 0)
+
+  if number <= 0 and size <= 0 { return [] }
+  hex_text(number / 16, size - 1) + ["0123456789ABCDEF".bytes[number.floor_mod(16)]]
+}
+
+// Each character's code, with a space before it.
+pub spec fn codes_text(chars: [Char]) -> [u8] {
+  last = chars.last() else return []
+  codes_text(chars[..chars.size - 1]) + " U+".bytes + hex_text(Int(last), 4)
+}
+
+pub spec fn metrics_text(metrics: Metrics) -> [u8] {
+  width_line = if metrics.width is some(width) {
+    "width ".bytes + signed_decimal(width) + ['\n']
+  } else {
+    []
+  }
+
+  if metrics.chars.is_empty() { return width_line }
+  width_line + "chars".bytes + codes_text(metrics.chars) + ['\n']
+}
+
+pub spec fn letter_text(name: [u8], metrics: Metrics, contours: [List<Point>]) -> [u8] {
+  last = contours.last() else return "letter ".bytes + name + ['\n'] + metrics_text(metrics)
+  letter_text(name, metrics, contours[..contours.size - 1]) + contour_text(last)
 }
 
 pub proof fn spaced_texts_join(first: [Point], second: [Point]) {

@@ -1,5 +1,7 @@
 // Writes unpacked letters as the text that ../outline_text describes.
 
+import ../metrics { Metrics }
+import ../outline_text { add_metrics, quadratic_line }
 import ../text_model { contour_text, letter_text, point_text, spaced_text }
 import ./drawing { Drawing, Unpacked }
 import ./flat { Dot, is_on_curve, point_of, points_of, reach, span, x_of, y_of }
@@ -40,7 +42,10 @@ pub fn print<E>(font: Unpacked, add: fn([u8]) fails E) -> ProofOnly<List<u8>> {
   claim if succeeds { result == text_of(font, font.names.size) }
 
   var printer = Printer {}
-  for letter, name in font.names { printer.print(name, font.drawings[letter], add) }
+  if font.is_quadratic { printer.put(quadratic_line) }
+  for letter, name in font.names {
+    printer.print(name, font.metrics[letter], font.drawings[letter], add)
+  }
 
   printer.flush(add)
   printer.passed
@@ -48,9 +53,17 @@ pub fn print<E>(font: Unpacked, add: fn([u8]) fails E) -> ProofOnly<List<u8>> {
 
 // The text of the first `count` letters.
 pub spec fn text_of(font: Unpacked, count: Int) -> [u8] {
-  (some(name), some(drawing)) =
-    (font.names.get(count - 1), font.drawings.get(count - 1)) else return []
-  text_of(font, count - 1) + letter_text(name.bytes, drawing.contours(drawing.contour_count()))
+  if count <= 0 {
+    return if font.is_quadratic { "quadratic\n".bytes } else { [] }
+  }
+
+  (some(name), some(metrics), some(drawing)) = (
+    font.names.get(count - 1),
+    font.metrics.get(count - 1),
+    font.drawings.get(count - 1),
+  ) else return []
+  text_of(font, count - 1)
+    + letter_text(name.bytes, metrics, drawing.contours(drawing.contour_count()))
 }
 
 // Only the first `size` bytes of the buffer are text.
@@ -58,17 +71,28 @@ type Printer { buffer: List<u8> = [], size: Size = 0, passed: ProofOnly<List<u8>
 
 spec fn Printer.text(self) -> [u8] { @passed + @buffer[..min(@size, @buffer.size)] }
 
-fn Printer.print<E>(edit self, name: Str, drawing: Drawing, add: fn([u8]) fails E) {
+fn Printer.print<E>(
+  edit self,
+  name: Str,
+  metrics: Metrics,
+  drawing: Drawing,
+  add: fn([u8]) fails E,
+) {
   claim if succeeds {
     @text()
-      == (old self).text() + letter_text(name.bytes, drawing.contours(drawing.contour_count()))
+      == (old self).text()
+        + letter_text(name.bytes, metrics, drawing.contours(drawing.contour_count()))
   }
 
   @put("letter ")
   @put(name)
   @put("\n")
+  var lines = ""
+  add_metrics(edit lines, metrics)
+  @put(lines)
   for number in 0..drawing.contour_count() {
-    invariant @text() == (old self).text() + letter_text(name.bytes, drawing.contours(number))
+    invariant @text()
+      == (old self).text() + letter_text(name.bytes, metrics, drawing.contours(number))
 
     @print_contour(drawing.contour(number), add)
   }
