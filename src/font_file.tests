@@ -34,13 +34,13 @@ fn sample_file(max_needs: MaxNeeds = 2) -> List<u8> {
     [[]],
   ]
 
-  write(outline_text.parse(sample_text), plans, Model.even(), max_needs)
+  write(outline_text.parse(sample_text).letters, plans, Model.even(), max_needs)
 }
 
 test "runs that were chosen by hand unpack to the right points" {
   file = sample_file()
   font = Font.open(file)
-  expect font.letters() == outline_text.parse(sample_text)
+  expect font.letters() == outline_text.parse(sample_text).letters
   expect font.letter(2) == font.letters()[2]
   expect font.needs_of(2) == [0, 1] and font.needs_of(3) == []
 }

@@ -56,9 +56,9 @@ fn pack(input: Path?, options: PackOptions) {
   var text = io.reader_or_stdin(input)
   file = match parser.parse(() => text.next()).0 {
     :flat(font) => flat_packer.pack(font, options.max_needs) catch Unusual(_) {
-      packer.pack(font.plain_letters(), options.max_needs)
+      packer.pack(font.plain_letters(), options.max_needs, font.is_quadratic)
     }
-    :plain(letters) => packer.pack(letters, options.max_needs)
+    :plain(typeface) => packer.pack(typeface.letters, options.max_needs, typeface.is_quadratic)
   }
 
   io.save_or_print(options.out.path(), add => add(file))

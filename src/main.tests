@@ -118,6 +118,24 @@ test "a font that the fast path can't hold packs and unpacks too" with scenarios
   })
 }
 
+test "widths, characters and quadratic come back, even for one letter, on either path"
+    with scenarios {
+  a = "letter a\nwidth 65535\nchars U+0066 U+1F49E\n{each(0, 70_000)},0 1,2\n"
+  space = "letter space\nchars U+0020\n"
+  top = each("", "quadratic\n")
+  with_tool(() => {
+    expect run_command("pack - -o font", input: top + a + space + letter_b) == CommandResult {}
+    expect run_command("unpack font") == CommandResult { stdout: top + a + space + letter_b }
+    expect run_command("unpack font a") == CommandResult { stdout: top + a }
+    expect run_command("unpack font b.swash space a")
+      == CommandResult { stdout: top + letter_b + space + a }
+    expect run_command("list font").stdout.lines()[1] == "space: 0 bytes"
+
+    expect run_command("pack - -o font", input: top) == CommandResult {}
+    expect run_command("unpack font") == CommandResult { stdout: top }
+  })
+}
+
 const too_large = "the font is too large to unpack without a higher --max-size"
 
 test "--max-size counts the points of a letter and those it needs, on either path" with scenarios {

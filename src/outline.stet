@@ -11,6 +11,9 @@ pub type Contour = List<Point> where it.size > 0
 pub type Name = Text where is_name(it)
 pub data Letter { name: Name, contours: List<Contour>, metrics: Metrics = Metrics {} }
 
+// In a quadratic typeface, an on-curve point is implied halfway between neighboring controls.
+pub data Typeface { is_quadratic: Bool = false, letters: List<Letter> = [] }
+
 pub fn Letter.point_count(self) -> Size { @contours.sum(contour => contour.size) }
 
 // The move to a point from the one before it. A stroke has the same steps wherever it's placed.

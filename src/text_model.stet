@@ -1,6 +1,6 @@
 // The text of ./outline_text, for proofs.
 
-import ./metrics { Metrics }
+import ./metrics { Metrics, Width, char_of, max_chars }
 import ./outline { Contour, Letter, Point }
 
 pub spec fn point_text(point: Point) -> [u8] {
@@ -122,15 +122,48 @@ pub proof fn space_is_ignored(text: [u8], space: u8) {
   claim (text + [space]).word_list() == text.word_list()
 }
 
-pub spec data Entry { name: List<u8>, contours: List<List<Point>> }
+pub spec fn parsed_char(word: [u8]) -> Char? {
+  if not word.starts_with("U+") { return none }
+  code = value_of_digits(word[2..], 16)
+  if fits(code) and every digit in word[2..] { digit_of(digit) < 16 } {
+    char_of(code)
+  } else {
+    none
+  }
+}
+
+pub spec fn parsed_chars(words: [List<u8>]) -> List<Char>? {
+  last = words.last() else return []
+  (try parsed_chars(words[..words.size - 1])) + [try parsed_char(last)]
+}
+
+// The metrics after a `width` or `chars` line. Neither can replace an earlier one.
+pub spec fn metrics_after(metrics: Metrics, line: [u8]) -> Metrics? {
+  if metrics.width is none and line.starts_with("width") {
+    width = try parsed_int(line[5..].trim())
+    if 0 <= width <= 65_535 { return Metrics { ..metrics, width: Width(width) } }
+  } else if metrics.chars.is_empty() and line.starts_with("chars") {
+    chars = try parsed_chars(line[5..].word_list())
+    if 1 <= chars.size <= max_chars { return Metrics { ..metrics, chars } }
+  }
+
+  none
+}
+
+pub spec data Entry { name: List<u8>, metrics: Metrics, contours: List<List<Point>> }
 
 pub spec fn entry_of(letter: Letter) -> Entry {
-  Entry { name: letter.name.bytes, contours: letter.contours.map(contour => contour[..]) }
+  Entry {
+    name: letter.name.bytes,
+    metrics: letter.metrics,
+    contours: letter.contours.map(contour => contour[..]),
+  }
 }
 
 pub spec fn entries_of(letters: [Letter]) -> [Entry] { letters.map(letter => entry_of(letter)) }
 
-// The letters that a text stands for. It says nothing of bad or repeated names, which are refused.
+// The letters that a text stands for. It says nothing of bad names, or of repeated names or
+// characters, which are refused.
 pub spec fn parsed_text(text: [u8]) -> List<Entry>? { parsed_lines(text.parts('\n')) }
 
 pub spec fn parsed_lines(lines: [List<u8>]) -> List<Entry>? {
@@ -141,6 +174,14 @@ pub spec fn parsed_lines(lines: [List<u8>]) -> List<Entry>? {
   )
 }
 
+pub spec fn has_quadratic_line(lines: [List<u8>]) -> Bool {
+  last = lines.last() else return false
+  has_quadratic_line(lines[..lines.size - 1])
+    or is_quadratic_line(if lines.size == 1 { unmarked(last) } else { last })
+}
+
+pub spec fn is_quadratic_line(bytes: [u8]) -> Bool { bytes.trim() == "quadratic".bytes }
+
 pub spec fn unmarked(line: [u8]) -> [u8] {
   if line.starts_with("\u{feff}") { line[3..] } else { line }
 }
@@ -149,16 +190,32 @@ pub spec fn after_line(entries: [Entry], bytes: [u8]) -> List<Entry>? {
   line = bytes.trim()
   if line.has('\r') { return none }  // An editor shows that as several lines.
   if line.is_empty() or line[0] == '#' { return entries }
-  if line.word_list().first() == "letter".bytes and line.size >= 6 {
-    return entries + [Entry { name: line[6..].trim(), contours: [] }]
+  if is_quadratic_line(bytes) {
+    return if entries.is_empty() { entries } else { none }
   }
 
-  if entries.is_empty() { none } else { with_contour(entries, try parsed_points(line.word_list())) }
+  keyword = line.word_list().first()
+  if keyword == "letter".bytes and line.size >= 6 {
+    return entries + [Entry { name: line[6..].trim(), metrics: Metrics {}, contours: [] }]
+  }
+
+  last = try entries.last()
+  if keyword == "width".bytes or keyword == "chars".bytes {
+    if not last.contours.is_empty() { return none }
+    return with_metrics(entries, try metrics_after(last.metrics, line))
+  }
+
+  with_contour(entries, try parsed_points(line.word_list()))
+}
+
+pub spec fn with_metrics(entries: [Entry], metrics: Metrics) -> [Entry] {
+  last = entries.last() else return []
+  entries[..entries.size - 1] + [Entry { ..last, metrics }]
 }
 
 pub spec fn with_contour(entries: [Entry], points: [Point]) -> [Entry] {
   last = entries.last() else return []
-  entries[..entries.size - 1] + [Entry { name: last.name, contours: last.contours + [points] }]
+  entries[..entries.size - 1] + [Entry { ..last, contours: last.contours + [points] }]
 }
 
 pub proof fn contour_is_pushed(before: [Letter], after: [Letter], contour: Contour) {
@@ -166,6 +223,7 @@ pub proof fn contour_is_pushed(before: [Letter], after: [Letter], contour: Conto
 
   require before.size > 0, after.size == before.size, after[..last] == before[..last]
   require after[last].name == before[last].name,
+    after[last].metrics == before[last].metrics,
     after[last].contours == before[last].contours + [contour]
 
   claim entries_of(after) == with_contour(entries_of(before), contour)

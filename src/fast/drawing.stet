@@ -77,9 +77,11 @@ pub spec fn Unpacked.is_part_of(self, whole: Unpacked) -> Bool {
 
 pub spec fn Unpacked.are(self, entries: [Entry]) -> Bool {
   @names.size == entries.size
+    and @metrics.size == entries.size
     and @drawings.size == entries.size
     and every letter, entry in entries {
       @names[letter].bytes == entry.name
+        and @metrics[letter] == entry.metrics
         and @drawings[letter].contours(@drawings[letter].contour_count()) == entry.contours
     }
 }

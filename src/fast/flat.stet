@@ -166,13 +166,21 @@ fn spans(starts: [u32], count: Int) -> Bool {
 pub fn FlatFont.add_letter(edit self, take name: Name) {
   claim every entries: List<Entry> {
     if (old self).holds(entries) {
-      @holds(entries + [Entry { name: (old name).bytes, contours: [] }])
+      @holds(entries + [Entry { name: (old name).bytes, metrics: Metrics {}, contours: [] }])
     }
   }
 
   @names.push(name)
   @metrics.push(Metrics {})
   @outlines.end_letter()
+}
+
+pub fn FlatFont.set_last_metrics(edit self, metrics: Metrics) {
+  claim every entries: List<Entry> {
+    if (old self).holds(entries) { @holds(text_model.with_metrics(entries, metrics)) }
+  }
+
+  @metrics[@metrics.size - 1] = metrics
 }
 
 pub fn FlatFont.plain_letters(self) -> List<Letter> {

@@ -17,7 +17,7 @@ const swashes: [u8] = embed "../../samples/swashes.txt"
 const packed_swashes: [u8] = embed "../../samples/swashes.cop"
 
 test "the sample packs as it always did, and a name may be very long" {
-  var letters = outline_text.parse(swashes)
+  var letters = outline_text.parse(swashes).letters
   expect pack(fonts.flat_font(letters), 8) == packed_swashes
 
   letters[0].name = "l".repeat(300)
@@ -31,7 +31,7 @@ test "the file is the plain packer's even if a hash can't tell two seeds apart" 
     -837,1154 0,0 3000,3320 792,-2792 0,0 3000,0
     letter b
     792,-2792 0,0 3000,0
-    """)
+    """).letters
   expect pack(fonts.flat_font(letters), 8) == packer.pack(letters, 8)
 }
 
@@ -91,7 +91,7 @@ test "a record costs more without any run or source, and takes the bytes that it
 }
 
 test "the check before writing notices another name, kind of point, contour or letter" {
-  file = pack(fonts.flat_font(outline_text.parse("letter a\n1,2 3,4\n5,6\nletter b")), 2)
+  file = pack(fonts.flat_font(outline_text.parse("letter a\n1,2 3,4\n5,6\nletter b").letters), 2)
   other = each(
     "letter c\n1,2 3,4\n5,6\nletter b",
     "letter a\n1,2 (3,4)\n5,6\nletter b",
@@ -100,7 +100,7 @@ test "the check before writing notices another name, kind of point, contour or l
     "letter a\n1,2 3,4\nletter b\n5,6",
     "letter a\n1,2 3,4\n5,6",
   )
-  expect not unpacks_to(file, fonts.flat_font(outline_text.parse(other)), 2)
+  expect not unpacks_to(file, fonts.flat_font(outline_text.parse(other).letters), 2)
 }
 
 test "a font with metrics gets the plain packer's file" (seed: u64, is_quadratic: Bool) {

@@ -8,10 +8,12 @@ import ../text_model { with_contour }
 pub spec fn FlatFont.holds(self, entries: [Entry]) -> Bool {
   starts = @outlines.letter_starts
   @names.size == entries.size
+    and @metrics.size == entries.size
     and starts.size == entries.size + 1
     and starts[entries.size] == @outlines.contour_starts.size - 1
     and every letter, entry in entries {
       @names[letter].bytes == entry.name
+        and @metrics[letter] == entry.metrics
         and starts[letter + 1] == starts[letter] + entry.contours.size
         and every at, points in entry.contours {
           @outlines.has_contour(starts[letter] + at, points)
@@ -39,7 +41,8 @@ pub proof fn contour_is_added(was: FlatFont, now: FlatFont, entries: [Entry], po
   require was.holds(entries),
     was.outlines.has_no_loose_dots(),
     not entries.is_empty(),
-    now.names == was.names
+    now.names == was.names,
+    now.metrics == was.metrics
   require was.outlines.dots.is_prefix_of(now.outlines.dots),
     points_of(now.outlines.dots[was.outlines.dots.size..]) == points
   require now.outlines.has_one_more_start(was.outlines),

@@ -3,19 +3,23 @@
 
 part parser_proofs
 
-import ../outline { Letter, Name }
-import ../outline_text { Mistake }
-import ../text_model { Entry, after_line, entries_of, parsed_lines, parsed_text }
+import ../outline { Letter, Name, Point, Typeface }
+import ../outline_text { Mistake, Taken }
+import ../text_model {
+  Entry, after_line, entries_of, has_quadratic_line, is_quadratic_line, parsed_lines, parsed_text,
+}
 import ./flat { FlatFont, Unusual, points_of }
 import ./point_text { add_points, margin }
 
-pub type Parsed = flat(FlatFont) | plain(List<Letter>)
+pub type Parsed = flat(FlatFont) | plain(Typeface)
 
 // `next_piece` returns none at the end of the text. For proofs, it also returns all the pieces.
 pub fn parse<E>(next_piece: fn() -> List<u8>? fails E) -> (Parsed, ProofOnly<List<u8>>) {
   // However the text is cut up, it gives just the letters that the text stands for.
   claim if succeeds {
-    parsed_text(result.1) is some(entries) and result.0.holds(entries)
+    parsed_text(result.1) is some(entries)
+      and result.0.holds(entries)
+      and result.0.is_quadratic() == has_quadratic_line(result.1.parts('\n'))
   }
 
   var parser = Parser {}, unfinished = List<u8>()
@@ -26,8 +30,8 @@ pub fn parse<E>(next_piece: fn() -> List<u8>? fails E) -> (Parsed, ProofOnly<Lis
   }
 
   parser.add_padded(unfinished)
-  parsed: Parsed = if take parser.letters is some(letters) {
-    :plain(letters)
+  parsed: Parsed = if take parser.plain is some(typeface) {
+    :plain(typeface)
   } else {
     :flat(parser.font)
   }
@@ -37,8 +41,8 @@ pub fn parse<E>(next_piece: fn() -> List<u8>? fails E) -> (Parsed, ProofOnly<Lis
 
 type Parser {
   font: FlatFont = FlatFont {},
-  letters: List<Letter>? = none,  // These take the font's place once a point is out of reach.
-  names: Set<Text> = Set(),
+  plain: Typeface? = none,  // This takes the font's place once a point is out of reach.
+  taken: Taken = Taken {},
   line_number: Int = 0,
   lines: ProofOnly<List<List<u8>>> = proof_only([]),
 }
@@ -99,7 +103,7 @@ fn Parser.add_line(edit self, padded: [u8], line: ProofOnly<List<u8>>) {
   spec entries = parsed_lines(@lines) else []
   @line_number += 1
   @lines = proof_only(@lines + [line])
-  if @letters is none and @add_usual_line(padded, proof_only(entries)) { return }
+  if @plain is none and @add_usual_line(padded, proof_only(entries)) { return }
   @add_any_line(padded[margin..padded.size - margin], proof_only(entries)) catch problem {
     fail Mistake { line_number: @line_number, problem }
   }
@@ -107,9 +111,10 @@ fn Parser.add_line(edit self, padded: [u8], line: ProofOnly<List<u8>>) {
 
 // Returns false, and adds nothing, if the line isn't in the usual spelling.
 fn Parser.add_usual_line(edit self, padded: [u8], entries: ProofOnly<List<Entry>>) -> Bool {
-  proved require @letters is none and @holds(entries) and is_padded(padded)
+  proved require @plain is none and @holds(entries) and is_padded(padded)
+  claim @is_quadratic() == (old self).is_quadratic()
   claim if result {
-    after_line(entries, inside(padded)) is some(now) and @holds(now)
+    after_line(entries, inside(padded)) is some(now) and @holds(now) and not now.is_empty()
   } else {
     @holds(entries)
   }
@@ -118,7 +123,7 @@ fn Parser.add_usual_line(edit self, padded: [u8], entries: ProofOnly<List<Entry>
   if line.has('\r') { return false }
   if line.strip_prefix("letter ") is some(rest) {
     name = Name.of(rest.utf8() else return false) else return false
-    if not @names.add(name) { return false }
+    if not @taken.names.add(name) { return false }
     proof line_names_a_letter(entries, inside(padded), line, rest)
     @font.add_letter(name)
     return true
@@ -142,29 +147,53 @@ fn Parser.add_usual_line(edit self, padded: [u8], entries: ProofOnly<List<Entry>
 fn Parser.add_any_line(edit self, line: [u8], entries: ProofOnly<List<Entry>>) {
   proved require @holds(entries)
   claim if succeeds { after_line(entries, line) is some(now) and @holds(now) }
-
-  if edit @letters is some(letters) {
-    return outline_text.parse_line(line, edit letters, edit @names)
+  claim if succeeds {
+    @is_quadratic() == ((old self).is_quadratic() or is_quadratic_line(line))
   }
 
-  // The plain parser gets an empty copy of the last letter, if there is one.
-  var latest = @font.names.last_items(1).map(name => Letter { name, contours: [] })
-  spec stand_in = entries_of(latest)
-  known_count = latest.size
-  outline_text.parse_line(line, edit latest, edit @names)
-  proof stand_in_shows_the_change(entries, stand_in, entries_of(latest), line)
-  letter = latest.last() else return
-  if latest.size > known_count { return @font.add_letter(letter.name) }
-  contour = letter.contours.first() else return
+  if edit @plain is some(typeface) {
+    return outline_text.parse_line(line, edit typeface, edit @taken)
+  }
+
+  var latest = stand_in_for(@font)
+  spec stand_in = entries_of(latest.letters)
+  known_count = latest.letters.size
+  known_contours = latest.letters.last()?.contours.size else 0
+  outline_text.parse_line(line, edit latest, edit @taken)
+  proof stand_in_shows_the_change(entries, stand_in, entries_of(latest.letters), line)
+  @font.is_quadratic = latest.is_quadratic
+  letter = latest.letters.last() else return
+  if latest.letters.size > known_count { return @font.add_letter(letter.name) }
+  contour = letter.contours.get(known_contours) else return @font.set_last_metrics(letter.metrics)
   @font.outlines.add_contour(contour) catch Unusual(_) {
     var letters = replace(edit @font, FlatFont {}).plain_letters()
     spec earlier = letters
     letters[letters.size - 1].contours.push(contour)
     proof text_model.contour_is_pushed(earlier, letters, contour)
-    @letters = letters
+    @plain = Typeface { is_quadratic: latest.is_quadratic, letters }
     return
   }
 
   @font.outlines.extend_last_letter()
   proof flat.contour_is_added(old @font, @font, entries, contour)
+}
+
+// All that the plain parser needs of the font so far: its last letter, if there is one, with a
+// single point in place of any contours.
+fn stand_in_for(font: FlatFont) -> Typeface {
+  claim result.is_quadratic == font.is_quadratic
+  claim every entries: List<Entry> {
+    if font.holds(entries) { stands_in(entries_of(result.letters), entries) }
+  }
+
+  var typeface = Typeface { is_quadratic: font.is_quadratic }
+  name = font.names.last() else return typeface
+  last = font.names.size - 1
+  var letter = Letter { name, metrics: font.metrics[last], contours: [] }
+  if font.outlines.letter_starts[last] < font.outlines.letter_starts[last + 1] {
+    letter.contours.push([Point { x: 0, y: 0, on_curve: true }])
+  }
+
+  typeface.letters.push(letter)
+  typeface
 }

@@ -12,7 +12,7 @@ fn parse_in_pieces(text: [u8], piece_size: Size) -> Parsed {
 }
 
 fn compare_with_plain(text: [u8], piece_size: Size) {
-  letters = outline_text.parse(text) catch mistake {
+  typeface = outline_text.parse(text) catch mistake {
     _ = parse_in_pieces(text, piece_size) catch found {
       expect found == mistake
       return
@@ -22,8 +22,8 @@ fn compare_with_plain(text: [u8], piece_size: Size) {
   }
 
   match parse_in_pieces(text, piece_size) {
-    :flat(font) => expect font == fonts.flat_font(letters)
-    :plain(found) => expect found == letters
+    :flat(font) => expect font == fonts.flat_font(typeface.letters, typeface.is_quadratic)
+    :plain(found) => expect found == typeface
   }
 }
 
@@ -66,7 +66,7 @@ test "whatever ends each line, text gives the letters that an editor shows or is
     return
   }
 
-  expect found == letters
+  expect found.letters == letters
 }
 
 test "odd lines are read as the plain parser reads them" {
@@ -91,4 +91,15 @@ test "odd lines are read as the plain parser reads them" {
   )
   start = each("", "\u{feff}letter a\r\n", "letter a\n1,99999\n")
   compare_with_plain("{start}{line}\n5,6\nletter c", each(1, 99))
+}
+
+test "any four lines are read as the plain parser reads them, before and after a far point" {
+  lines = [
+    "quadratic", "letter a", "letter b", "width 5", "chars U+0061", "1,2", " 1,+2", "99999,0",
+  ]
+  start = each("", "quadratic\nletter z\nchars U+0061\n", "quadratic\nletter z\nwidth 9\n")
+  for choice in 0..lines.size.pow(4) {
+    picked = List.filled_by(4, at => lines[choice / lines.size.pow(at) % lines.size])
+    compare_with_plain(start + picked.join("\n"), 99)
+  }
 }

@@ -2,26 +2,38 @@
 
 part of parser
 
-import ../outline { Point }
-import ../text_model { parsed_point, parsed_points, with_contour }
+import ../metrics { Metrics }
+import ../text_model { parsed_point, parsed_points, with_contour, with_metrics }
 
 pub spec fn Parsed.holds(self, entries: [Entry]) -> Bool {
   match self {
     :flat(font) => font.holds(entries)
-    :plain(letters) => entries_of(letters) == entries
+    :plain(typeface) => entries_of(typeface.letters) == entries
   }
 }
 
+pub spec fn Parsed.is_quadratic(self) -> Bool {
+  match self {
+    :flat(font) => font.is_quadratic
+    :plain(typeface) => typeface.is_quadratic
+  }
+}
+
+spec fn Parser.is_quadratic(self) -> Bool { @plain?.is_quadratic else @font.is_quadratic }
+
 spec fn Parser.holds(self, entries: [Entry]) -> Bool {
-  if @letters is some(letters) {
-    entries_of(letters) == entries
+  if @plain is some(typeface) {
+    entries_of(typeface.letters) == entries
   } else {
     @font.holds(entries) and @font.outlines.has_no_loose_dots()
   }
 }
 
 spec fn Parser.is_right(self) -> Bool {
-  @line_number == @lines.size and parsed_lines(@lines) is some(entries) and @holds(entries)
+  @line_number == @lines.size
+    and @is_quadratic() == has_quadratic_line(@lines)
+    and parsed_lines(@lines) is some(entries)
+    and @holds(entries)
 }
 
 spec fn is_padded(padded: [u8]) -> Bool {
@@ -54,7 +66,7 @@ proof fn line_is_ended(text: [u8], lines: [List<u8>], last: [u8], more: [u8]) {
 proof fn line_names_a_letter(entries: [Entry], bytes: [u8], line: [u8], name: [u8]) {
   require line == bytes.trim_end(), line == "letter ".bytes + name, text_model.is_word(name)
 
-  claim after_line(entries, bytes) == entries + [Entry { name, contours: [] }]
+  claim after_line(entries, bytes) == entries + [Entry { name, metrics: Metrics {}, contours: [] }]
 
   prove bytes.trim() == line
   prove line.word_list().first() == "letter".bytes
@@ -74,7 +86,7 @@ proof fn line_is_a_contour(entries: [Entry], bytes: [u8], line: [u8], points: [P
   prove bytes.trim() == line[start..]
   prove line[start..].word_list() == words
   first_word_is_a_point(words)
-  prove words[0][0] != '#' and words[0][0] != 'l'
+  prove words[0][0] != '#' and not words[0][0].is_letter()
 }
 
 proof fn first_word_is_a_point(words: [List<u8>]) {
@@ -85,24 +97,29 @@ proof fn first_word_is_a_point(words: [List<u8>]) {
   if words.size > 1 { first_word_is_a_point(words[..words.size - 1]) }
 }
 
+spec fn stands_in(stand_in: [Entry], entries: [Entry]) -> Bool {
+  last = entries.last() else return stand_in.is_empty()
+  stand_in.size == 1
+    and stand_in[0].metrics == last.metrics
+    and stand_in[0].contours.is_empty() == last.contours.is_empty()
+}
+
 proof fn stand_in_shows_the_change(
   entries: [Entry],
   stand_in: [Entry],
   changed: [Entry],
   line: [u8],
 ) {
-  require stand_in.size == min(entries.size, 1),
-    every entry in stand_in { entry.contours.is_empty() }
-  require after_line(stand_in, line) == changed
+  require stands_in(stand_in, entries), after_line(stand_in, line) == changed
 
   claim after_line(entries, line)
     == if changed.last() is some(last) {
       if changed.size > stand_in.size {
-        entries + [Entry { name: last.name, contours: [] }]
-      } else if last.contours.first() is some(points) {
+        entries + [Entry { name: last.name, metrics: Metrics {}, contours: [] }]
+      } else if last.contours.get(stand_in[0].contours.size) is some(points) {
         with_contour(entries, points)
       } else {
-        entries
+        with_metrics(entries, last.metrics)
       }
     } else {
       entries
