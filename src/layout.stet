@@ -1,0 +1,116 @@
+// Places lines of letters, and finds the box around them. As in outlines, y goes up.
+
+import ./outline { Letter }
+
+pub type Align = left | center | right
+pub const default_line_height = 1200
+pub data Style { align: Align = :left, line_height: u16 = default_line_height }
+
+pub data NoWidth { name: Text }
+pub data BoxTooLarge {}
+
+pub data Placed { letter: Size, x: Int, y: Int }
+pub data Baseline { start: Int, end: Int, y: Int }
+pub data Layout { placed: List<Placed> = [], baselines: List<Baseline> = [] }
+
+// Each line is a list of positions in `letters`.
+pub fn lay_out(letters: [Letter], lines: [List<Size>], style: Style) -> Layout {
+  widths = letters.map(letter => Int(letter.metrics.width else fail NoWidth { name: letter.name }))
+  var layout = Layout {}
+  for number, line in lines {
+    (start, y) =
+      (style.align.start_of(line.sum(letter => widths[letter])), -number * style.line_height)
+    var pen = start
+    for letter in line {
+      layout.placed.push(Placed { letter, x: pen, y })
+      pen += widths[letter]
+    }
+
+    layout.baselines.push(Baseline { start, end: pen, y })
+  }
+
+  layout
+}
+
+fn Align.start_of(self, line_width: Size) -> Int {
+  match self {
+    :left => 0
+    :center => -(line_width / 2)
+    :right => -line_width
+  }
+}
+
+// In SVG's own terms, where y goes down.
+pub data ViewBox { x: Int, y: Int, width: Int, height: Int }
+
+pub spec fn ViewBox.shows(self, x: Int, y: Int) -> Bool {
+  @x <= x <= @x + @width and @y <= -y <= @y + @height
+}
+
+// Whether every point of every letter is in view, wherever that letter is placed.
+pub spec fn ViewBox.cuts_nothing(self, letters: [Letter], placed: [Placed]) -> Bool {
+  every place in placed {
+    place.letter < letters.size and every contour in letters[place.letter].contours {
+      every point in contour { @shows(place.x + point.x, place.y + point.y) }
+    }
+  }
+}
+
+pub fn Layout.view_box(self, letters: [Letter]) -> ViewBox {
+  claim if succeeds { result.cuts_nothing(letters, @placed) }
+  claim if succeeds {
+    every line in @baselines {
+      result.shows(line.start, line.y) and result.shows(line.end, line.y)
+    }
+  }
+
+  // However it's aligned, the first baseline passes through 0,0.
+  var bounds = Bounds.at(0, 0)
+  for line in @baselines {
+    bounds = bounds.joined(Bounds.at(line.start, line.y)).joined(Bounds.at(line.end, line.y))
+  }
+
+  own_bounds = letters.map(bounds_of)
+  for place in @placed {
+    if own_bounds[place.letter] is some(own) {
+      bounds = bounds.joined(own.shifted(place.x, place.y))
+    }
+  }
+
+  ViewBox {
+    x: fitted(bounds.left),
+    y: fitted(-bounds.top),
+    width: fitted(bounds.right - bounds.left),
+    height: fitted(bounds.top - bounds.bottom),
+  }
+}
+
+fn fitted(number: i128) -> Int { Int.of(number) else fail BoxTooLarge {} }
+
+// A point may leave 64 bits once it's placed.
+data Bounds { left: i128, right: i128, bottom: i128, top: i128 }
+
+fn Bounds.at(x: Int, y: Int) -> Bounds { Bounds { left: x, right: x, bottom: y, top: y } }
+
+fn Bounds.joined(self, other: Bounds) -> Bounds {
+  Bounds {
+    left: min(@left, other.left),
+    right: max(@right, other.right),
+    bottom: min(@bottom, other.bottom),
+    top: max(@top, other.top),
+  }
+}
+
+fn Bounds.shifted(self, x: Int, y: Int) -> Bounds {
+  Bounds { left: @left + x, right: @right + x, bottom: @bottom + y, top: @top + y }
+}
+
+fn bounds_of(letter: Letter) -> Bounds? {
+  first = (try letter.contours.first())[0]
+  var bounds = Bounds.at(first.x, first.y)
+  for contour in letter.contours {
+    for point in contour { bounds = bounds.joined(Bounds.at(point.x, point.y)) }
+  }
+
+  bounds
+}
