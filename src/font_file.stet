@@ -235,6 +235,31 @@ pub fn Font.letters_named(self, names: [Text]) -> List<Letter> {
   letters
 }
 
+pub fn Font.letters_at(self, indexes: [Size]) -> List<Letter> {
+  claim if succeeds { result.sum(letter => letter.point_count()) <= @max_size }
+
+  // They're the letters that the whole font has there, and no others are asked for.
+  claim if succeeds and @letters() returns whole {
+    result.size == indexes.size and every at, letter in result { letter == whole[indexes[at]] }
+  }
+
+  claim before Font.letter(_, index) { indexes.has(index) }
+
+  if has_repeat(@names, indexes.map(index => @names[index])) { fail Damaged {} }
+  var letters = List<Letter>(), point_count = 0
+  for index in indexes {
+    invariant point_count == letters.sum(letter => letter.point_count())
+      and point_count <= @max_size
+
+    letter = @letter(index)
+    point_count += letter.point_count()
+    size_limit.check(point_count, @max_size)
+    letters.push(letter)
+  }
+
+  letters
+}
+
 pub fn Font.letters(self) -> List<Letter> {
   claim if succeeds { result.sum(letter => letter.point_count()) <= @max_size }
   claim if succeeds { @is_whole(result) }

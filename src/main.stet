@@ -5,6 +5,7 @@
 
 import cli
 import io
+import system
 import ./fast/drawing { Unpacked }
 import ./fast/flat { Unusual }
 import ./fast/flat_packer
@@ -13,13 +14,17 @@ import ./fast/printer
 import ./fast/source { Source, is_read }
 import ./fast/unpacker
 import ./font_file { Font, NoSuchLetter, NotAFont }
+import ./layout { Align, BoxTooLarge, NoWidth, Style, default_line_height }
+import ./lettering { NoMatch, UnclosedBrace }
 import ./needs { MaxNeeds }
 import ./outline { has_repeat }
 import ./outline_text { Mistake }
 import ./packer
+import ./picture { Picture }
 import ./range_coder { Damaged }
 import ./record
 import ./size_limit { Limits, TooLarge, TooManyLetters, default_max_letters, default_max_size }
+import ./svg_path { Undrawable }
 
 // Packs letter outlines into a small font file, without changing a point.
 type Command =
@@ -27,6 +32,10 @@ type Command =
   | unpack(font: cli.FileOrDash, letters: List<Text>, UnpackOptions)  // print some letters, or all
   // print each letter's size, and the letters that it needs
   | list(font: cli.FileOrDash, ListOptions)
+  // print an SVG picture of lines of text, in which {NAME} picks a letter and {{ is a brace
+  | draw(font: cli.FileOrDash, lines: Lines, DrawOptions)
+
+type Lines = List<Text> where it.size > 0
 
 data PackOptions {
   out: cli.FileOrDash,      // the font file to write
@@ -44,12 +53,22 @@ data ListOptions {
   max_letters: Size = default_max_letters,  // the most letters that the font may have
 }
 
+data DrawOptions {
+  out: cli.FileOrDash?,                     // write the picture to this file
+  align: Align = :left,                     // which part of each line is at x = 0
+  line_height: u16 = default_line_height,   // how far each baseline is below the last
+  max_size: Size = default_max_size,        // the most points, or bytes of names, to unpack
+  max_letters: Size = default_max_letters,  // the most letters that the font may have
+}
+
 Command is cli.Cli
 PackOptions is cli.Cli { out as "-o --out FILE" }
 UnpackOptions is cli.Cli { out as "-o --out FILE" }
 ListOptions is cli.Cli
+DrawOptions is cli.Cli { out as "-o --out FILE", align as "--align" }
 
 data OutputIsInput {}
+data LineNotUtf8 {}
 
 fn pack(input: Path?, options: PackOptions) {
   refuse_to_overwrite(input, options.out.path())
@@ -151,6 +170,17 @@ fn list(input: Path?, limits: Limits) {
   })
 }
 
+fn draw(input: Path?, lines: [Text], style: Style, limits: Limits, output: Path?) {
+  refuse_to_overwrite(input, output)
+  file = read_all(input)
+  font = Font.open(file, limits)
+
+  // Arguments come with some bytes escaped, as private-use characters that a font may have too.
+  typed = lines.map(line => system.raw_name_bytes(line).into_text() else fail LineNotUtf8 {})
+  drawn = Picture.of(font, typed, style)
+  io.save_or_print(output, add => drawn.print(add))
+}
+
 fn read_all(input: Path?) -> List<u8> { io.reader_or_stdin(input).read_all() }
 
 fn refuse_to_overwrite(input: Path?, output: Path?) {
@@ -171,6 +201,13 @@ fn run(command: Command) {
       unpack(font.path(), names, Limits { max_size, max_letters }, out?.path())
     :list(font, ListOptions { max_size, max_letters }) =>
       list(font.path(), Limits { max_size, max_letters })
+    :draw(font, lines, DrawOptions { out, align, line_height, max_size, max_letters }) => draw(
+      font.path(),
+      lines,
+      Style { align, line_height },
+      Limits { max_size, max_letters },
+      out?.path(),
+    )
   }
 }
 
@@ -187,6 +224,19 @@ fn main() -> u8 {
       TooManyLetters(_) =>
         io.report(1, "outlinepack: the font has more letters than --max-letters allows")
       NoSuchLetter(letter) => io.report(1, "outlinepack: the font has no letter {letter.name}")
+      NoMatch(unmatched) => {
+        var code = ""
+        outline_text.add_code(edit code, unmatched.char)
+        io.report(1, "outlinepack: no letter matches {system.unquoted_line(code)}")
+      }
+      UnclosedBrace(_) => io.report(1, "outlinepack: a line has a \{ that isn't closed")
+      LineNotUtf8(_) => io.report(1, "outlinepack: a line isn't UTF-8")
+      NoWidth(letter) => io.report(1, "outlinepack: letter {letter.name} has no width")
+      Undrawable(letter) => io.report(
+        1,
+        "outlinepack: letter {letter.name} has a contour that only a quadratic font can draw",
+      )
+      BoxTooLarge(_) => io.report(1, "outlinepack: the picture's viewBox doesn't fit 64 bits")
       OutputIsInput(_) => io.report(2, "outlinepack: the output would overwrite the input")
       io.Error(reason) => io.report(2, "outlinepack: {reason}")
     }

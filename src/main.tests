@@ -7,6 +7,9 @@ import server/scenarios {
   write_file,
 }
 import ./forgeries
+import ./metrics { Metrics }
+import ./metrics_table
+import ./model { Model }
 
 const letter_a = "letter a\n0,0 (40,5) (80,30) 80,90\n5,5\n"
 const letter_b = "letter b.swash\n(1,-2) 3,4\n"
@@ -268,5 +271,209 @@ test "however names are spelled, just those that one letter has are given" (seed
           CommandResult { stdout: texts[0] + texts[at] }
         }
     }
+  })
+}
+
+const script_text = """
+  letter space
+  width 25
+  chars U+0020
+  letter f
+  chars U+0066
+  width 40
+  0,0 (40,0) (80,30) 80,90 10,70
+  letter i
+  width 30
+  chars U+0069
+  0,0 20,0 20,50
+  10,60 (20,70) 10,80 (0,70)
+  letter f_i
+  width 61
+  chars U+0066 U+0069
+  (-10,40) (0,10) 5,0 60,0 60,95 -10,90
+  letter i.swash
+  width 30
+  0,0 20,0 (90,-60) (150,-20) 140,10
+  letter eacute
+  chars U+0000e9
+  width 50
+  0,0 45,0 20,110
+  letter heart
+  chars U+1f49e
+
+  """
+
+fn with_font(text: Str, scene: fn()) {
+  with_tool(() => {
+    expect run_command("pack - -o font", input: text) == CommandResult {}
+    scene()
+  })
+}
+
+test "a script font's letters unpack with their metrics in one spelling" with scenarios {
+  printed = """
+    letter eacute
+    width 50
+    chars U+00E9
+    0,0 45,0 20,110
+    letter i.swash
+    width 30
+    0,0 20,0 (90,-60) (150,-20) 140,10
+    letter f_i
+    width 61
+    chars U+0066 U+0069
+    (-10,40) (0,10) 5,0 60,0 60,95 -10,90
+    letter heart
+    chars U+1F49E
+
+    """
+  with_font(script_text, () => {
+    expect run_command("unpack font eacute i.swash f_i heart") == CommandResult { stdout: printed }
+  })
+}
+
+test "a line is drawn with a ligature and a flourished letter" with scenarios {
+  svg = """
+    <svg xmlns="http://www.w3.org/2000/svg" viewBox="0 -95 316 155">
+    <defs>
+    <path id="g1" d="M0,0C40,0 80,30 80,90L10,70Z"/>
+    <path id="g3" d="M5,0L60,0L60,95L-10,90C-10,40 0,10 5,0Z"/>
+    <path id="g4" d="M0,0L20,0C90,-60 150,-20 140,10Z"/>
+    </defs>
+    <g transform="scale(1,-1)">
+    <use href="#g1" x="0" y="0"/>
+    <use href="#g3" x="40" y="0"/>
+    <use href="#g1" x="126" y="0"/>
+    <use href="#g4" x="166" y="0"/>
+    </g>
+    </svg>
+
+    """
+  with_font(script_text, () => {
+    expect run_command(`draw font 'ffi f{i.swash}'`) == CommandResult { stdout: svg }
+    expect run_command(`draw font 'ffi f{i.swash}' -o out`) == CommandResult {}
+    expect read_file("out") == svg
+  })
+}
+
+test "lines may be centered, or empty" with scenarios {
+  svg = """
+    <svg xmlns="http://www.w3.org/2000/svg" viewBox="-65 -110 121 310">
+    <defs>
+    <path id="g3" d="M5,0L60,0L60,95L-10,90C-10,40 0,10 5,0Z"/>
+    <path id="g5" d="M0,0L45,0L20,110Z"/>
+    <path id="g2" d="M0,0L20,0L20,50ZM10,60Q20,70 10,80Q0,70 10,60Z"/>
+    </defs>
+    <g transform="scale(1,-1)">
+    <use href="#g3" x="-55" y="0"/>
+    <use href="#g5" x="6" y="0"/>
+    <use href="#g2" x="-55" y="-200"/>
+    <use href="#g2" x="0" y="-200"/>
+    </g>
+    </svg>
+
+    """
+  with_font(script_text, () => {
+    expect run_command("draw font fié '' 'i i ' --align center --line-height 100")
+      == CommandResult { stdout: svg }
+  })
+}
+
+test "a quadratic font is drawn with its implied points" with scenarios {
+  text = """
+    quadratic
+    letter o
+    width 100
+    chars U+006F
+    (0,-1) (91,0) (91,80) (0,80)
+    (30,20) 30,40 (30,61) (60,60) 60,40 60,20
+    letter braceleft
+    width 20
+    chars U+007B
+    0,0 (10,45) 0,90
+
+    """
+  svg = """
+    <svg xmlns="http://www.w3.org/2000/svg" viewBox="-120 -90 120 1291">
+    <defs>
+    <path id="g1" d="M0,0Q10,45 0,90Z"/>
+    <path id="g0" d="M0,39.5Q0,-1 45.5,-0.5Q91,0 91,40Q91,80 45.5,80Q0,80 0,39.5ZM30,40Q30,61 45,60.5Q60,60 60,40L60,20Q30,20 30,40Z"/>
+    </defs>
+    <g transform="scale(1,-1)">
+    <use href="#g1" x="-120" y="0"/>
+    <use href="#g0" x="-100" y="0"/>
+    <use href="#g0" x="-100" y="-1200"/>
+    </g>
+    </svg>
+
+    """
+  with_font(text, () => {
+    expect run_command(`draw font '{{o' o --align right`) == CommandResult { stdout: svg }
+  })
+}
+
+test "two letters can't have the same characters" with scenarios {
+  text = "letter a\nchars U+0061\nletter a.swash\nwidth 500\nchars U+000061\n"
+  with_tool(() => {
+    expect run_command("pack - -o font", input: text)
+      == refusal(1, "line 5: an earlier letter has the same characters")
+  })
+}
+
+test "what can't be drawn is reported, and nothing is printed or replaced" with scenarios {
+  more = "letter knot\nwidth 1\n(1,2)\nletter far\nwidth 1\n{Int.max_value()},0\n"
+  (line, message) = each(
+    ("fiz", "no letter matches U+007A"),
+    (`{z}`, "the font has no letter z"),
+    (`{i`, `a line has a { that isn't closed`),
+    ("💞", "letter heart has no width"),
+    (`{knot}`, "letter knot has a contour that only a quadratic font can draw"),
+    (`i{far}`, "the picture's viewBox doesn't fit 64 bits"),
+  )
+  with_font(script_text + more, () => {
+    expect run_command("draw font fi '{line}'") == refusal(1, message)
+    expect run_command("draw font fi '{line}' -o other") == refusal(1, message)
+    expect read_file("other") == letter_b
+  })
+}
+
+test "draw needs a line, options in range, and an output that isn't its font" with scenarios {
+  rest = each("", "f --line-height 65536", "f --line-height -1", "f --align top", "f -o ./font")
+  with_font(script_text, () => { expect run_command("draw font {rest}").exit_code == 2 })
+}
+
+test "draw has unpack's limits, but counts a repeated letter once" with scenarios {
+  points = List.filled_by(40, index => "{index * index},{index % 7}").join(" ")
+  text = "letter a\nwidth 1\nchars U+0061\n{points}\nletter b\nwidth 1\nchars U+0062\n{points}\n"
+  with_font(text + "letter c\nwidth 1\nchars U+0063\n1,2\n", () => {
+    expect run_command(`draw font 'aca{a}' a --max-size 41 --max-letters 3`).exit_code == 0
+    expect run_command("draw font ac --max-size 40") == refusal(1, too_large)
+    expect run_command("draw font bb --max-size 80").exit_code == 0
+    expect run_command("draw font b --max-size 79") == refusal(1, too_large)
+    expect run_command("draw font z --max-letters 2 --max-size 1") == refusal(1, too_many)
+  })
+}
+
+test "a damaged font isn't drawn from" with scenarios {
+  damaged = refusal(1, "the font file is damaged")
+  with_font(script_text, () => {
+    file = read_file_bytes("font") else panic("it was just written")
+    for at in 4..file.size by 5 {
+      var changed = copy file
+      changed[at] ^= 1
+      expect run_command("draw - f", input: changed) == damaged
+    }
+
+    twins = codec.from_hex(twins_hex) else panic("it's hex")
+    expect run_command(`draw - '{a}'`, input: twins) == damaged
+  })
+}
+
+test "a font with two letters of the same characters is damaged, whatever is asked" with scenarios {
+  command = each("unpack -", "unpack - a", "unpack - a b", "list -", "draw - x")
+  table = metrics_table.encode(List.filled(2, Metrics { width: 1, chars: ['x'] }), false)
+  file = font_file.assemble(["a", "b"], [0, 0], [], Model.even(), 0, table)
+  with_tool(() => {
+    expect run_command(command, input: file) == refusal(1, "the font file is damaged")
   })
 }

@@ -189,11 +189,16 @@ pub fn add_metrics(edit text: Text, metrics: Metrics) {
   for count, char in metrics.chars {
     invariant text.bytes == before + codes_text(metrics.chars[..count])
 
-    text.add(" U+")
-    add_hex(edit text, Int(char), 4)
+    text.push(' ')
+    add_code(edit text, char)
   }
 
   text.push('\n')
+}
+
+pub fn add_code(edit text: Text, char: Char) {
+  text.add("U+")
+  add_hex(edit text, Int(char), 4)
 }
 
 fn add_hex(edit text: Text, number: Size, size: Int) {

@@ -1,0 +1,49 @@
+// An SVG picture of lines of text.
+
+import ./font_file { Font }
+import ./layout { Placed, Style, ViewBox, lay_out }
+import ./lettering { Chooser }
+import ./svg_path { path_of }
+
+// `used` has the letters' positions in the font, in order of first use. A placed letter is a
+// position in that list, and in `paths`. A letter with no contours has an empty path.
+pub type Picture { view_box: ViewBox, used: List<Size>, paths: List<Text>, placed: List<Placed> }
+
+// Whatever can't be drawn is found here, so printing never has to stop halfway.
+pub fn Picture.of(font: Font, texts: [Text], style: Style) -> Picture {
+  chooser = Chooser.new(font.names, font.table)
+  (used, lines) = number_by_first_use(texts.map(text => chooser.letters_of(text)))
+  letters = font.letters_at(used)
+  laid_out = lay_out(letters, lines, style)
+  paths = letters.map(letter => path_of(letter, font.table.is_quadratic))
+  Picture { view_box: laid_out.view_box(letters), used, paths, placed: laid_out.placed }
+}
+
+// Returns each letter once, and the lines as positions in that list.
+fn number_by_first_use(take lines: List<List<Size>>) -> (List<Size>, List<List<Size>>) {
+  var numbers = Map<Size, Size>()
+  for edit line in lines {
+    for edit letter in line { letter = numbers.get_or_insert(letter, numbers.size) }
+  }
+
+  (numbers.keys(), lines)
+}
+
+pub fn Picture.print<E>(self, add: fn([u8]) fails E) {
+  ViewBox { x, y, width, height } = @view_box
+  add("<svg xmlns=\"http://www.w3.org/2000/svg\" viewBox=\"{x} {y} {width} {height}\">\n<defs>\n")
+  for letter, path in @paths {
+    if path.is_empty() { continue }
+    add("<path id=\"g{@used[letter]}\" d=\"")
+    add(path)
+    add("\"/>\n")
+  }
+
+  add("</defs>\n<g transform=\"scale(1,-1)\">\n")
+  for place in @placed {
+    if @paths[place.letter].is_empty() { continue }
+    add("<use href=\"#g{@used[place.letter]}\" x=\"{place.x}\" y=\"{place.y}\"/>\n")
+  }
+
+  add("</g>\n</svg>\n")
+}
