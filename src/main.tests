@@ -332,6 +332,20 @@ test "a script font's letters unpack with their metrics in one spelling" with sc
   })
 }
 
+const packed_script_hex = "434f503208561648526e26d40795d3e3b45000080e101400226d42d80937600000000000"
+  + "00000000000000000000000000000000000000000000000000016f59cff930ab903435e7"
+  + "2bcb8790c9c4c8fff50e463ae97b2b3fc8471e546419aa5ff9fcc03821c08fd0001a4c92"
+  + "010350000f9db65618cf63b72279ad461603ba532bb77be4eeec47e151ddf8e6a65178cd"
+  + "89b0cdeaa564ccd48bbb08d55619b4444a2f7bdfd451321429d434da4f86bffef27f2d"
+
+test "a font with metrics that was packed earlier still unpacks the same" with scenarios {
+  file = codec.from_hex(packed_script_hex) else panic("it's hex")
+  with_tool(() => {
+    text = run_command("unpack -", input: file).stdout
+    expect outline_text.parse(text) == outline_text.parse(script_text)
+  })
+}
+
 test "a line is drawn with a ligature and a flourished letter" with scenarios {
   svg = """
     <svg xmlns="http://www.w3.org/2000/svg" viewBox="0 -95 316 155">
