@@ -13,6 +13,7 @@ import crc
 import cursor
 import leb128
 import ./fields { Field, Sink, put_size }
+import ./metrics { have_distinct_chars }
 import ./metrics_table { MetricsTable }
 import ./model { Model, Tally }
 import ./names { put_names, read_names }
@@ -244,10 +245,12 @@ pub fn Font.letters_at(self, indexes: [Size]) -> List<Letter> {
   }
 
   claim before Font.letter(_, index) { indexes.has(index) }
+  claim record.read_contours.calls.size <= indexes.size * (1 + @max_needs)
 
   if has_repeat(@names, indexes.map(index => @names[index])) { fail Damaged {} }
   var letters = List<Letter>(), point_count = 0
-  for index in indexes {
+  for count, index in indexes {
+    invariant record.read_contours.calls.size <= count * (1 + @max_needs)
     invariant point_count == letters.sum(letter => letter.point_count())
       and point_count <= @max_size
 
@@ -264,6 +267,7 @@ pub fn Font.letters(self) -> List<Letter> {
   claim if succeeds { result.sum(letter => letter.point_count()) <= @max_size }
   claim if succeeds { @is_whole(result) }
   claim if succeeds { result.all_distinct(letter => letter.name) }
+  claim if succeeds { have_distinct_chars(result.map(letter => letter.metrics)) }
 
   // A record isn't read again for each letter that needs it.
   claim record.read_sources.calls.size <= 2 * @names.size

@@ -1,6 +1,6 @@
 // Places lines of letters, and finds the box around them. As in outlines, y goes up.
 
-import ./outline { Letter }
+import ./outline { Contour, Letter }
 
 pub type Align = left | center | right
 pub const default_line_height = 1200
@@ -66,12 +66,19 @@ pub fn Layout.view_box(self, letters: [Letter]) -> ViewBox {
 
   // However it's aligned, the first baseline passes through 0,0.
   var bounds = Bounds.at(0, 0)
-  for line in @baselines {
+  for count, line in @baselines {
+    invariant every done in @baselines[..count] { bounds.holds_baseline(done) }
+
     bounds = bounds.joined(Bounds.at(line.start, line.y)).joined(Bounds.at(line.end, line.y))
   }
 
   own_bounds = letters.map(bounds_of)
-  for place in @placed {
+  for count, place in @placed {
+    invariant every line in @baselines { bounds.holds_baseline(line) }
+    invariant every done in @placed[..count] {
+      done.letter < letters.size and bounds.holds_all(letters[done.letter].contours, done.x, done.y)
+    }
+
     if own_bounds[place.letter] is some(own) {
       bounds = bounds.joined(own.shifted(place.x, place.y))
     }
@@ -90,6 +97,18 @@ fn fitted(number: i128) -> Int { Int.of(number) else fail BoxTooLarge {} }
 // A point may leave 64 bits once it's placed.
 data Bounds { left: i128, right: i128, bottom: i128, top: i128 }
 
+spec fn Bounds.holds(self, x: Int, y: Int) -> Bool { @left <= x <= @right and @bottom <= y <= @top }
+
+spec fn Bounds.holds_baseline(self, line: Baseline) -> Bool {
+  @holds(line.start, line.y) and @holds(line.end, line.y)
+}
+
+spec fn Bounds.holds_all(self, contours: [Contour], x: Int, y: Int) -> Bool {
+  every contour in contours {
+    every point in contour { @holds(x + point.x, y + point.y) }
+  }
+}
+
 fn Bounds.at(x: Int, y: Int) -> Bounds { Bounds { left: x, right: x, bottom: y, top: y } }
 
 fn Bounds.joined(self, other: Bounds) -> Bounds {
@@ -106,6 +125,12 @@ fn Bounds.shifted(self, x: Int, y: Int) -> Bounds {
 }
 
 fn bounds_of(letter: Letter) -> Bounds? {
+  claim if result is some(bounds) {
+    bounds.holds_all(letter.contours, 0, 0)
+  } else {
+    letter.contours.is_empty()
+  }
+
   first = (try letter.contours.first())[0]
   var bounds = Bounds.at(first.x, first.y)
   for contour in letter.contours {

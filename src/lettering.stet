@@ -54,6 +54,14 @@ fn Chooser.add_matches(self, chars: [Char], edit letters: List<Size>) {
 
 // Returns the letter, and how many of the first characters it stands for.
 fn Chooser.longest_match(self, chars: [Char]) -> (Size, Size)? {
+  claim if result is some((letter, size)) {
+    0 < size <= chars.size and @by_chars.get(chars[..size]) == letter
+  }
+
+  claim every other in 1..min(chars.size, max_chars) + 1 {
+    if @by_chars.has(chars[..other]) { result is some((_, size)) and size >= other }
+  }
+
   for size in reverse 1..min(chars.size, max_chars) + 1 {
     if @by_chars.get(chars[..size]) is some(letter) { return (letter, size) }
   }

@@ -171,6 +171,13 @@ fn list(input: Path?, limits: Limits) {
 }
 
 fn draw(input: Path?, lines: [Text], style: Style, limits: Limits, output: Path?) {
+  // Nothing is printed or replaced until the whole picture is made, from a font within the limits.
+  claim before io.save_or_print(_, _) {
+    any Picture.of(drawn_from, _, _) returned _ {
+      drawn_from.names.size <= limits.max_letters and drawn_from.max_size == limits.max_size
+    }
+  }
+
   refuse_to_overwrite(input, output)
   file = read_all(input)
   font = Font.open(file, limits)

@@ -12,6 +12,8 @@
 // letter. Thanks to its order, that reading also shows that no two letters have the same
 // characters.
 
+part metrics_table_proofs
+
 import cursor
 import cursor/bits
 import ./metrics { Metrics, Width, char_of, max_chars }
@@ -53,6 +55,8 @@ pub fn encode(letters: [Metrics], is_quadratic: Bool) -> List<u8> {
 
 // Each letter's characters are a stretch of `chars`, which is far quicker than a list for each.
 pub type MetricsTable { pub readonly is_quadratic: Bool, rows: List<Row>, chars: List<Char> }
+  // No two letters have the same characters.
+  claim are_distinct(@rows, @chars)
 
 type Row { width: Width?, start: u32 = 0, size: u8 = 0 }
 
@@ -79,22 +83,20 @@ fn read_table(take input: bits.Reader, letter_count: Size) -> MetricsTable {
   var rows = read_widths(edit input, letter_count), chars = List<Char>()
   var previous_start: Size = 0, next_letter = 0
   for _ in 0..read_number(edit input) {
-    start = chars.size
-    code = (chars.get(previous_start).map(char => Int(char)) else 0) + read_number(edit input)
-    chars.push(char_of(code) else fail Damaged {})
-    more = read_number(edit input)
-    if more >= max_chars { fail Damaged {} }
-    for _ in 0..more {
-      chars.push(char_of(input.unsigned(code_bits)) else fail Damaged {})
-    }
+    invariant are_distinct(rows, chars) and are_in_order(rows, chars, previous_start)
 
+    spec earlier_rows = rows
+    spec earlier_chars = chars
+    start = chars.size
+    read_chars(edit input, chars.get(previous_start) else '\0', edit chars)
     if not (chars[previous_start..start] < chars[start..]) { fail Damaged {} }
 
     is_next = input.unsigned(1) == 1
     letter = if is_next { next_letter } else { input.unsigned(letter_count.bit_width()) }
     if letter >= rows.size or rows[letter].size > 0 { fail Damaged {} }
     rows[letter].start = u32.of(start) else fail Damaged {}
-    rows[letter].size = u8(more + 1)
+    rows[letter].size = u8(chars.size - start)
+    proof row_is_added(earlier_rows, earlier_chars, previous_start, rows, chars, letter)
     (previous_start, next_letter) = (start, letter + 1)
   }
 
@@ -103,6 +105,10 @@ fn read_table(take input: bits.Reader, letter_count: Size) -> MetricsTable {
 }
 
 fn read_widths(edit input: bits.Reader, letter_count: Size) -> List<Row> {
+  claim if succeeds {
+    every row in result { row.start == 0 and row.size == 0 }
+  }
+
   width_bits = input.unsigned(width_size_bits)
   var rows = List.filled(letter_count, Row { width: none })
   for edit row in rows {
@@ -111,6 +117,18 @@ fn read_widths(edit input: bits.Reader, letter_count: Size) -> List<Row> {
   }
 
   rows
+}
+
+// Adds one letter's characters to the list. `previous` is the first of the letter before.
+inline fn read_chars(edit input: bits.Reader, previous: Char, edit chars: List<Char>) {
+  claim (old chars).is_prefix_of(chars)
+
+  chars.push(char_of(Int(previous) + read_number(edit input)) else fail Damaged {})
+  more = read_number(edit input)
+  if more >= max_chars { fail Damaged {} }
+  for _ in 0..more {
+    chars.push(char_of(input.unsigned(code_bits)) else fail Damaged {})
+  }
 }
 
 fn put_number(edit output: bits.Writer, number: Size) {

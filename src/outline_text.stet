@@ -201,10 +201,10 @@ pub fn add_code(edit text: Text, char: Char) {
   add_hex(edit text, Int(char), 4)
 }
 
-fn add_hex(edit text: Text, number: Size, size: Int) {
+fn add_hex(edit text: Text, number: Size, size: Size) {
   claim text.bytes == (old text).bytes + hex_text(number, size)
 
-  if number == 0 and size <= 0 { return }
-  add_hex(edit text, number / 16, size - 1)
+  if number == 0 and size == 0 { return }
+  add_hex(edit text, number / 16, max(size - 1, 0))
   text.push("0123456789ABCDEF"[number % 16])
 }

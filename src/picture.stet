@@ -3,6 +3,7 @@
 import ./font_file { Font }
 import ./layout { Placed, Style, ViewBox, lay_out }
 import ./lettering { Chooser }
+import ./record
 import ./svg_path { path_of }
 
 // `used` has the letters' positions in the font, in order of first use. A placed letter is a
@@ -11,6 +12,17 @@ pub type Picture { view_box: ViewBox, used: List<Size>, paths: List<Text>, place
 
 // Whatever can't be drawn is found here, so printing never has to stop halfway.
 pub fn Picture.of(font: Font, texts: [Text], style: Style) -> Picture {
+  // The edge cuts off no point of any letter, as the whole font has it.
+  claim if succeeds and font.letters() returns whole {
+    (every index in result.used { index < whole.size })
+      and result.view_box.cuts_nothing(result.used.map(index => whole[index]), result.placed)
+  }
+
+  // Only the letters that are used are unpacked, each with the set number of others at most.
+  claim if succeeds {
+    record.read_contours.calls.size <= result.used.size * (1 + font.max_needs)
+  }
+
   chooser = Chooser.new(font.names, font.table)
   (used, lines) = number_by_first_use(texts.map(text => chooser.letters_of(text)))
   letters = font.letters_at(used)

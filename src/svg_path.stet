@@ -8,7 +8,7 @@ pub data Undrawable { name: Text }
 pub fn path_of(letter: Letter, is_quadratic: Bool) -> Text {
   var pen = Pen { is_quadratic }
   for contour in letter.contours {
-    if not pen.draw(from_start(contour)) { fail Undrawable { name: letter.name } }
+    if not pen.draw(contour) { fail Undrawable { name: letter.name } }
   }
 
   pen.text
@@ -20,16 +20,29 @@ fn from_start(contour: Contour) -> Contour {
   contour[start..] + contour[..start]
 }
 
-type Pen { is_quadratic: Bool, text: Text = "" }
+// For proofs, `written` has the points that have been put in the text, apart from implied ones.
+type Pen { is_quadratic: Bool, text: Text = "", written: ProofOnly<List<Point>> = proof_only([]) }
 
 // Returns false if the contour can't be drawn.
-fn Pen.draw(edit self, points: Contour) -> Bool {
+fn Pen.draw(edit self, contour: Contour) -> Bool {
+  // Each point is written once, and in its own direction.
+  spec start_at = contour.find_where(point => point.on_curve) else 0
+  claim if result {
+    @written == old @written + contour[start_at..] + contour[..start_at]
+  }
+
+  // A quadratic font can draw any contour.
+  claim result or not @is_quadratic
+
+  points = from_start(contour)
   (first, last) = (points[0], points[points.size - 1])
   if not (first.on_curve or @is_quadratic) { return false }
 
   start = if first.on_curve { "{first.x},{first.y}" } else { halfway(last, first) }
   @put(if first.on_curve { "M" } else { "M{start}Q" }, first)
   for at in 1..points.size {
+    invariant @written == old @written + points[..at]
+
     (previous, point, next) = (points[at - 1], points[at], points.get(at + 1) else first)
     if previous.on_curve {
       @put(
@@ -49,7 +62,10 @@ fn Pen.draw(edit self, points: Contour) -> Bool {
   true
 }
 
-fn Pen.put(edit self, lead: Str, point: Point) { @text.add("{lead}{point.x},{point.y}") }
+fn Pen.put(edit self, lead: Str, point: Point) {
+  @text.add("{lead}{point.x},{point.y}")
+  @written = proof_only(@written + [point])
+}
 
 fn halfway(from: Point, to: Point) -> Text {
   "{half(i128(from.x) + to.x)},{half(i128(from.y) + to.y)}"

@@ -27,7 +27,7 @@ pub spec fn hex_text(number: Int, size: Int) -> [u8] {
   decreases max(number, 0) + max(size, 0)
 
   if number <= 0 and size <= 0 { return [] }
-  hex_text(number / 16, size - 1) + ["0123456789ABCDEF".bytes[number.floor_mod(16)]]
+  hex_text(number / 16, max(size - 1, 0)) + ["0123456789ABCDEF".bytes[number.floor_mod(16)]]
 }
 
 // Each character's code, with a space before it.

@@ -2,6 +2,7 @@
 
 import leb128
 import ../font_file { checksum_size, is_sealed, magic, magic_with_table }
+import ../metrics { have_distinct_chars }
 import ../metrics_table { MetricsTable }
 import ../needs { MaxNeeds }
 import ../outline { Name, has_repeat, is_repeated }
@@ -44,6 +45,8 @@ pub fn unpack<S: Source>(
       names_in(contents) is some(all) and all.size <= limits.max_letters
     }
   }
+
+  claim if succeeds and names.is_empty() { have_distinct_chars(result.metrics) }
 
   // No letter is given under a name that another has too.
   claim if succeeds and names.is_empty() { result.names.all_distinct(name => name) }
