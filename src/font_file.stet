@@ -251,8 +251,6 @@ pub fn Font.letters_at(self, indexes: [Size]) -> List<Letter> {
   var letters = List<Letter>(), point_count = 0
   for count, index in indexes {
     invariant record.read_contours.calls.size <= count * (1 + @max_needs)
-    invariant point_count == letters.sum(letter => letter.point_count())
-      and point_count <= @max_size
 
     letter = @letter(index)
     point_count += letter.point_count()

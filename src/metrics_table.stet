@@ -83,6 +83,7 @@ fn read_table(take input: bits.Reader, letter_count: Size) -> MetricsTable {
   var rows = read_widths(edit input, letter_count), chars = List<Char>()
   var previous_start: Size = 0, next_letter = 0
   for _ in 0..read_number(edit input) {
+    // Each letter's characters come after all those before, so they differ from all of them.
     invariant are_distinct(rows, chars) and are_in_order(rows, chars, previous_start)
 
     spec earlier_rows = rows

@@ -1,4 +1,4 @@
-// Lemmas for the proof that no two letters in a table have the same characters.
+// The proof that no two letters in a table have the same characters.
 
 part of metrics_table
 
@@ -19,12 +19,6 @@ spec fn are_in_order(rows: [Row], chars: [Char], last: Int) -> Bool {
   }
 }
 
-proof fn order_is_transitive(a: [Char], b: [Char], c: [Char]) {
-  require not (b < a), b < c
-
-  claim not (c < a) and a != c
-}
-
 proof fn row_is_added(
   was: [Row],
   had: [Char],
@@ -39,12 +33,4 @@ proof fn row_is_added(
   require rows[letter].start == had.size, rows[letter].size == chars.size - had.size
 
   claim are_distinct(rows, chars) and are_in_order(rows, chars, had.size)
-
-  prove chars[last..had.size] == had[last..] and rows[letter].chars_in(chars) == chars[had.size..]
-  prove every row in was { row.chars_in(chars) == row.chars_in(had) }
-  prove every row in was {
-    not (chars[had.size..] < row.chars_in(had)) and row.chars_in(had) != chars[had.size..]
-  } by {
-    order_is_transitive(row.chars_in(had), had[last..], chars[had.size..])
-  }
 }

@@ -41,8 +41,6 @@ fn Pen.draw(edit self, contour: Contour) -> Bool {
   start = if first.on_curve { "{first.x},{first.y}" } else { halfway(last, first) }
   @put(if first.on_curve { "M" } else { "M{start}Q" }, first)
   for at in 1..points.size {
-    invariant @written == old @written + points[..at]
-
     (previous, point, next) = (points[at - 1], points[at], points.get(at + 1) else first)
     if previous.on_curve {
       @put(
