@@ -18,6 +18,9 @@ pub fn Picture.of(font: Font, texts: [Text], style: Style) -> Picture {
       and result.view_box.cuts_nothing(result.used.map(index => whole[index]), result.placed)
   }
 
+  // The limit on size covers all the letters together.
+  claim if succeeds { Font.letters_at(font, result.used) returned _ }
+
   // Only the letters that are used are unpacked, each with the set number of others at most.
   claim if succeeds {
     record.read_contours.calls.size <= result.used.size * (1 + font.max_needs)
