@@ -1,7 +1,10 @@
 # Notes
 
 ## Open questions
-None.
+- May `--thicken` enlarge the `viewBox`? The ticket doesn't name the box, and wants no layout to shift.
+  But ink would be cut off wherever a point is within half the pen's width of the edge, against rule 11.
+  So the box grows there, and only there. Letters keep their coordinates, but a page that fits the
+  picture into a fixed frame will show such a picture slightly smaller.
 
 ## Rules that must always hold
 1. Every outline comes back with its exact points, its starting point and its direction.
@@ -17,8 +20,9 @@ None.
 9. Whatever a whole font unpacks to is text that `pack` accepts.
 10. Widths, characters and `quadratic` come back exactly. The rules above cover them, and `draw` too.
 11. A picture has each letter's exact points, in its own direction, and its edge never cuts off a
-    flourish.
+    flourish. That includes the ink that `--thicken` adds.
 12. Drawing unpacks no outlines but those of the letters used and the ones they need.
+13. A thickened picture has the same paths, in the same places, as the plain one.
 
 ## Other rules
 - A name is one word of UTF-8 with no ASCII control characters, and no two letters have the same one.
@@ -42,6 +46,8 @@ None.
 - `draw` never goes back on a match, even if a shorter one would let the rest of the line be drawn.
 - In a line, a name ends at the first `}`, and any other `}` is a character. So `{NAME}` can't pick a
   name that has a `}` or begins with `{`. A line that isn't UTF-8 gives exit code 1.
+- `--thicken` may be spelled as `--line-height` may. A picture whose `viewBox` only fits 64 bits without
+  the pen's ink is refused when it's thickened.
 - A letter that's only needed by those drawn doesn't have to have a width, or be drawable.
 - One checksum covers the file. It's checked even for one letter, so damage anywhere refuses them all.
 - An output file is replaced whole or not at all. It can't be the input, whether that's named or
