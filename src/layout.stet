@@ -56,7 +56,8 @@ pub spec fn ViewBox.cuts_nothing(self, letters: [Letter], placed: [Placed]) -> B
   }
 }
 
-pub fn Layout.view_box(self, letters: [Letter]) -> ViewBox {
+// The letters' contours are traced with a round pen that's `stroke_width` wide. Baselines aren't.
+pub fn Layout.view_box(self, letters: [Letter], stroke_width: u16 = 0) -> ViewBox {
   claim if succeeds { result.cuts_nothing(letters, @placed) }
   claim if succeeds {
     every line in @baselines {
@@ -72,6 +73,8 @@ pub fn Layout.view_box(self, letters: [Letter]) -> ViewBox {
     bounds = bounds.joined(Bounds.at(line.start, line.y)).joined(Bounds.at(line.end, line.y))
   }
 
+  // A curve stays among its points, and its ink reaches half the pen's width beyond it.
+  reach = Int(stroke_width).ceil_div(2)
   own_bounds = letters.map(bounds_of)
   for count, place in @placed {
     invariant every line in @baselines { bounds.holds_baseline(line) }
@@ -80,7 +83,7 @@ pub fn Layout.view_box(self, letters: [Letter]) -> ViewBox {
     }
 
     if own_bounds[place.letter] is some(own) {
-      bounds = bounds.joined(own.shifted(place.x, place.y))
+      bounds = bounds.joined(own.shifted(place.x, place.y).grown(reach))
     }
   }
 
@@ -122,6 +125,15 @@ fn Bounds.joined(self, other: Bounds) -> Bounds {
 
 fn Bounds.shifted(self, x: Int, y: Int) -> Bounds {
   Bounds { left: @left + x, right: @right + x, bottom: @bottom + y, top: @top + y }
+}
+
+fn Bounds.grown(self, margin: Int) -> Bounds {
+  Bounds {
+    left: @left - margin,
+    right: @right + margin,
+    bottom: @bottom - margin,
+    top: @top + margin,
+  }
 }
 
 fn bounds_of(letter: Letter) -> Bounds? {

@@ -21,9 +21,9 @@ test "a letter needs a width, which may be 0" {
 }
 
 // The box of one line that has a letter twice, 10 apart.
-fn box_of_two(points: Str, align: Align = :left) -> ViewBox {
+fn box_of_two(points: Str, align: Align = :left, stroke_width: u16 = 0) -> ViewBox {
   letters = letters_of("letter a\nwidth 10\n{points}")
-  lay_out(letters, [[0, 0]], Style { align }).view_box(letters)
+  lay_out(letters, [[0, 0]], Style { align }).view_box(letters, stroke_width)
 }
 
 test "the box holds the baseline and the controls" {
@@ -40,7 +40,26 @@ test "a box may just fit 64 bits, and is refused beyond that" {
   expect box_of_two(points, each(Align.all)) fails BoxTooLarge {}
 }
 
-test "the box is the smallest that holds everything" (seed: u64, style: Style) {
+test "the box grows only where a pen's ink would leave it, to a whole number" {
+  expect box_of_two("", stroke_width: 65_535) == ViewBox { x: 0, y: 0, width: 20, height: 0 }
+  expect box_of_two("3,4 5,6", stroke_width: each(5, 6))
+    == ViewBox { x: 0, y: -9, width: 20, height: 9 }
+  expect box_of_two("0,0 (10,6)", stroke_width: 1) == ViewBox { x: -1, y: -7, width: 22, height: 8 }
+  expect box_of_two("0,0", stroke_width: 65_535)
+    == ViewBox { x: -32_768, y: -32_768, width: 65_546, height: 65_536 }
+}
+
+test "a box has to fit 64 bits with its ink" {
+  high = Int.max_value()
+  points = each("{high - 11},1", "1,{high - 1}", "{21 - high},1", "1,{1 - high}")
+  box = box_of_two(points, stroke_width: 2)
+  expect max(box.width, box.height) == high
+  expect box_of_two(points, stroke_width: 3) fails BoxTooLarge {}
+}
+
+test "the box is the smallest that holds everything" (seed: u64, style: Style, drawn_width: u16) {
+  stroke_width = each(0, drawn_width)
+  reach = Int(stroke_width) - stroke_width / 2
   var rng = random.new(seed), letters = samples.collage(seed, 4)
   for edit letter in letters {
     letter.metrics.width = u16(rng.below(2000))
@@ -55,12 +74,15 @@ test "the box is the smallest that holds everything" (seed: u64, style: Style) {
   for line in layout.baselines { spots.extend([(line.start, line.y), (line.end, line.y)]) }
   for place in layout.placed {
     for contour in letters[place.letter].contours {
-      for point in contour { spots.push((place.x + point.x, place.y + point.y)) }
+      for point in contour {
+        (x, y) = (place.x + point.x, place.y + point.y)
+        spots.extend([(x - reach, y), (x + reach, y), (x, y - reach), (x, y + reach)])
+      }
     }
   }
 
   (xs, ys) = (spots.map(spot => spot.0), spots.map(spot => -spot.1))
-  box = layout.view_box(letters)
+  box = layout.view_box(letters, stroke_width)
   expect xs.min() == box.x and xs.max() == box.x + box.width
   expect ys.min() == box.y and ys.max() == box.y + box.height
 }
