@@ -57,6 +57,7 @@ data DrawOptions {
   out: cli.FileOrDash?,                     // write the picture to this file
   align: Align = :left,                     // which part of each line is at x = 0
   line_height: u16 = default_line_height,   // how far each baseline is below the last
+  thicken: u16 = 0,                         // trace each letter with a round pen N font units wide
   max_size: Size = default_max_size,        // the most points, or bytes of names, to unpack
   max_letters: Size = default_max_letters,  // the most letters that the font may have
 }
@@ -170,10 +171,10 @@ fn list(input: Path?, limits: Limits) {
   })
 }
 
-fn draw(input: Path?, lines: [Text], style: Style, limits: Limits, output: Path?) {
+fn draw(input: Path?, lines: [Text], style: Style, thicken: u16, limits: Limits, output: Path?) {
   // Nothing is printed or replaced until the whole picture is made, from a font within the limits.
   claim before io.save_or_print(_, _) {
-    any Picture.of(drawn_from, _, _) returned _ {
+    any Picture.of(drawn_from, _, _, _) returned _ {
       drawn_from.names.size <= limits.max_letters and drawn_from.max_size == limits.max_size
     }
   }
@@ -184,7 +185,7 @@ fn draw(input: Path?, lines: [Text], style: Style, limits: Limits, output: Path?
 
   // Arguments come with some bytes escaped, as private-use characters that a font may have too.
   typed = lines.map(line => system.raw_name_bytes(line).into_text() else fail LineNotUtf8 {})
-  drawn = Picture.of(font, typed, style)
+  drawn = Picture.of(font, typed, style, thicken)
   io.save_or_print(output, add => drawn.print(add))
 }
 
@@ -208,13 +209,15 @@ fn run(command: Command) {
       unpack(font.path(), names, Limits { max_size, max_letters }, out?.path())
     :list(font, ListOptions { max_size, max_letters }) =>
       list(font.path(), Limits { max_size, max_letters })
-    :draw(font, lines, DrawOptions { out, align, line_height, max_size, max_letters }) => draw(
-      font.path(),
-      lines,
-      Style { align, line_height },
-      Limits { max_size, max_letters },
-      out?.path(),
-    )
+    :draw(font, lines, DrawOptions { out, align, line_height, thicken, max_size, max_letters }) =>
+      draw(
+        font.path(),
+        lines,
+        Style { align, line_height },
+        thicken,
+        Limits { max_size, max_letters },
+        out?.path(),
+      )
   }
 }
 

@@ -426,6 +426,142 @@ test "a quadratic font is drawn with its implied points" with scenarios {
   })
 }
 
+const fine_text = """
+  letter space
+  width 30
+  chars U+0020
+  letter l
+  width 60
+  chars U+006C
+  20,0 (30,40) (45,70) 40,90 24,0
+  letter i
+  width 50
+  chars U+0069
+  20,0 24,0 30,50
+  28,60 (34,66) 28,72 (22,66)
+  letter l.swash
+  width 60
+  20,0 (60,-30) (95,-40) 90,-10 (60,-25) 24,0
+
+  """
+
+test "thickening names a pen, and leaves the letters as they are" with scenarios {
+  svg = """
+    <svg xmlns="http://www.w3.org/2000/svg" viewBox="0 0 250 300">
+    <defs>
+    <path id="g1" d="M20,0C30,40 45,70 40,90L24,0Z"/>
+    <path id="g2" d="M20,0L24,0L30,50ZM28,60Q34,66 28,72Q22,66 28,60Z"/>
+    <path id="g3" d="M20,0C60,-30 95,-40 90,-10Q60,-25 24,0Z"/>
+    </defs>
+    <g transform="scale(1,-1)" stroke="black" stroke-width="12" stroke-linejoin="round">
+    <use href="#g1" x="0" y="-150"/>
+    <use href="#g2" x="60" y="-150"/>
+    <use href="#g3" x="140" y="-150"/>
+    <use href="#g2" x="200" y="-150"/>
+    </g>
+    </svg>
+
+    """
+  with_font(fine_text, () => {
+    expect run_command(`draw font '' 'li {l.swash}i' '' --thicken 12 --line-height 150`)
+      == CommandResult { stdout: svg }
+  })
+}
+
+test "thickening by 0 changes nothing" with scenarios {
+  svg = """
+    <svg xmlns="http://www.w3.org/2000/svg" viewBox="0 -90 110 90">
+    <defs>
+    <path id="g2" d="M20,0L24,0L30,50ZM28,60Q34,66 28,72Q22,66 28,60Z"/>
+    <path id="g1" d="M20,0C30,40 45,70 40,90L24,0Z"/>
+    </defs>
+    <g transform="scale(1,-1)">
+    <use href="#g2" x="0" y="0"/>
+    <use href="#g1" x="50" y="0"/>
+    </g>
+    </svg>
+
+    """
+  option = each("", "--thicken 0")
+  with_font(fine_text, () => {
+    expect run_command("draw font il {option}") == CommandResult { stdout: svg }
+  })
+}
+
+test "the pen is named even if it has nothing to trace" with scenarios {
+  svg = """
+    <svg xmlns="http://www.w3.org/2000/svg" viewBox="-60 0 60 0">
+    <defs>
+    </defs>
+    <g transform="scale(1,-1)" stroke="black" stroke-width="65535" stroke-linejoin="round">
+    </g>
+    </svg>
+
+    """
+  with_font(fine_text, () => {
+    expect run_command("draw font '  ' --thicken 65535 --align right")
+      == CommandResult { stdout: svg }
+  })
+}
+
+test "a quadratic font is thickened too" with scenarios {
+  svg = """
+    <svg xmlns="http://www.w3.org/2000/svg" viewBox="-101 0 202 300">
+    <defs>
+    <path id="g0" d="M20,30.5Q20,0 50.5,0Q81,0 81,30.5Q81,61 50.5,61Q20,61 20,30.5Z"/>
+    </defs>
+    <g transform="scale(1,-1)" stroke="black" stroke-width="5" stroke-linejoin="round">
+    <use href="#g0" x="-101" y="-100"/>
+    <use href="#g0" x="0" y="-100"/>
+    <use href="#g0" x="-50" y="-200"/>
+    </g>
+    </svg>
+
+    """
+  text = "quadratic\nletter o\nwidth 101\nchars U+006F\n(20,0) (81,0) (81,61) (20,61)\n"
+  with_font(text, () => {
+    expect run_command("draw font '' oo o '' --thicken 5 --align center --line-height 100")
+      == CommandResult { stdout: svg }
+  })
+}
+
+test "the edge doesn't cut off a thickened flourish" with scenarios {
+  with_font(fine_text, () => {
+    expect run_command(`draw font 'l{l.swash}' --thicken 11 -o out`) == CommandResult {}
+    svg = read_file("out") else panic("it was just written")
+    expect svg.contains(`viewBox="0 -96 161 142"`)
+  })
+}
+
+test "a pen's width is a whole number up to 65,535, and only draw takes one" with scenarios {
+  command = each(
+    "draw font il --thicken 65536",
+    "draw font il --thicken -1",
+    "draw font il --thicken 1.5",
+    "draw font il --thicken ''",
+    "draw font il --thicken",
+    "pack in -o out --thicken 1",
+    "unpack font --thicken 1",
+    "list font --thicken 1",
+  )
+  with_font(fine_text, () => {
+    refused = run_command(command)
+    expect refused.exit_code == 2 and refused.stdout == "" and refused.stderr.contains("--thicken")
+  })
+}
+
+test "draw's help mentions thickening" with scenarios {
+  with_tool(() => {
+    expect run_command("draw --help").stdout.contains("--thicken N")
+  })
+}
+
+test "a thickened line needs a letter for each character" with scenarios {
+  with_font(fine_text, () => {
+    expect run_command("draw font lit --thicken 12") == refusal(1, "no letter matches U+0074")
+  })
+}
+
 test "two letters can't have the same characters" with scenarios {
   text = "letter a\nchars U+0061\nletter a.swash\nwidth 500\nchars U+000061\n"
   with_tool(() => {
@@ -444,9 +580,10 @@ test "what can't be drawn is reported, and nothing is printed or replaced" with 
     (`{knot}`, "letter knot has a contour that only a quadratic font can draw"),
     (`i{far}`, "the picture's viewBox doesn't fit 64 bits"),
   )
+  option = each("", "--thicken 12")
   with_font(script_text + more, () => {
-    expect run_command("draw font fi '{line}'") == refusal(1, message)
-    expect run_command("draw font fi '{line}' -o other") == refusal(1, message)
+    expect run_command("draw font fi '{line}' {option}") == refusal(1, message)
+    expect run_command("draw font fi '{line}' {option} -o other") == refusal(1, message)
     expect read_file("other") == letter_b
   })
 }

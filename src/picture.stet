@@ -8,10 +8,16 @@ import ./svg_path { path_of }
 
 // `used` has the letters' positions in the font, in order of first use. A placed letter is a
 // position in that list, and in `paths`. A letter with no contours has an empty path.
-pub type Picture { view_box: ViewBox, used: List<Size>, paths: List<Text>, placed: List<Placed> }
+pub type Picture {
+  view_box: ViewBox,
+  used: List<Size>,
+  paths: List<Text>,
+  placed: List<Placed>,
+  stroke_width: u16,  // of the round pen that traces the contours, or 0 for none
+}
 
 // Whatever can't be drawn is found here, so printing never has to stop halfway.
-pub fn Picture.of(font: Font, texts: [Text], style: Style) -> Picture {
+pub fn Picture.of(font: Font, texts: [Text], style: Style, stroke_width: u16 = 0) -> Picture {
   // The edge cuts off no point of any letter, as the whole font has it.
   claim if succeeds and font.letters() returns whole {
     (every index in result.used { index < whole.size })
@@ -31,7 +37,8 @@ pub fn Picture.of(font: Font, texts: [Text], style: Style) -> Picture {
   letters = font.letters_at(used)
   laid_out = lay_out(letters, lines, style)
   paths = letters.map(letter => path_of(letter, font.table.is_quadratic))
-  Picture { view_box: laid_out.view_box(letters), used, paths, placed: laid_out.placed }
+  view_box = laid_out.view_box(letters, stroke_width)
+  Picture { view_box, used, paths, placed: laid_out.placed, stroke_width }
 }
 
 // Returns each letter once, and the lines as positions in that list.
@@ -54,7 +61,12 @@ pub fn Picture.print<E>(self, add: fn([u8]) fails E) {
     add("\"/>\n")
   }
 
-  add("</defs>\n<g transform=\"scale(1,-1)\">\n")
+  add("</defs>\n<g transform=\"scale(1,-1)\"")
+  if @stroke_width > 0 {
+    add(" stroke=\"black\" stroke-width=\"{@stroke_width}\" stroke-linejoin=\"round\"")
+  }
+
+  add(">\n")
   for place in @placed {
     if @paths[place.letter].is_empty() { continue }
     add("<use href=\"#g{@used[place.letter]}\" x=\"{place.x}\" y=\"{place.y}\"/>\n")
