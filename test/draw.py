@@ -1,5 +1,6 @@
 #!/usr/bin/env python3
 """Compares `draw` with a slow model of its rules, on small odd fonts and on a full-size one."""
+import math
 import os
 import random
 import re
@@ -74,10 +75,11 @@ def contour_path(points, is_quadratic):
     return f"M{spelled(ring[0][0])}{''.join(segments)}Z"
 
 
-def picture(letters, is_quadratic, lines, align, line_height):
+def picture(letters, is_quadratic, lines, align, line_height, thicken):
     by_name = {letter.name: index for index, letter in enumerate(letters)}
     by_chars = {letter.chars: index for index, letter in enumerate(letters) if letter.chars}
     paths, uses, spots = {}, [], []
+    radius = math.ceil(thicken / 2)
     for number, line in enumerate(lines):
         indexes = chosen(by_name, by_chars, line)
         if any(letters[index].width is None for index in indexes):
@@ -90,29 +92,32 @@ def picture(letters, is_quadratic, lines, align, line_height):
                 data = "".join(contour_path(points, is_quadratic) for points in contours)
                 paths[index] = f'<path id="g{index}" d="{data}"/>\n'
                 uses.append(f'<use href="#g{index}" x="{x}" y="{y}"/>\n')
-                spots += [(x + dx, y + dy) for points in contours for dx, dy, _ in points]
+                spots += [(x + dx + ink, y + dy + ink) for points in contours
+                          for dx, dy, _ in points for ink in (-radius, radius)]
             x += letters[index].width
     xs, ys = zip(*spots)
     box = [min(xs), -max(ys), max(xs) - min(xs), max(ys) - min(ys)]
     if not all(-2**63 <= number < 2**63 for number in box):
         raise Refused
+    pen = f' stroke="black" stroke-width="{thicken}" stroke-linejoin="round"' * (thicken > 0)
     return (f'<svg xmlns="http://www.w3.org/2000/svg" viewBox="{" ".join(map(str, box))}">\n'
             f'<defs>\n{"".join(paths.values())}</defs>\n'
-            f'<g transform="scale(1,-1)">\n{"".join(uses)}</g>\n</svg>\n')
+            f'<g transform="scale(1,-1)"{pen}>\n{"".join(uses)}</g>\n</svg>\n')
 
 
-def compare(letters, is_quadratic, lines, align, line_height):
+def compare(letters, is_quadratic, lines, align, line_height, thicken=None):
     """Returns whether there was a picture."""
     try:
-        expected = 0, picture(letters, is_quadratic, lines, align, line_height)
+        expected = 0, picture(letters, is_quadratic, lines, align, line_height, thicken or 0)
     except Refused:
         expected = 1, ""
-    answer = run("draw", "font", "--align", align, "--line-height", str(line_height), "--", *lines)
-    assert answer == expected, lines[:3]
+    options = ["--align", align, "--line-height", str(line_height)]
+    options += ["--thicken", str(thicken)] * (thicken is not None)
+    assert run("draw", "font", *options, "--", *lines) == expected, (options, lines[:3])
     return expected[0] == 0
 
 
-rng = random.Random(1)
+rng, pen_rng = random.Random(1), random.Random(2)
 
 
 def odd_contour(reach):
@@ -135,8 +140,10 @@ for _ in range(100):
     pieces = [chars.replace("{", "{{") for chars in sequences] * 3 + ["{n1}", "{n5}", "{n8}", "{"]
     for _ in range(8):
         lines = ["".join(rng.choices(pieces, k=rng.randrange(5))) for _ in range(rng.randint(1, 3))]
-        align = rng.choice(["left", "center", "right"])
-        drawn += compare(letters, is_quadratic, lines, align, rng.choice([0, 7, 65_535]))
+        align, line_height = rng.choice(["left", "center", "right"]), rng.choice([0, 7, 65_535])
+        drawn += compare(letters, is_quadratic, lines, align, line_height)
+        thicken = pen_rng.choice([0, 1, 2, 12, 333, 65_535])
+        compare(letters, is_quadratic, lines, align, line_height, thicken)
 
 assert 300 < drawn < 700, drawn
 assert run("draw", "font", b"\xff") == (1, "")
@@ -152,3 +159,4 @@ assert Path("font").stat().st_size - bare_size < 4 * len(letters)
 lines = ["".join(f"{letter.chars}{{{letter.name}}}" for letter in letters[start::100])
          for start in range(100)]
 assert compare(letters, True, lines, "center", 1200)
+assert compare(letters, True, lines, "center", 1200, thicken=65_535)
