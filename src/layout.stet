@@ -47,18 +47,31 @@ pub spec fn ViewBox.shows(self, x: Int, y: Int) -> Bool {
   @x <= x <= @x + @width and @y <= -y <= @y + @height
 }
 
-// Whether every point of every letter is in view, wherever that letter is placed.
-pub spec fn ViewBox.cuts_nothing(self, letters: [Letter], placed: [Placed]) -> Bool {
+// Whether all of a round dot is in view. It's worked out in half units, so nothing is rounded.
+pub spec fn ViewBox.shows_dot(self, x: Int, y: Int, diameter: Int) -> Bool {
+  2 * @x + diameter <= 2 * x <= 2 * (@x + @width) - diameter
+    and 2 * @y + diameter <= -2 * y <= 2 * (@y + @height) - diameter
+}
+
+// Whether the pen's whole tip is in view at every point of every letter, wherever that's placed.
+pub spec fn ViewBox.cuts_nothing(
+  self,
+  letters: [Letter],
+  placed: [Placed],
+  stroke_width: u16,
+) -> Bool {
   every place in placed {
     place.letter < letters.size and every contour in letters[place.letter].contours {
-      every point in contour { @shows(place.x + point.x, place.y + point.y) }
+      every point in contour {
+        @shows_dot(place.x + point.x, place.y + point.y, stroke_width)
+      }
     }
   }
 }
 
 // The letters' contours are traced with a round pen that's `stroke_width` wide. Baselines aren't.
 pub fn Layout.view_box(self, letters: [Letter], stroke_width: u16 = 0) -> ViewBox {
-  claim if succeeds { result.cuts_nothing(letters, @placed) }
+  claim if succeeds { result.cuts_nothing(letters, @placed, stroke_width) }
   claim if succeeds {
     every line in @baselines {
       result.shows(line.start, line.y) and result.shows(line.end, line.y)
@@ -79,7 +92,8 @@ pub fn Layout.view_box(self, letters: [Letter], stroke_width: u16 = 0) -> ViewBo
   for count, place in @placed {
     invariant every line in @baselines { bounds.holds_baseline(line) }
     invariant every done in @placed[..count] {
-      done.letter < letters.size and bounds.holds_all(letters[done.letter].contours, done.x, done.y)
+      done.letter < letters.size
+        and bounds.holds_all(letters[done.letter].contours, done.x, done.y, reach)
     }
 
     if own_bounds[place.letter] is some(own) {
@@ -106,9 +120,12 @@ spec fn Bounds.holds_baseline(self, line: Baseline) -> Bool {
   @holds(line.start, line.y) and @holds(line.end, line.y)
 }
 
-spec fn Bounds.holds_all(self, contours: [Contour], x: Int, y: Int) -> Bool {
+spec fn Bounds.holds_all(self, contours: [Contour], x: Int, y: Int, margin: Int) -> Bool {
   every contour in contours {
-    every point in contour { @holds(x + point.x, y + point.y) }
+    every point in contour {
+      @holds(x + point.x - margin, y + point.y - margin)
+        and @holds(x + point.x + margin, y + point.y + margin)
+    }
   }
 }
 
@@ -138,7 +155,7 @@ fn Bounds.grown(self, margin: Int) -> Bounds {
 
 fn bounds_of(letter: Letter) -> Bounds? {
   claim if result is some(bounds) {
-    bounds.holds_all(letter.contours, 0, 0)
+    bounds.holds_all(letter.contours, 0, 0, 0)
   } else {
     letter.contours.is_empty()
   }

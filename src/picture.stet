@@ -18,10 +18,14 @@ pub type Picture {
 
 // Whatever can't be drawn is found here, so printing never has to stop halfway.
 pub fn Picture.of(font: Font, texts: [Text], style: Style, stroke_width: u16 = 0) -> Picture {
-  // The edge cuts off no point of any letter, as the whole font has it.
+  // The edge cuts off no point of any letter, as the whole font has it, nor the ink around it.
   claim if succeeds and font.letters() returns whole {
     (every index in result.used { index < whole.size })
-      and result.view_box.cuts_nothing(result.used.map(index => whole[index]), result.placed)
+      and result.view_box.cuts_nothing(
+        result.used.map(index => whole[index]),
+        result.placed,
+        result.stroke_width,
+      )
   }
 
   // The limit on size covers all the letters together.
@@ -39,6 +43,14 @@ pub fn Picture.of(font: Font, texts: [Text], style: Style, stroke_width: u16 = 0
   paths = letters.map(letter => path_of(letter, font.table.is_quadratic))
   view_box = laid_out.view_box(letters, stroke_width)
   Picture { view_box, used, paths, placed: laid_out.placed, stroke_width }
+}
+
+// Thickening changes no path and moves no letter.
+pub proof fn thickening_moves_nothing(font: Font, texts: [Text], style: Style, stroke_width: u16) {
+  claim if Picture.of(font, texts, style, stroke_width) returns thick
+      and Picture.of(font, texts, style) returns plain {
+    thick.used == plain.used and thick.paths == plain.paths and thick.placed == plain.placed
+  }
 }
 
 // Returns each letter once, and the lines as positions in that list.
