@@ -14,6 +14,7 @@ unpacked without unpacking the rest, and lines of text can be drawn from the fon
     tmp/outlinepack unpack tmp/swashes.cop -o tmp/all.txt    # writes them all
     tmp/outlinepack list tmp/swashes.cop
     tmp/outlinepack draw script.cop 'Anna & {B.swash}en' 'June 5' --align center -o card.svg
+    tmp/outlinepack draw script.cop 'Regrets only' --thicken 12 -o foil.svg
 
 `list` shows what each letter takes, and which others have to be unpacked for it:
 
@@ -81,7 +82,12 @@ those that these need. Put `--` before a line that begins with a dash.
   straight line, one a quadratic curve and two a cubic one.
 - A `quadratic` font implies an on-curve point halfway between neighboring controls. There, a contour
   of only controls begins halfway from its last to its first.
+- `--thicken N` traces every contour with a round pen that's N font units wide, so hairlines come out N
+  units thicker: 0 to 65,535, and 0 by default. The paths and their places stay the same, so thick
+  letters may touch their neighbors.
 - The `viewBox` is the smallest box that holds every point, controls included, and every baseline.
+  With `--thicken`, it also holds half the pen's width, rounded up, on each side of every point. So it
+  only grows if a point is nearer than that to its edge.
 
 It prints nothing, and leaves any output file alone, for a character that no letter matches, an unknown
 name, an unclosed `{`, a letter with no width, a contour that those rules can't draw, or a `viewBox`
@@ -175,8 +181,11 @@ line says otherwise. They don't show that a run never panics.
   letters or for a listing. That a font of just that many passes, and that the refusal comes before
   the names are read, is only tested.
 - **A picture's edge cuts nothing off.** Its `viewBox` holds every point of each placed letter, as the
-  whole font has that letter, and both ends of each baseline. That it's the smallest such box, where
-  letters and baselines are placed, and how the SVG is written are only tested.
+  whole font has that letter, with the whole tip of the pen around it, and both ends of each baseline.
+  That it's the smallest such box, where letters and baselines are placed, and how the SVG is written
+  are only tested.
+- **Thickening changes no path and moves no letter.** That the SVG names the pen that was asked for,
+  and that what's refused without it is still refused, are only tested.
 - **A contour's path is given each of its points once,** in order, from its first on-curve point. The
   commands between them, their spelling and the implied points are only tested.
 - **Drawing keeps to the limits** on size and letters, and prints nothing until the picture is made.
