@@ -87,7 +87,7 @@ those that these need. Put `--` before a line that begins with a dash.
   letters may touch their neighbors.
 - The `viewBox` is the smallest box that holds every point, controls included, and every baseline.
   With `--thicken`, it also holds half the pen's width, rounded up, on each side of every point. So it
-  only grows if a point is nearer than that to its edge.
+  usually grows, as the highest point is on its edge already.
 
 It prints nothing, and leaves any output file alone, for a character that no letter matches, an unknown
 name, an unclosed `{`, a letter with no width, a contour that those rules can't draw, or a `viewBox`
@@ -139,69 +139,79 @@ million points is drawn in under 10 s and 2 GB.
 
 ## How sure it is
 
-The proofs are of the code that the command calls, on the fast path and in the plain code, unless a
-line says otherwise. They don't show that a run never panics.
+**Checked every time you pack**
+- **Your outlines come back exactly.** Only parts of that are proved. So before `pack` writes a file, it
+  unpacks it, compares `quadratic` and every name, width, character and point in order, and checks each
+  letter's needs against `--max-needs`. It stops with a panic if they differ.
 
 **Proved**
-- **Reading outlines.** Text that's accepted gives just the letters, points, widths, characters and
-  `quadratic` that it spells, however it arrives in pieces. That good text is accepted, that repeated
-  names, characters or `quadratic` and codes of the wrong length are refused, and the wording of
-  mistakes are only tested.
-- **Printing outlines.** The printers produce exactly their letters' names, widths, characters and
-  points, in order. That the plain code prints `quadratic` first is only tested.
-- **The prediction loses nothing.** A point can be recovered exactly from how it differs from the
-  prediction. That includes the vector code, which divides with floats.
-- **The range coder** reads back whatever symbols and bits it wrote, given the same odds. The fast
-  reader's shortcuts for the directory are only tested, and so is how the plain code turns symbols
-  and bits into the coder's shares of a range, and back.
-- **Unpacking one letter** decodes that letter and at most the set number of others, whatever the
-  file holds. If the fast path gives up, the plain code starts again, within the same limit.
-- **A letter that's unpacked alone** is one that the whole font has by that name, whatever the file
-  holds, if both are unpacked by the fast path or both by the plain code. That a good font's letters all
-  do unpack alone is only tested.
-- **No letter is given or listed under a name that two have,** however the file spells them. That
-  such a font is reported as damaged, and that `pack` accepts a whole font's text, is only tested.
-- **No two letters of a whole font have the same characters,** whatever the file holds.
-- **A run is only written if it pays,** at the odds that it's written with. Each run saves more than
-  its link costs, and each source letter more than it costs to name. Those prices are what the code
-  that writes a point or a link spends at those odds. That a record's price is the sum of those parts
-  and its list of sources, and that it takes that many bytes, give or take four, is only tested.
-  Of the plain code, it's only proved that every run passes that code's own comparison of prices.
-  That its prices and comparison are right is only tested.
-- **Sharing never makes a file larger** than the one that the same packer writes with no runs.
-- **A file with one byte changed is refused,** as is any file without its checksum. A file that
-  another program rewrites while it's being read is only tested.
-- **The limit on size.** No file unpacks to more points than `--max-size`, whichever letters are
-  asked for, and no whole font to more bytes of names. That the run stops in time is only tested:
-  the two crafted fonts in samples/ are refused within 100 MB and 400 MB of memory.
-- **The limit on work.** No more than `--max-size` runs, and one, are read from any one record. For a
-  whole font, the plain code reads at most twice as many lists of sources as there are letters, and
-  a listing reads at most `--max-letters` of them. The time that takes is only tested.
-- **The limit on letters.** No font with more letters than `--max-letters` is opened, for any of its
-  letters or for a listing. That a font of just that many passes, and that the refusal comes before
-  the names are read, is only tested.
-- **A picture's edge cuts nothing off.** Its `viewBox` holds every point of each placed letter, as the
-  whole font has that letter, with the whole tip of the pen around it, and both ends of each baseline.
-  That it's the smallest such box, where letters and baselines are placed, and how the SVG is written
-  are only tested.
-- **Thickening changes no path and moves no letter.** That the SVG names the pen that was asked for,
-  and that what's refused without it is still refused, are only tested.
-- **A contour's path is given each of its points once,** in order, from its first on-curve point. The
-  commands between them, their spelling and the implied points are only tested.
-- **Drawing keeps to the limits** on size and letters, and prints nothing until the picture is made.
-  It decodes each of the letters on its list, and at most the set number of others for each. That the
-  list has just the letters of the lines, once each, is only tested.
 
-**Checked on every run**
-- The round trip between the parser and the printer isn't proved: the records, the directory, the
-  table of widths and characters, and the stored odds. So before `pack` writes a file, it unpacks it,
-  compares `quadratic` and every name, width, character and point in order, and checks each letter's
-  needs against the limit. It stops with a panic if they differ.
+The proofs cover both the fast path and the plain code, unless a line says otherwise. They don't show
+that good input is accepted, or that a command is quick or never panics. Handing your options and
+letter names to the proved code, and writing out its answers, are only tested.
+
+Outlines
+- **Reading.** Text that's accepted gives just the letters, points, widths, characters and `quadratic`
+  that it spells. Refusing repeated names, characters or `quadratic`, and codes of the wrong length, is
+  only tested.
+- **Printing.** A letter's text has exactly its name, width, characters and points, in order. That the
+  plain code prints `quadratic` first is only tested.
+
+Packing
+- **Predicting a point loses nothing.** It can be recovered exactly from how it differs from the
+  prediction.
+- **The range coder reads back what it wrote,** given the same odds. That covers its arithmetic.
+  Turning names and numbers into what it codes, and back, is left to the check above.
+- **A run of points is shared only if it pays.** Each run saves more than it costs to refer to, and
+  each letter that's borrowed from saves more than it costs to name, by the packer's prices. On the
+  fast path, the price of a point or a reference is proved to be what writing it spends. That those
+  prices add up to a letter's bytes, give or take four, is only tested. So are the plain code's prices,
+  and how it compares them.
+- **Sharing never makes a file larger** than the same packer would with nothing shared.
+
+Unpacking, whatever the file holds
+- **One letter takes at most the set number of others to decode.** That's the `--max-needs` stored in
+  the file, so in a stranger's font it may be 255. If the fast path gives up, the plain code starts
+  again. That `unpack` decodes nothing more than this for each name is only tested.
+- **A letter that's unpacked alone is the same as in the whole font,** if both come from the fast path
+  or both from the plain code.
+- **`unpack` and `list` give no letter under a name that two have.** That `draw` doesn't either, and
+  that `pack` accepts a whole font's text, are only tested.
+- **No two letters of a whole font have the same characters.**
+- **A file with one byte changed is refused,** as is any file whose checksum is wrong. A file that
+  another program rewrites while it's being read is only tested.
+- **No file unpacks to more points than `--max-size`,** whichever letters are asked for, and no whole
+  font to more bytes of names. That it stops before memory runs out is only tested: the two crafted
+  fonts in samples/ are refused within 100 MB and 400 MB.
+- **No font with more letters than `--max-letters` is unpacked or listed.** That it's refused before
+  its names are read is only tested.
+- **Two kinds of work are limited.** Decoding a letter reads at most one more run than `--max-size`.
+  Each letter has a list of those that it borrows from. The plain code reads at most two such lists per
+  letter to unpack a whole font, and `list` reads at most `--max-letters` of them.
+
+Drawing
+- **A picture's edge cuts nothing off.** Its `viewBox` holds every point of each placed letter, with
+  the whole tip of the pen around it, and both ends of each baseline.
+- **Thickening changes no path and no letter's coordinates.** It can change the `viewBox`.
+- **A contour is drawn with each of its points once,** in order, from its first on-curve point.
+- **Drawing keeps to `--max-size` and `--max-letters`,** and prints nothing until the picture is made.
+  It decodes only the letters that were chosen for the lines, and at most the set number of others
+  for each.
+
+Those four are about the picture before it's spelled as SVG. The rest of drawing is only tested, chiefly
+against a slow model in test/draw.py:
+- choosing and placing the letters, and that the `viewBox` is the smallest that will do
+- that each letter gets its own path, with all its contours
+- the SVG's text: its numbers, curve commands and implied points, and the pen's width
+- that what's refused without `--thicken` is refused with it.
 
 **Only tested**
-- The fast path agrees with the plain code, on generated fonts, mistyped text and forged files. That
-  the two packers write the same file is a `tested claim`, and no proof rests on it.
+- The fast path agrees with the plain code, on generated fonts, mistyped text and forged files. `draw`
+  relies on that, since it uses the plain code and `pack` usually checks by the fast path. That the two
+  packers write the same file is a `tested claim`, and no proof rests on it.
 - Finding the runs. Their choice is a heuristic, and may not be the best.
 - Other damage is refused, and nonsense with a forged checksum doesn't cause a panic.
-- Choosing a line's letters, and the picture as a whole. test/draw.py compares it with a slow model.
-- The command line, `list`, and that an output file is replaced whole or not at all.
+- The command line, the messages, what `list` prints, and that an output file is replaced whole or not
+  at all.
+
+REVIEWS.md has the known bugs.
