@@ -1,5 +1,70 @@
 # Reviews
 
+## 2027-01-08, second review, of 30936cd
+
+One new bug, in speed. No outline came back changed. The code hasn't changed since the review below,
+so its two bugs are still open.
+
+### Bugs
+
+**1. A font of rough-edged letters takes up to minutes to pack.** Pack what this prints, with no
+options. It's 52 letters in 13 versions each, made of short, uneven steps like a traced brush's edge.
+
+    import random
+    n, step = 2000, 7
+    rng = random.Random(1)
+    for letter in range(676):
+        x, y, points = 0, 0, []
+        for _ in range(n):
+            x, y = x + rng.randint(-step, step), y + rng.randint(-step, step)
+            points.append(f"{x},{y}")
+        print("letter", letter)
+        print(*points)
+
+It should take a second or two. README.md gives about 5 s for 7.7 million points, and these
+coordinates are small enough for the fast path. It took:
+
+| n | Points | As above | With `--max-needs 0`, for a file of the same size |
+|-:|-:|-:|-:|
+| 500 | 338,000 | 0.9 s | 0.05 s |
+| 1,000 | 676,000 | 7 s | 0.1 s |
+| 2,000 | 1,352,000 | 40 s | 0.2 s |
+| 4,000 | 2,704,000 | 109 s | 0.5 s |
+
+At n = 2,000 it took 0.5 s with `step` at 70, and over a minute with `--max-needs 32`. The files were
+right. Unlike the zigzags below, this needs no long or regular stroke: 20 contours of 100 points a
+letter took 29 s. Thirteen roughened versions of A to Z and a to z from DejaVu Serif Italic, with a
+point every 4 units, each moved by up to 4, took 19 s.
+
+### For the owner to decide
+
+These are documented as they are, but could hurt a user.
+
+- **Pictures from two fonts show each other's letters when they're pasted into one document.** Both
+  have ids such as `g68`. With "Anna and Ben" in DejaVu Serif Italic and then "Dinner at seven" in
+  DejaVu Sans Bold inside one SVG, librsvg drew the second line's a, e and n in the italic. Ids are
+  shared throughout a web page too, though no browser was tried. Should they differ between fonts?
+- **A line that begins with `-o` can vanish without warning.** `draw font.cop Beef -or- Fish -o card.svg`
+  draws just Beef and Fish, with exit code 0. Without `-o card.svg`, that picture goes to a file named
+  `r-`. README.md says to put `--` first. Should a second `-o` be refused?
+- **In a rough-edged font, even an exact copy of a letter may not be shared.** Take `n, step = 500, 4`
+  above, and add a copy of the first letter at the end. It takes 428 bytes and needs nothing, where it
+  takes under 10 right after its original. Fifty such copies were all missed. NOTES.md allows for
+  missed runs, but doesn't suggest whole letters.
+
+### Tried, with no finding
+
+- All 22 DejaVu fonts, with their widths and characters, at five settings of `--max-needs`, and again
+  at eight times the size for the plain code. Each came back exactly, kept to its limit on needs, and
+  was smaller with sharing. At their own size, every letter was also unpacked by name and drawn.
+- Two pictures rendered by librsvg and looked at: one centered, and one thickened with a combining accent.
+- On both paths, with `--max-needs` up to 255: a family of 65,534 letters, a font twice over and with
+  its reverse, a letter that holds the whole font, letters that are whole words, stippling, stepped
+  edges, and 5,000 alternates that each change the one before. None took over 9 s.
+- Pipes and sockets that don't block, text that trickles in, closed standard streams, 40 packs into one
+  file at once, a limit on file size, UTF-16, and file names that are very long, aren't UTF-8 or go
+  through a linked folder. Under valgrind's processor, DejaVu Sans packed to the same bytes.
+
 ## 2027-01-08, of 205b3f0
 
 Two bugs, both on input that's allowed but unusual. No outline came back changed.
